@@ -1,18 +1,33 @@
-// Who is calling, and what they may do.
+// What each role may do. Everyone works on the same production, so every role may read all of it.
+import error
+import json { Json }
+import sql { Row }
+import server/http { SignedIn }
+import server/verbs
 
-import keys
-import server/auth
-import server/http
-
-// The library knows a role by its position, and takes the last for staff.
+// The library knows a role by its position, and main has it treat the last as staff.
 pub type Role = reviewer | farm | editor | supervisor
+pub Role is Json
+pub Role is Row
 
-const admin_id: Str = "1"
+// A caller who may add sequences and shots, and recut them.
+pub check Editor {}
 
-pub fn sign_in(request: http.SignInRequest, admin_token: keys.Key) -> auth.SignIn<Text> {
-  proof = auth.verify_key("ADMIN_TOKEN", request.bearer(), admin_token) catch e {
-    return auth.key_unavailable(e)
+const editing_roles: List<Role> = [:editor, :supervisor]
+
+pub Editor is verbs.Caller<Text> {
+  checks = refused_roles(editing_roles)
+
+  fn admit(take by: SignedIn<Text>, _given: (), edit _tx: verbs.NoDatabase) -> Editor {
+    check_role(by, editing_roles)
+    Editor {}
   }
+}
 
-  auth.by_proof_lookup(proof, _ => :found(copy admin_id, Int(Role.supervisor)))
+fn check_role(caller: SignedIn<Text>, allowed: [Role]) {
+  if not allowed.any(role => Int(role) == caller.role) { fail error.forbidden() }
+}
+
+fn refused_roles(allowed: [Role]) -> List<Str> {
+  Role.all.filter(role => not allowed.has(role)).map(role => role.name)
 }

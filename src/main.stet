@@ -9,10 +9,12 @@ import server/db { Db }
 import server/http
 import ./access { Role }
 import ./database
+import ./accounts
 import ./sequences
 
 fn add_routes(edit router: http.Router<Text>) {
   sequences.add_routes(edit router)
+  accounts.add_routes(edit router)
   router.health("/healthz", () => true)
 }
 
@@ -39,7 +41,7 @@ fn main() {
         host,
         port,
         http_config,
-        request => access.sign_in(request, admin_token),
+        request => accounts.sign_in(request, admin_token),
         http.json_errors,
         add_routes,
       )

@@ -1,4 +1,5 @@
 // These tests run the real server beside an empty database, on a simulated network and clock.
+import json
 import keys { FakeKeys }
 import server/db { Schema }
 import server/scenarios { TestClient, anonymous, as_user }
@@ -19,6 +20,23 @@ fn with_token(name: Str, token: Str) -> TestClient {
 }
 
 fn admin() -> TestClient { with_token("admin", admin_token) }
+
+fn add_account(role: Str) -> TestClient {
+  body = json.object().put("name", role).put("role", role).finish()
+  id = admin().post("/accounts", body).int_at("id")
+  with_token(role, admin().post("/accounts/{id}/token", "").text_at("token"))
+}
+
+test "only a supervisor hands out tokens, and a new token ends the last one" {
+  with_server(() => {
+    editor = add_account("editor")
+    expect editor.post("/sequences", `{"name":"chase"}`).status() == 201
+    expect add_account("farm").post("/sequences", `{"name":"feast"}`).status() == 403
+    expect editor.post("/accounts/2/token", "").status() == 403
+    expect admin().post("/accounts/2/token", "").status() == 201
+    expect editor.post("/sequences", `{"name":"feast"}`).status() == 401
+  })
+}
 
 test "a sequence needs a token and a name of its own" {
   with_server(() => {

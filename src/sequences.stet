@@ -7,6 +7,7 @@ import server/http { Created, SignedIn }
 import server/row_ids { Id }
 import server/tables
 import server/verbs { Verbs }
+import ./access { Editor }
 import ./names { Name }
 
 pub fn add_routes(edit router: http.Router<Text>) { router.change("POST /sequences", add_sequence) }
@@ -22,7 +23,7 @@ pub Sequences is row_ids.Table {
 data NewSequence is Json { name: Name }
 data Sequence is Json, Row { id: Id<Sequences>, name: Text }
 
-fn add_sequence(_: SignedIn<Text>, edit tx: Tx, new: NewSequence) -> Created<Sequence> {
+fn add_sequence(_: Editor, edit tx: Tx, new: NewSequence) -> Created<Sequence> {
   added = tx.execute_one<Sequence>("""
     insert into {Sequences.rows()} (name) values ({new.name})
     on conflict (name) do nothing returning *
