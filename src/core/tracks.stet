@@ -1,0 +1,53 @@
+// A track ties values, such as notes or layers, to ranges of frames. Its clips may overlap.
+import ./frames { Frame, Renumbering, Span }
+
+pub data Clip<T> { frames: Span, value: T }
+
+pub spec fn is_on<T: Equal>(track: [Clip<T>], value: T, frame: Int) -> Bool {
+  any clip in track {
+    clip.value == value and clip.frames.first <= frame <= clip.frames.last
+  }
+}
+
+pub fn renumbered<T: Copy + Equal>(track: [Clip<T>], by: Renumbering) -> List<Clip<T>> {
+  claim every value: T {
+    every frame: Int {
+      is_on(result, value, frame)
+        == (by.kept.first <= frame - by.shift <= by.kept.last
+          and is_on(track, value, frame - by.shift))
+    }
+  }
+
+  track.filter_map(clip => Clip { frames: try by.apply(clip.frames), value: clip.value })
+}
+
+// Returns the clips of both tracks. Two of one value become one if they meet end to end, so a join
+// heals what a split has cut.
+pub fn joined<T: Copy + Equal>(take head: List<Clip<T>>, tail: [Clip<T>]) -> List<Clip<T>> {
+  claim every value: T {
+    every frame: Int {
+      is_on(result, value, frame) == (is_on(old head, value, frame) or is_on(tail, value, frame))
+    }
+  }
+
+  for at, clip in tail {
+    invariant every value: T {
+      every frame: Int {
+        is_on(head, value, frame)
+          == (is_on(old head, value, frame) or is_on(tail[..at], value, frame))
+      }
+    }
+
+    met = head.find_where(earlier => {
+      earlier.frames.last + 1 == clip.frames.first and earlier.value == clip.value
+    })
+
+    if met is some(index) {
+      head[index].frames = Span { first: head[index].frames.first, last: clip.frames.last }
+    } else {
+      head.push(clip)
+    }
+  }
+
+  head
+}
