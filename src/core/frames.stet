@@ -14,6 +14,19 @@ pub fn Span.has(self, frame: Int) -> Bool { @first <= frame <= @last }
 
 pub fn Span.count(self) -> Frame { @last - @first + 1 }
 
+pub fn Span.list(self) -> List<Frame> {
+  claim every frame: Frame { result.has(frame) == (@first <= frame <= @last) }
+
+  var listed = List<Frame>()
+  for next in @first..@last + 1 {
+    invariant every frame: Frame { listed.has(frame) == (@first <= frame < next) }
+
+    listed.push(next)
+  }
+
+  listed
+}
+
 pub fn Span.overlap(self, other: Span) -> Span? {
   (first, last) = (max(@first, other.first), min(@last, other.last))
   if first <= last { Span { first, last } } else { none }

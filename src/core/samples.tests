@@ -1,6 +1,7 @@
 // Builders for the core's tests.
 import /src/names { Name }
 import ./frames { Frame, Span }
+import ./schedule
 import ./shots { Asset, Footage, Layer, Placement, Shot, Version }
 import ./tracks { Clip }
 
@@ -22,4 +23,26 @@ pub fn chase() -> Shot {
       Clip { frames: span(41, 60), value: Layer { name: "dust", seconds_per_frame: 90 } },
     ],
   }
+}
+
+// Adds a render of the beauty layer, from the ingredients of its first frame.
+pub fn render(edit shot: Shot, render_id: Int, drawn: Span, is_finished: Bool = true) {
+  shot.placements.push(Placement {
+    frames: drawn,
+    layer: "beauty",
+    ingredients: shot.ingredients_at(drawn.first),
+    footage: Footage { render_id, offset: 0, is_finished },
+  })
+}
+
+// In "5-9 #2@45", frames 5 to 9 are render 2's from its frame 45. A "?" marks an unfinished one.
+pub fn scheduled(shot: Shot, layer: Name = "beauty") -> Text {
+  schedule.of_layer(shot, layer)
+    .map(clip => {
+      range = "{clip.frames.first}-{clip.frames.last}"
+      footage = clip.value.footage else return "{range} queued"
+      mark = if footage.is_finished { "" } else { "?" }
+      "{range} #{footage.render_id}@{clip.frames.first + footage.offset}{mark}"
+    })
+    .join(", ")
 }

@@ -55,6 +55,12 @@ pub fn Shot.ingredients_at(self, frame: Frame) -> Ingredients {
   Ingredients { camera: @camera, characters: Set.of(on_screen) }
 }
 
+pub fn Shot.is_made_from(self, ingredients: Ingredients, frame: Frame) -> Bool {
+  claim result == matches(self, ingredients, frame)
+
+  ingredients == @ingredients_at(frame)
+}
+
 // Returns the start of `span`, as far as nobody enters or leaves the screen.
 pub fn Shot.steady_part(self, span: Span) -> Span {
   claim result.first == span.first and result.last <= span.last

@@ -51,3 +51,53 @@ pub fn joined<T: Copy + Equal>(take head: List<Clip<T>>, tail: [Clip<T>]) -> Lis
 
   head
 }
+
+// Makes a track from a value for each frame, with a clip for each run of equal values.
+pub fn of_frames<T: Copy + Equal>(values: [T?]) -> List<Clip<T>> {
+  require values.size <= frames.max_frames
+
+  claim every frame: Int {
+    result.count(clip => clip.frames.has(frame))
+      == if 1 <= frame <= values.size and values[frame - 1] is not none { 1 } else { 0 }
+  }
+
+  claim every clip in result {
+    clip.frames.last <= values.size and every frame in clip.frames.first..=clip.frames.last {
+      values[frame - 1] == some(clip.value)
+    }
+  }
+
+  var track = List<Clip<T>>(), done = 0
+  while done < values.size {
+    invariant 0 <= done <= values.size
+    invariant every frame: Int {
+      track.count(clip => clip.frames.has(frame))
+        == if 1 <= frame <= done and values[frame - 1] is not none { 1 } else { 0 }
+    }
+
+    invariant every clip in track {
+      clip.frames.last <= done and every frame in clip.frames.first..=clip.frames.last {
+        values[frame - 1] == some(clip.value)
+      }
+    }
+
+    last = end_of_run(values, done)
+    if values[done] is some(value) {
+      track.push(Clip { frames: Span { first: done + 1, last }, value })
+    }
+
+    done = last
+  }
+
+  track
+}
+
+fn end_of_run<T: Equal>(values: [T], start: Size) -> Size {
+  require start < values.size
+  claim start < result <= values.size
+  claim every at in start..result { values[at] == values[start] }
+
+  var end = start + 1
+  while end < values.size and values[end] == values[start] { end += 1 }
+  end
+}

@@ -1,0 +1,154 @@
+// Decides which frames are reused and which are queued. A schedule is always worked out afresh from
+// the shot, so no change has to patch a queue, and none can leave it wrong.
+import /src/names { Name }
+import ./frames { Frame }
+import ./shots { Footage, Placement, Seconds, Shot, matches }
+import ./tracks { Clip }
+
+// A frame with no footage is waiting for a machine.
+pub data Work { seconds_per_frame: Seconds, footage: Footage? }
+
+pub spec fn is_needed(shot: Shot, layer: Name, frame: Int) -> Bool {
+  frame <= shot.frame_count and any clip in shot.layers {
+    clip.value.name == layer and clip.frames.first <= frame <= clip.frames.last
+  }
+}
+
+pub spec fn is_usable(shot: Shot, placed: Placement, layer: Name, frame: Int) -> Bool {
+  placed.layer == layer
+    and placed.frames.first <= frame <= placed.frames.last
+    and matches(shot, placed.ingredients, frame)
+}
+
+spec fn is_sound(shot: Shot, layer: Name, frame: Int, chosen: Footage?) -> Bool {
+  chosen is none or any placed in shot.placements {
+    chosen == some(placed.footage) and is_usable(shot, placed, layer, frame)
+  }
+}
+
+spec fn is_as_good(chosen: Footage?, other: Footage) -> Bool {
+  chosen is some(footage) and (footage.is_finished or not other.is_finished)
+}
+
+pub fn of_layer(shot: Shot, layer: Name) -> List<Clip<Work>> {
+  // Each needed frame is in the schedule exactly once, and no other frame is.
+  claim every frame: Int {
+    result.count(clip => clip.frames.has(frame))
+      == if is_needed(shot, layer, frame) { 1 } else { 0 }
+  }
+
+  // Footage is only used on its own pictures, and only if its ingredients match the shot's.
+  claim every clip in result {
+    every frame in clip.frames.first..=clip.frames.last {
+      is_sound(shot, layer, frame, clip.value.footage)
+    }
+  }
+
+  // No frame is queued if it has usable footage, or left unfinished if that footage is finished.
+  claim every clip in result {
+    every frame in clip.frames.first..=clip.frames.last {
+      every placed in shot.placements {
+        if is_usable(shot, placed, layer, frame) { is_as_good(clip.value.footage, placed.footage) }
+      }
+    }
+  }
+
+  (costs, footage) = (cost_of_each_frame(shot, layer), footage_of_each_frame(shot, layer))
+  tracks.of_frames(List.filled_by(shot.frame_count, at => {
+    costs[at].map(seconds_per_frame => Work { seconds_per_frame, footage: footage[at] })
+  }))
+}
+
+// A frame that the layer isn't needed for has no cost.
+fn cost_of_each_frame(shot: Shot, layer: Name) -> List<Seconds?> {
+  claim result.size == shot.frame_count
+  claim every at, cost in result { (cost is not none) == is_needed(shot, layer, at + 1) }
+
+  needed = shot.layers.filter(clip => clip.value.name == layer)
+  List.filled_by(shot.frame_count, at => {
+    needed.first_where(clip => clip.frames.has(at + 1))?.value.seconds_per_frame
+  })
+}
+
+fn footage_of_each_frame(shot: Shot, layer: Name) -> List<Footage?> {
+  claim result.size == shot.frame_count
+  claim every at, chosen in result { is_sound(shot, layer, at + 1, chosen) }
+  claim every at, chosen in result {
+    every placed in shot.placements {
+      if is_usable(shot, placed, layer, at + 1) { is_as_good(chosen, placed.footage) }
+    }
+  }
+
+  var best: List<Footage?> = List.filled(shot.frame_count, none)
+  for done, placed in shot.placements {
+    invariant best.size == shot.frame_count
+    invariant every at, chosen in best { is_sound(shot, layer, at + 1, chosen) }
+    invariant every at, chosen in best {
+      every seen in shot.placements[..done] {
+        if is_usable(shot, seen, layer, at + 1) { is_as_good(chosen, seen.footage) }
+      }
+    }
+
+    if placed.layer == layer {
+      offer(edit best, placed.footage, matching_frames(shot, placed))
+    }
+  }
+
+  best
+}
+
+// Finished footage replaces unfinished. Otherwise the first to be offered stays.
+fn offer(edit best: [Footage?], footage: Footage, usable: [Frame]) {
+  require best.size <= frames.max_frames
+  claim every at, before in old best {
+    best[at]
+      == if usable.has(at + 1) and not is_as_good(before, footage) { some(footage) } else { before }
+  }
+
+  for done, frame in usable {
+    invariant every at, before in old best {
+      best[at]
+        == if usable[..done].has(at + 1) and not is_as_good(before, footage) {
+          some(footage)
+        } else {
+          before
+        }
+    }
+
+    if best[frame - 1] is some(held) and (held.is_finished or not footage.is_finished) { continue }
+    best[frame - 1] = footage
+  }
+}
+
+// Compares the ingredients once for each steady part, since they can't change within one.
+fn matching_frames(shot: Shot, placed: Placement) -> List<Frame> {
+  claim every frame: Frame {
+    result.has(frame)
+      == (frame <= shot.frame_count
+        and placed.frames.has(frame)
+        and matches(shot, placed.ingredients, frame))
+  }
+
+  var matching = List<Frame>(), next = Int(placed.frames.first)
+  last = min(placed.frames.last, shot.frame_count)
+  while next <= last {
+    invariant placed.frames.first <= next
+    invariant every frame: Frame {
+      matching.has(frame)
+        == (placed.frames.first <= frame < next
+          and frame <= last
+          and matches(shot, placed.ingredients, frame))
+    }
+
+    part = shot.steady_part(frames.Span { first: next, last })
+    prove every frame in part.first..=part.last {
+      matches(shot, placed.ingredients, frame) == matches(shot, placed.ingredients, part.first)
+    }
+
+    if shot.is_made_from(placed.ingredients, part.first) { matching.append(part.list()) }
+
+    next = part.last + 1
+  }
+
+  matching
+}

@@ -1,0 +1,39 @@
+import ./samples { asset, chase, render, scheduled, span }
+
+test "a new shot has a job for the needed frames of each layer" {
+  expect scheduled(chase()) == "1-100 queued"
+  expect scheduled(chase(), "dust") == "41-60 queued"
+  expect scheduled(chase(), "rain") == ""
+}
+
+test "a character's new version spoils only the frames that they're in" {
+  var shot = chase()
+  render(edit shot, 1, span(1, 40))
+  render(edit shot, 2, span(41, 60))
+  render(edit shot, 3, span(61, 90), is_finished: false)
+  expect scheduled(shot) == "1-40 #1@1, 41-60 #2@41, 61-90 #3@61?, 91-100 queued"
+
+  shot.cast[0].value.version = 4
+  expect scheduled(shot) == "1-60 queued, 61-90 #3@61?, 91-100 queued"
+}
+
+test "another camera, or another version of it, spoils every frame" {
+  var shot = chase()
+  render(edit shot, 1, span(1, 40))
+  shot.camera = each(asset("wide", 2), asset("close", 1))
+  expect scheduled(shot) == "1-100 queued"
+}
+
+test "a frame that lacks a character isn't reused" {
+  var shot = chase()
+  render(edit shot, 1, span(31, 50))
+  expect scheduled(shot) == "1-30 queued, 31-40 #1@31, 41-100 queued"
+}
+
+test "of two usable renders, the finished one wins, and then the earlier" {
+  var shot = chase()
+  render(edit shot, 1, span(1, 20), is_finished: false)
+  render(edit shot, 2, span(11, 30))
+  render(edit shot, 3, span(21, 40))
+  expect scheduled(shot) == "1-10 #1@1?, 11-30 #2@11, 31-40 #3@31, 41-100 queued"
+}
