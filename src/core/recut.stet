@@ -1,12 +1,19 @@
 // The edits that make new shots from old ones. They only move things along with their pictures.
 // What can be reused afterward is for schedule.stet to decide.
+import json { Json }
+import /src/names { Name }
 import ./frames { Frame, Renumbering, Span }
-import ./shots { Asset, Layer, Placement, Shot }
-import ./tracks { is_on }
+import ./schedule
+import ./shots { Asset, Footage, Layer, Placement, Shot, Version }
+import ./tracks { Clip, is_on }
 
-pub table Refusal | message: Literal {
-  outside_shot    | "Those frames aren't all in the shot."
-  empty_half      | "A split has to leave a frame on each side."
+pub table Refusal  | message: Literal {
+  outside_shot     | "Those frames aren't all in the shot."
+  empty_half       | "A split has to leave a frame on each side."
+  too_long         | "The joined shot would have too many frames."
+  not_in_cast      | "A character that was given a version isn't in the shot."
+  camera_conflict  | "The shots have different cameras, so choose one."
+  version_conflict | "A character would be in the shot in two versions, so choose one."
 }
 
 // Frame `frame` of `after` has just the notes, layers, characters and footage that frame `source`
@@ -83,6 +90,83 @@ pub fn split(shot: Shot, at: Frame) -> (Shot, Shot) {
   (head, tail)
 }
 
+// The versions that an editor chooses for a shot. Whatever isn't named stays as it is.
+pub data Choices { camera: Asset? = none, characters: Map<Name, Version> = Map() }
+pub Choices is Json
+
+pub fn revise(shot: Shot, choices: Choices) -> Shot {
+  claim succeeds
+    == every name, _ in choices.characters { shot.cast.any(clip => clip.value.name == name) }
+  claim if succeeds {
+    identical(result, Shot { ..shot, camera: choices.camera else shot.camera, cast: result.cast })
+  }
+
+  claim if succeeds {
+    result.cast.size == shot.cast.size and every at, clip in shot.cast {
+      result.cast[at].frames == clip.frames
+        and result.cast[at].value.name == clip.value.name
+        and result.cast[at].value.version
+          == (choices.characters.get(clip.value.name) else clip.value.version)
+    }
+  }
+
+  for name, _ in choices.characters {
+    if not shot.cast.any(clip => clip.value.name == name) { fail Refusal.not_in_cast }
+  }
+
+  cast = shot.cast.map(clip => {
+    version = choices.characters.get(clip.value.name) else clip.value.version
+    Clip { frames: clip.frames, value: Asset { name: clip.value.name, version } }
+  })
+
+  Shot { ..shot, camera: choices.camera else shot.camera, cast }
+}
+
+// Where the two disagree about a version, `choices` has to settle it. A guess would throw away
+// machine hours, and keeping both would change a character's looks in the middle of a shot.
+pub fn join(head: Shot, tail: Shot, choices: Choices) -> Shot {
+  claim if succeeds { identical(result, revise(end_to_end(head, tail), choices)) }
+  claim if end_to_end(head, tail) returns both and revise(both, choices) returns revised {
+    succeeds
+      == ((choices.camera is not none or head.camera == tail.camera)
+        and not revised.mixes_versions())
+  }
+
+  if choices.camera is none and head.camera != tail.camera { fail Refusal.camera_conflict }
+  joined = revise(end_to_end(head, tail), choices)
+  if joined.mixes_versions() { fail Refusal.version_conflict }
+  joined
+}
+
+fn end_to_end(head: Shot, tail: Shot) -> Shot {
+  claim succeeds == (head.frame_count + tail.frame_count <= frames.max_frames)
+  claim if succeeds {
+    result.frame_count == head.frame_count + tail.frame_count and result.camera == head.camera
+  }
+
+  claim if succeeds {
+    every frame in 1..=head.frame_count { is_same_picture(result, frame, head, frame) }
+  }
+
+  claim if succeeds {
+    every frame in 1..=tail.frame_count {
+      is_same_picture(result, head.frame_count + frame, tail, frame)
+    }
+  }
+
+  frame_count = Frame.of(head.frame_count + tail.frame_count) else fail Refusal.too_long
+  first = renumbered(head, Renumbering { kept: head.whole(), shift: 0 })
+  second = renumbered(tail, Renumbering { kept: tail.whole(), shift: head.frame_count })
+  Shot {
+    frame_count,
+    camera: head.camera,
+    cast: tracks.joined(first.cast, second.cast),
+    layers: tracks.joined(first.layers, second.layers),
+    notes: tracks.joined(first.notes, second.notes),
+    placements: first.placements + second.placements,
+  }
+}
+
 fn renumbered(shot: Shot, by: Renumbering) -> Shot {
   Shot {
     frame_count: by.kept.last + by.shift,
@@ -93,7 +177,40 @@ fn renumbered(shot: Shot, by: Renumbering) -> Shot {
     placements: shot.placements.filter_map(placed => Placement {
       ..placed,
       frames: try by.apply(placed.frames),
-      footage: shots.Footage { ..placed.footage, offset: placed.footage.offset - by.shift },
+      footage: Footage { ..placed.footage, offset: placed.footage.offset - by.shift },
     }),
+  }
+}
+
+// Moving a picture never costs a finished frame, or passes off a missing one as finished.
+pub proof fn moving_keeps_finished_frames(
+  after: Shot,
+  frame: Frame,
+  before: Shot,
+  source: Frame,
+  layer: Name,
+) {
+  require frame <= after.frame_count, source <= before.frame_count
+  require is_same_picture(after, frame, before, source), after.camera == before.camera
+
+  claim schedule.is_finished(schedule.of_layer(after, layer), frame)
+    == schedule.is_finished(schedule.of_layer(before, layer), source)
+
+  schedule.finished_if_rendered(after, layer, frame)
+  schedule.finished_if_rendered(before, layer, source)
+  stays_rendered(after, frame, before, source, layer)
+  stays_rendered(before, source, after, frame, layer)
+}
+
+proof fn stays_rendered(after: Shot, frame: Frame, before: Shot, source: Frame, layer: Name) {
+  require frame <= after.frame_count
+  require is_same_picture(after, frame, before, source), after.camera == before.camera
+
+  claim if schedule.is_rendered(before, layer, source) { schedule.is_rendered(after, layer, frame) }
+
+  prove every clip in before.layers {
+    if clip.frames.has(source) {
+      is_on(before.layers, clip.value, source) and is_on(after.layers, clip.value, frame)
+    }
   }
 }

@@ -31,3 +31,42 @@ test "a cut has to fall inside the shot" {
   expect split(chase(), each(1, 101)) fails :empty_half
   expect trim(chase(), span(90, 101)) fails :outside_shot
 }
+
+test "joining the halves of a split gives the same work, notes and ranges back" {
+  shot = half_rendered()
+  (head, tail) = split(shot, each(2..101))
+  joined = join(head, tail, Choices {})
+  expect scheduled(joined) == "1-40 #1@1, 41-60 #2@41, 61-70 #3@61?, 71-100 queued"
+  expect (joined.notes, joined.cast, joined.layers) == (shot.notes, shot.cast, shot.layers)
+}
+
+test "a join across two cameras keeps the footage of the one that's chosen" {
+  var close = Shot { ..chase(), camera: asset("close", 1) }
+  render(edit close, 4, span(1, 40))
+  expect join(half_rendered(), close, Choices {}) fails :camera_conflict
+
+  joined = join(half_rendered(), close, Choices { camera: close.camera })
+  expect scheduled(joined) == "1-100 queued, 101-140 #4@1, 141-200 queued"
+}
+
+test "a join across two versions of a character keeps the frames that they aren't in" {
+  newer_fox = Choices { characters: Map.of_pairs([("fox", 4)]) }
+  var tail = revise(chase(), newer_fox)
+  render(edit tail, 4, span(1, 40))
+  expect join(half_rendered(), tail, Choices {}) fails :version_conflict
+  expect scheduled(join(half_rendered(), tail, newer_fox))
+    == "1-60 queued, 61-70 #3@61?, 71-100 queued, 101-140 #4@1, 141-200 queued"
+}
+
+test "going back to a camera brings its footage back" {
+  changed = revise(half_rendered(), Choices { camera: asset("wide", 2) })
+  expect scheduled(changed) == "1-100 queued"
+  expect scheduled(revise(changed, Choices { camera: asset("wide", 1) }))
+    == scheduled(half_rendered())
+}
+
+test "a misspelled character and an overlong join are refused" {
+  expect revise(chase(), Choices { characters: Map.of_pairs([("Fox", 4)]) }) fails :not_in_cast
+  expect join(Shot { ..chase(), frame_count: 19_901 }, chase(), Choices {}) fails :too_long
+  expect join(Shot { ..chase(), frame_count: 19_900 }, chase(), Choices {}).frame_count == 20_000
+}

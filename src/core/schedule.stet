@@ -152,3 +152,19 @@ fn matching_frames(shot: Shot, placed: Placement) -> List<Frame> {
 
   matching
 }
+
+pub spec fn is_finished(work: [Clip<Work>], frame: Int) -> Bool {
+  any clip in work {
+    clip.frames.has(frame) and clip.value.footage is some(footage) and footage.is_finished
+  }
+}
+
+pub spec fn is_rendered(shot: Shot, layer: Name, frame: Int) -> Bool {
+  is_needed(shot, layer, frame) and any placed in shot.placements {
+    placed.footage.is_finished and is_usable(shot, placed, layer, frame)
+  }
+}
+
+pub proof fn finished_if_rendered(shot: Shot, layer: Name, frame: Frame) {
+  claim is_finished(of_layer(shot, layer), frame) == is_rendered(shot, layer, frame)
+}

@@ -41,6 +41,12 @@ pub fn Shot.layer_names(self) -> List<Name> {
   Set.of(@layers.map(clip => clip.value.name)).into_list()
 }
 
+pub fn Shot.mixes_versions(self) -> Bool {
+  @cast.any(one => @cast.any(other => {
+    one.value.name == other.value.name and one.value.version != other.value.version
+  }))
+}
+
 // The camera is the shot's, and the characters are just those on screen, each in its version.
 pub spec fn matches(shot: Shot, ingredients: Ingredients, frame: Int) -> Bool {
   ingredients.camera == shot.camera and every character: Asset {
