@@ -25,5 +25,45 @@ pub Migrations is db.Schema {
         insert into account (name, role) values ('admin', 'supervisor')
         """,
     ),
+    db.step(
+      "create_shot",
+      """
+        create table shot (
+          id bigserial primary key,
+          sequence_id bigint not null references sequence,
+          position bigint not null,
+          name text not null,
+          revision bigint not null default 1,
+          frame_count integer not null,
+          camera_name text not null,
+          camera_version bigint not null,
+          unique (sequence_id, name),
+          unique (sequence_id, position) deferrable);
+        create table appearance (
+          shot_id bigint not null references shot,
+          name text not null,
+          first_frame integer not null,
+          last_frame integer not null,
+          version bigint not null,
+          primary key (shot_id, name, first_frame));
+        create table layer (
+          shot_id bigint not null references shot,
+          name text not null,
+          first_frame integer not null,
+          last_frame integer not null,
+          seconds_per_frame bigint not null,
+          primary key (shot_id, name, first_frame));
+        create table work (
+          shot_id bigint not null references shot,
+          layer text not null,
+          first_frame integer not null,
+          last_frame integer not null check (last_frame >= first_frame),
+          seconds_per_frame bigint not null,
+          state text not null,
+          render_id bigint check ((render_id is null) = (state = 'queued')),
+          render_frame integer,
+          primary key (shot_id, layer, first_frame))
+        """,
+    ),
   ]
 }

@@ -9,12 +9,14 @@ import server/db { Db }
 import server/http
 import ./access { Role }
 import ./database
+import ./shot_routes
 import ./accounts
 import ./sequences
 
 fn add_routes(edit router: http.Router<Text>) {
   sequences.add_routes(edit router)
   accounts.add_routes(edit router)
+  shot_routes.add_routes(edit router)
   router.health("/healthz", () => true)
 }
 

@@ -2,7 +2,7 @@
 import json
 import keys { FakeKeys }
 import server/db { Schema }
-import server/scenarios { TestClient, anonymous, as_user }
+import server/scenarios { Reply, TestClient, anonymous, as_user }
 import server/test_db
 
 with scenarios
@@ -44,5 +44,57 @@ test "a sequence needs a token and a name of its own" {
     expect admin().post("/sequences", `{"name":"chase"}`).body == `{"id":1,"name":"chase"}`
     expect admin().post("/sequences", `{"name":"chase"}`).status() == 409
     expect admin().post("/sequences", `{"name":""}`).status() == 400
+  })
+}
+
+// ## Shots
+
+// A fox is chased off by an owl, and there's dust while both are on screen.
+const chase: Str = `
+  {"name":"010","frame_count":100,"camera":{"name":"wide","version":1},
+  "characters":[{"name":"fox","version":3,"frames":{"first":1,"last":60}},
+    {"name":"owl","version":1,"frames":{"first":41,"last":100}}],
+  "layers":[{"name":"beauty","seconds_per_frame":360},
+    {"name":"dust","seconds_per_frame":90,"frames":{"first":41,"last":60}}]}
+  `
+
+// Starts with the chase as shot 1 of sequence 1.
+fn with_chase(scene: fn()) {
+  with_server(() => {
+    expect admin().post("/sequences", `{"name":"forest"}`).status() == 201
+    expect admin().post("/sequences/1/shots", chase).status() == 201
+    scene()
+  })
+}
+
+fn refusal(reply: Reply) -> Text { "{reply.status()} {reply.text_at("code")}" }
+
+test "a new shot reads back, and its ranges default to all of it" {
+  with_chase(() => {
+    shot = admin().get("/shots/1")
+    expect shot.json_at("camera") == `{"name":"wide","version":1}`
+    expect shot.json_at("characters.1")
+      == `{"name":"owl","version":1,"frames":{"first":41,"last":100}}`
+    expect shot.json_at("layers.0.frames") == `{"first":1,"last":100}`
+    expect admin().get("/shots/2").status() == 404
+  })
+}
+
+test "a shot that contradicts itself or reuses a name is refused" {
+  with_chase(() => {
+    for (body, expected) in [
+      (chase.replace(`"last":100`, `"last":101`), "422 outside_shot"),
+      (chase.replace("dust", "beauty"), "422 overlap"),
+      (
+        chase.replace("owl", "fox").replace(`41,"last":100`, `61,"last":100`),
+        "422 version_conflict",
+      ),
+      (chase.replace("wide", "close"), "409 name_taken"),
+    ] {
+      expect refusal(admin().post("/sequences/1/shots", body)) == expected
+    }
+
+    expect admin().post("/sequences/1/shots", chase.replace("41", "61")).status() == 400
+    expect admin().post("/sequences/2/shots", chase).status() == 404
   })
 }

@@ -20,6 +20,15 @@ pub Sequences is row_ids.Table {
   fn column() -> row_ids.Column { Sequences.whole().ids_in("id") }
 }
 
+// Every write to a sequence's shots, notes or renders holds this lock, so they take turns. No shot
+// ever leaves its sequence, so the lock covers a picture wherever a recut moves it.
+pub check LockedSequence { pub id: Int }
+
+pub fn lock(edit tx: Tx, id: Int) -> LockedSequence {
+  _ = error.found(tx.find_for_update<Sequence>(Sequences.rows(), id))
+  LockedSequence { id }
+}
+
 data NewSequence is Json { name: Name }
 data Sequence is Json, Row { id: Id<Sequences>, name: Text }
 

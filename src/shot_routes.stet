@@ -1,0 +1,127 @@
+// The routes that add and show shots.
+import error
+import json { Json }
+import server/db { Tx }
+import server/http { Created, SignedIn }
+import server/row_ids { Id }
+import server/verbs { Verbs }
+import ./access { Editor }
+import ./core/frames { Frame, Span }
+import ./core/recut { Refusal }
+import ./core/shots { Asset, Layer, Seconds, Shot, Version }
+import ./core/tracks { Clip }
+import ./names { Name }
+import ./sequences
+import ./shot_store { ShotRow }
+
+pub fn add_routes(edit router: http.Router<Text>) {
+  router.change("POST /sequences/:id/shots", add_shot)
+  router.query("GET /shots/:id", show_shot)
+}
+
+// In a request, `frames` may be left out to mean the whole shot.
+pub data CharacterRange { name: Name, version: Version, frames: Span? }
+pub data LayerRange { name: Name, seconds_per_frame: Seconds, frames: Span? }
+
+pub data ShotView is Json {
+  id: Id<ShotRow>,
+  sequence_id: Int,
+  name: Name,
+  revision: Int,
+  frame_count: Frame,
+  camera: Asset,
+  characters: List<CharacterRange>,
+  layers: List<LayerRange>,
+}
+
+pub ShotView is row_ids.Searchable {
+  skip camera
+  skip characters
+  skip layers
+}
+
+pub fn view(edit tx: Tx, stored: ShotRow) -> ShotView {
+  shot = shot_store.load_outline(edit tx, stored)
+  ShotView {
+    id: Id(stored.id),
+    sequence_id: stored.sequence_id,
+    name: stored.name,
+    revision: stored.revision,
+    frame_count: shot.frame_count,
+    camera: shot.camera,
+    characters: shot.cast.map(clip => CharacterRange {
+      name: clip.value.name,
+      version: clip.value.version,
+      frames: clip.frames,
+    }),
+    layers: shot.layers.map(clip => LayerRange {
+      name: clip.value.name,
+      seconds_per_frame: clip.value.seconds_per_frame,
+      frames: clip.frames,
+    }),
+  }
+}
+
+fn show_shot(_: SignedIn<Text>, edit tx: Tx, id: Int) -> ShotView {
+  stored = shot_store.find(edit tx, id)
+  view(edit tx, stored)
+}
+
+data NewShot is Json {
+  name: Name,
+  frame_count: Frame,
+  camera: Asset,
+  characters: List<CharacterRange> = [],
+  layers: List<LayerRange>,
+}
+
+fn add_shot(_: Editor, edit tx: Tx, id: Int, new: NewShot) -> Created<ShotView> {
+  shot = new.checked()
+  sequence = sequences.lock(edit tx, id)
+  added = shot_store.append(edit tx, sequence, new.name, shot)
+  Created(view(edit tx, added))
+}
+
+fn NewShot.checked(self) -> Shot {
+  whole = Span { first: 1, last: @frame_count }
+  shot = Shot {
+    frame_count: @frame_count,
+    camera: @camera,
+    cast: @characters.map(range => Clip {
+      frames: range.frames else whole,
+      value: Asset { name: range.name, version: range.version },
+    }),
+    layers: @layers.map(range => Clip {
+      frames: range.frames else whole,
+      value: Layer { name: range.name, seconds_per_frame: range.seconds_per_frame },
+    }),
+  }
+
+  check_quotas(shot)
+  check_ranges(whole, shot.cast.map(clip => (clip.value.name, clip.frames)))
+  check_ranges(whole, shot.layers.map(clip => (clip.value.name, clip.frames)))
+  if shot.mixes_versions() { fail refused(:version_conflict) }
+  shot
+}
+
+fn check_ranges(whole: Span, ranges: [(Name, Span)]) {
+  for at, (name, span) in ranges {
+    if not whole.has(span.last) { fail refused(:outside_shot) }
+    if ranges[..at].any(((other, earlier)) => other == name and earlier.overlap(span) is not none) {
+      fail error.new(422, "A layer or a character is listed twice for a frame.", code: "overlap")
+    }
+  }
+}
+
+// This bounds the work of scheduling a shot.
+const max_ranges = 200
+
+pub fn check_quotas(shot: Shot) {
+  if shot.layers.size > max_ranges or shot.cast.size > max_ranges {
+    fail error.new(422, "The shot would have too many layers or characters.", code: "over_quota")
+  }
+}
+
+pub fn refused(refusal: Refusal) -> error.Error {
+  error.new(422, "{refusal.message}", code: "{refusal}")
+}

@@ -1,0 +1,163 @@
+// Loads and saves shots. Only this module writes their tables, and it saves a shot's schedule along
+// with every change to it.
+import error
+import json { Json }
+import sql { Row }
+import server/db { Tx }
+import server/row
+import server/row_ids
+import server/tables
+import ./core/frames { Frame, Span }
+import ./core/schedule
+import ./core/shots { Asset, Layer, Seconds, Shot, Version }
+import ./core/tracks { Clip }
+import ./names { Name }
+import ./sequences { LockedSequence }
+
+// ## Tables
+
+// `revision` goes up whenever the shot's frame numbers or versions may have changed.
+pub data ShotRow is Row {
+  id: Int,
+  sequence_id: Int,
+  position: Int,
+  name: Name,
+  revision: Int,
+  frame_count: Frame,
+  camera_name: Name,
+  camera_version: Version,
+}
+
+ShotRow is tables.Shared {
+  name = "shot"
+  fixed = ["sequence_id"]
+}
+
+pub ShotRow is row_ids.Table {
+  Key = Int
+  fn column() -> row_ids.Column { ShotRow.whole().ids_in("id") }
+}
+
+// The columns that tie a row to some of a shot's frames.
+pub data Place is Row { shot_id: Int, first_frame: Frame, last_frame: Frame }
+
+fn Place.new(shot_id: Int, span: Span) -> Place {
+  Place { shot_id, first_frame: span.first, last_frame: span.last }
+}
+
+pub fn Place.span(self) -> Span { Span { first: @first_frame, last: @last_frame } }
+
+data CastRow is Row { place: Place, name: Name, version: Version }
+CastRow is tables.Shared { name = "appearance" }
+
+data LayerRow is Row { place: Place, name: Name, seconds_per_frame: Seconds }
+LayerRow is tables.Shared { name = "layer" }
+
+pub type WorkState = queued | rendering | finished
+pub WorkState is Json
+pub WorkState is Row
+
+// `render_frame` is the number that the first frame has in the render.
+pub data WorkRow is Row {
+  place: Place,
+  layer: Name,
+  seconds_per_frame: Seconds,
+  state: WorkState,
+  render_id: Int?,
+  render_frame: Int?,
+}
+
+WorkRow is tables.Shared { name = "work" }
+
+pub fn shot_rows() -> sql.Rows<ShotRow> { ShotRow.rows().read_only() }
+
+pub fn work_rows() -> sql.Rows<WorkRow> { WorkRow.rows().read_only() }
+
+// ## Reading
+
+pub fn find(edit tx: Tx, id: Int) -> ShotRow { error.found(tx.find<ShotRow>(ShotRow.rows(), id)) }
+
+// Loads a shot without its notes and its footage.
+pub fn load_outline(edit tx: Tx, stored: ShotRow) -> Shot {
+  cast = tx.all<CastRow>(
+    "select * from {CastRow.rows()} where shot_id = {stored.id} order by name, first_frame"
+  )
+  layers = tx.all<LayerRow>(
+    "select * from {LayerRow.rows()} where shot_id = {stored.id} order by name, first_frame"
+  )
+
+  Shot {
+    frame_count: stored.frame_count,
+    camera: Asset { name: stored.camera_name, version: stored.camera_version },
+    cast: cast.map(found => Clip {
+      frames: found.place.span(),
+      value: Asset { name: found.name, version: found.version },
+    }),
+    layers: layers.map(found => Clip {
+      frames: found.place.span(),
+      value: Layer { name: found.name, seconds_per_frame: found.seconds_per_frame },
+    }),
+  }
+}
+
+// ## Writing
+
+pub fn append(edit tx: Tx, sequence: LockedSequence, name: Name, shot: Shot) -> ShotRow {
+  count = row.required(
+    tx.one<Int>("select count(*) from {ShotRow.rows()} where sequence_id = {sequence.id}")
+  )
+  insert(edit tx, sequence.id, count + 1, name, shot)
+}
+
+fn insert(edit tx: Tx, sequence_id: Int, position: Int, name: Name, shot: Shot) -> ShotRow {
+  added = tx.execute_one<ShotRow>("""
+    insert into {ShotRow.rows()}
+      (sequence_id, position, name, frame_count, camera_name, camera_version)
+    values ({sequence_id}, {position}, {name}, {shot.frame_count},
+      {shot.camera.name}, {shot.camera.version})
+    on conflict (sequence_id, name) do nothing returning *
+    """)
+    else fail error.conflict("Another shot in the sequence has that name.", code: "name_taken")
+
+  insert_contents(edit tx, added.id, shot)
+  added
+}
+
+fn insert_contents(edit tx: Tx, id: Int, shot: Shot) {
+  _ = tx.insert_all(
+    CastRow.rows(),
+    shot.cast.map(clip => CastRow {
+      place: Place(id, clip.frames),
+      name: clip.value.name,
+      version: clip.value.version,
+    }),
+  )
+  _ = tx.insert_all(
+    LayerRow.rows(),
+    shot.layers.map(clip => LayerRow {
+      place: Place(id, clip.frames),
+      name: clip.value.name,
+      seconds_per_frame: clip.value.seconds_per_frame,
+    }),
+  )
+
+  for layer in shot.layer_names() { _ = tx.insert_all(WorkRow.rows(), work_of(id, shot, layer)) }
+}
+
+fn work_of(id: Int, shot: Shot, layer: Name) -> List<WorkRow> {
+  schedule.of_layer(shot, layer).map(clip => {
+    footage = clip.value.footage
+    WorkRow {
+      place: Place(id, clip.frames),
+      layer,
+      seconds_per_frame: clip.value.seconds_per_frame,
+      state: match footage?.is_finished {
+        none => :queued
+        some(false) => :rendering
+        some(true) => :finished
+      },
+      render_id: footage?.render_id,
+      render_frame: footage.map(used => clip.frames.first + used.offset),
+    }
+  })
+}
