@@ -9,6 +9,7 @@ import server/db { Db }
 import server/http
 import ./access { Role }
 import ./database
+import ./progress
 import ./shot_routes
 import ./accounts
 import ./sequences
@@ -17,6 +18,7 @@ fn add_routes(edit router: http.Router<Text>) {
   sequences.add_routes(edit router)
   accounts.add_routes(edit router)
   shot_routes.add_routes(edit router)
+  progress.add_routes(edit router)
   router.health("/healthz", () => true)
 }
 

@@ -98,3 +98,24 @@ test "a shot that contradicts itself or reuses a name is refused" {
     expect admin().post("/sequences/2/shots", chase).status() == 404
   })
 }
+
+// ## Progress
+
+test "each sequence has its own missing frames and machine hours" {
+  with_chase(() => {
+    _ = admin().post("/sequences/1/shots", chase.replace("010", "020").replace("360", "1"))
+    _ = admin().post("/sequences", `{"name":"feast"}`)
+
+    forest =
+      `{"id":1,"name":"forest","needed_frames":240,"missing_frames":240,"machine_hours":11.03}`
+    feast = `{"id":2,"name":"feast","needed_frames":0,"missing_frames":0,"machine_hours":0.00}`
+    expect admin().get("/sequences/1").body == forest
+    expect admin().get("/sequences").json_at("items") == "[{forest},{feast}]"
+
+    first = admin().get("/sequences/1/shots?limit=1")
+    expect first.json_at("items.0.machine_hours") == "10.50"
+    expect admin().get("/sequences/1/shots?after={first.text_at("next")}").text_at("items.0.name")
+      == "020"
+    expect admin().get("/sequences/3/shots").status() == 404
+  })
+}

@@ -20,6 +20,10 @@ pub Sequences is row_ids.Table {
   fn column() -> row_ids.Column { Sequences.whole().ids_in("id") }
 }
 
+pub fn rows() -> sql.Rows<Sequences> { Sequences.rows().read_only() }
+
+pub fn check_exists(edit tx: Tx, id: Int) { _ = error.found(tx.find<Sequence>(rows(), id)) }
+
 // Every write to a sequence's shots, notes or renders holds this lock, so they take turns. No shot
 // ever leaves its sequence, so the lock covers a picture wherever a recut moves it.
 pub check LockedSequence { pub id: Int }
