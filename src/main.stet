@@ -9,6 +9,7 @@ import server/db { Db }
 import server/http
 import ./access { Role }
 import ./database
+import ./work_routes
 import ./progress
 import ./shot_routes
 import ./accounts
@@ -19,6 +20,7 @@ fn add_routes(edit router: http.Router<Text>) {
   accounts.add_routes(edit router)
   shot_routes.add_routes(edit router)
   progress.add_routes(edit router)
+  work_routes.add_routes(edit router)
   router.health("/healthz", () => true)
 }
 

@@ -119,3 +119,32 @@ test "each sequence has its own missing frames and machine hours" {
     expect admin().get("/sequences/3/shots").status() == 404
   })
 }
+
+// ## The queue
+
+// Returns a line for each range in a list of work.
+fn listed(path: Str) -> List<Text> {
+  reply = admin().get(path)
+  List.filled_by(reply.int_at("items.size"), at => {
+    (shot, layer) = (reply.text_at("items.{at}.shot"), reply.text_at("items.{at}.layer"))
+    "{shot} {layer} {range_at(reply, "items.{at}.frames")} {reply.text_at("items.{at}.state")}"
+  })
+}
+
+fn range_at(reply: Reply, path: Str) -> Text {
+  "{reply.int_at("{path}.first")}-{reply.int_at("{path}.last")}"
+}
+
+test "all of a new shot's needed frames are queued" {
+  with_chase(() => {
+    for path in ["/jobs", "/sequences/1/missing", "/shots/1/frames"] {
+      expect listed(path) == ["010 beauty 1-100 queued", "010 dust 41-60 queued"]
+    }
+
+    next = admin().get("/jobs?limit=1").text_at("next")
+    expect admin().get("/jobs?after={next}").json_at("items.0.machine_hours") == "0.50"
+
+    _ = admin().post("/sequences", `{"name":"feast"}`)
+    expect listed("/sequences/2/missing").is_empty()
+  })
+}
