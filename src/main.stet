@@ -9,6 +9,7 @@ import server/db { Db }
 import server/http
 import ./access { Role }
 import ./database
+import ./recut_routes
 import ./work_routes
 import ./progress
 import ./shot_routes
@@ -21,6 +22,7 @@ fn add_routes(edit router: http.Router<Text>) {
   shot_routes.add_routes(edit router)
   progress.add_routes(edit router)
   work_routes.add_routes(edit router)
+  recut_routes.add_routes(edit router)
   router.health("/healthz", () => true)
 }
 

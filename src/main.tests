@@ -1,6 +1,7 @@
 // These tests run the real server beside an empty database, on a simulated network and clock.
 import json
 import keys { FakeKeys }
+import tasks
 import server/db { Schema }
 import server/scenarios { Reply, TestClient, anonymous, as_user }
 import server/test_db
@@ -146,5 +147,82 @@ test "all of a new shot's needed frames are queued" {
 
     _ = admin().post("/sequences", `{"name":"feast"}`)
     expect listed("/sequences/2/missing").is_empty()
+  })
+}
+
+// ## Recuts
+
+const split_in_half: Str = `{"revision":1,"at":51,"name":"015"}`
+const join_halves: Str = `{"revision":2,"next":{"id":2,"revision":1}}`
+
+test "a split divides the jobs, and a join merges them again" {
+  with_chase(() => {
+    halves = admin().post("/shots/1/split", split_in_half)
+    expect range_at(halves, "tail.characters.0.frames") == "1-10"
+    expect listed("/jobs") == [
+      "010 beauty 1-50 queued",
+      "010 dust 41-50 queued",
+      "015 beauty 1-50 queued",
+      "015 dust 1-10 queued",
+    ]
+
+    expect admin().post("/shots/1/join", join_halves).int_at("revision") == 3
+    expect listed("/jobs") == ["010 beauty 1-100 queued", "010 dust 41-60 queued"]
+    expect admin().get("/shots/2").status() == 404
+  })
+}
+
+test "a trim shortens the jobs, and isn't made twice" {
+  with_chase(() => {
+    trim = `{"revision":1,"keep":{"first":11,"last":40}}`
+    expect admin().post("/shots/1/trim", trim).int_at("frame_count") == 30
+    expect refusal(admin().post("/shots/1/trim", trim)) == "409 stale_revision"
+    expect listed("/jobs") == ["010 beauty 1-30 queued"]
+  })
+}
+
+test "a split's second shot comes right after its first, and a refused recut changes nothing" {
+  with_chase(() => {
+    _ = admin().post("/sequences/1/shots", chase.replace("010", "020").replace("wide", "close"))
+    _ = admin().post("/shots/1/split", split_in_half)
+    before = listed("/jobs")
+    expect before.map(line => line.first_bytes(3)).join(" ") == "010 010 015 015 020 020"
+
+    for (path, body, expected) in [
+      ("1/split", `{"revision":2,"at":51,"name":"012"}`, "422 empty_half"),
+      ("1/split", `{"revision":2,"at":11,"name":"020"}`, "409 name_taken"),
+      ("1/trim", `{"revision":2,"keep":{"first":1,"last":51}}`, "422 outside_shot"),
+      ("1/join", `{"revision":2,"next":{"id":1,"revision":2}}`, "409 not_next"),
+      ("1/join", `{"revision":2,"next":{"id":2,"revision":1}}`, "409 not_next"),
+      ("1/join", `{"revision":2,"next":{"id":3,"revision":2}}`, "409 stale_revision"),
+      ("3/join", `{"revision":1,"next":{"id":2,"revision":1}}`, "422 camera_conflict"),
+      ("1/versions", `{"revision":2,"versions":{"characters":{"cat":1}}}`, "422 not_in_cast"),
+    ] {
+      expect refusal(admin().post("/shots/{path}", body)) == expected
+      expect listed("/jobs") == before
+    }
+  })
+}
+
+test "shots of different sequences can't be joined" {
+  with_chase(() => {
+    _ = admin().post("/sequences", `{"name":"feast"}`)
+    for name in ["010", "020"] {
+      _ = admin().post("/sequences/2/shots", chase.replace("010", name))
+    }
+
+    join = `{"revision":1,"next":{"id":3,"revision":1}}`
+    expect refusal(admin().post("/shots/1/join", join)) == "409 not_next"
+  })
+}
+
+test "when two editors cut one shot at once, only one does" {
+  with_chase(() => {
+    statuses = tasks.map_index(2, at => {
+      admin().post("/shots/1/split", split_in_half.replace("015", "01{at + 1}")).status()
+    })
+
+    expect statuses.sorted() == [200, 409]
+    expect admin().get("/sequences/1").int_at("missing_frames") == 120
   })
 }

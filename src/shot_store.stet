@@ -100,6 +100,42 @@ pub fn load_outline(edit tx: Tx, stored: ShotRow) -> Shot {
   }
 }
 
+pub fn load(edit tx: Tx, stored: ShotRow) -> Shot { load_outline(edit tx, stored) }
+
+// ## Locking
+
+// A shot as it was read after its sequence was locked.
+pub check LockedShot { pub row: ShotRow }
+
+pub fn lock(edit tx: Tx, id: Int) -> LockedShot {
+  sequence_id = find(edit tx, id).sequence_id
+  _ = sequences.lock(edit tx, sequence_id)
+
+  // It may have been recut while we waited.
+  LockedShot { row: find(edit tx, id) }
+}
+
+pub fn lock_revision(edit tx: Tx, id: Int, revision: Int) -> LockedShot {
+  locked = lock(edit tx, id)
+  locked.check_revision(revision)
+  locked
+}
+
+pub fn lock_next(edit tx: Tx, locked: LockedShot, id: Int) -> LockedShot {
+  next = find(edit tx, id)
+  if next.sequence_id != locked.row.sequence_id or next.position != locked.row.position + 1 {
+    fail error.conflict("That isn't the next shot in the sequence.", code: "not_next")
+  }
+
+  LockedShot { row: next }
+}
+
+pub fn LockedShot.check_revision(self, revision: Int) {
+  if @row.revision != revision {
+    fail error.conflict("The shot has changed since that revision.", code: "stale_revision")
+  }
+}
+
 // ## Writing
 
 pub fn append(edit tx: Tx, sequence: LockedSequence, name: Name, shot: Shot) -> ShotRow {
@@ -107,6 +143,46 @@ pub fn append(edit tx: Tx, sequence: LockedSequence, name: Name, shot: Shot) -> 
     tx.one<Int>("select count(*) from {ShotRow.rows()} where sequence_id = {sequence.id}")
   )
   insert(edit tx, sequence.id, count + 1, name, shot)
+}
+
+pub fn insert_after(edit tx: Tx, locked: LockedShot, name: Name, shot: Shot) -> ShotRow {
+  shift_later_shots(edit tx, locked.row, 1)
+  insert(edit tx, locked.row.sequence_id, locked.row.position + 1, name, shot)
+}
+
+pub fn replace(edit tx: Tx, locked: LockedShot, shot: Shot) -> ShotRow {
+  saved = ShotRow {
+    ..locked.row,
+    revision: locked.row.revision + 1,
+    frame_count: shot.frame_count,
+    camera_name: shot.camera.name,
+    camera_version: shot.camera.version,
+  }
+
+  tx.save(ShotRow.rows(), locked.row, saved)
+  delete_contents(edit tx, saved.id)
+  insert_contents(edit tx, saved.id, shot)
+  saved
+}
+
+pub fn remove(edit tx: Tx, locked: LockedShot) {
+  delete_contents(edit tx, locked.row.id)
+  tx.delete(ShotRow.rows(), locked.row)
+  shift_later_shots(edit tx, locked.row, -1)
+}
+
+// A sequence's positions run from 1, with no gaps.
+fn shift_later_shots(edit tx: Tx, after: ShotRow, by: Int) {
+  tx.execute("""
+    update {ShotRow.rows()} set position = position + {by}
+    where sequence_id = {after.sequence_id} and position > {after.position}
+    """)
+}
+
+fn delete_contents(edit tx: Tx, id: Int) {
+  tx.execute("delete from {CastRow.rows()} where shot_id = {id}")
+  tx.execute("delete from {LayerRow.rows()} where shot_id = {id}")
+  tx.execute("delete from {WorkRow.rows()} where shot_id = {id}")
 }
 
 fn insert(edit tx: Tx, sequence_id: Int, position: Int, name: Name, shot: Shot) -> ShotRow {
