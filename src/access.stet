@@ -24,6 +24,20 @@ pub Editor is verbs.Caller<Text> {
   }
 }
 
+// A caller who may start, finish and cancel renders.
+pub check Farm {}
+
+const rendering_roles: List<Role> = [:farm, :supervisor]
+
+pub Farm is verbs.Caller<Text> {
+  checks = refused_roles(rendering_roles)
+
+  fn admit(take by: SignedIn<Text>, _given: (), edit _tx: verbs.NoDatabase) -> Farm {
+    check_role(by, rendering_roles)
+    Farm {}
+  }
+}
+
 fn check_role(caller: SignedIn<Text>, allowed: [Role]) {
   if not allowed.any(role => Int(role) == caller.role) { fail error.forbidden() }
 }

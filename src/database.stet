@@ -65,5 +65,32 @@ pub Migrations is db.Schema {
           primary key (shot_id, layer, first_frame))
         """,
     ),
+    db.step(
+      "create_render",
+      """
+        create table render (
+          id bigserial primary key,
+          sequence_id bigint not null references sequence,
+          shot_name text not null,
+          layer text not null,
+          first_frame integer not null,
+          last_frame integer not null,
+          ingredients jsonb not null,
+          started_at timestamptz not null default now(),
+          state text not null,
+          output text check ((output is not null) = (state = 'finished')));
+        create table placement (
+          shot_id bigint not null references shot,
+          first_frame integer not null,
+          last_frame integer not null,
+          render_id bigint not null references render,
+          render_frame integer not null,
+          primary key (render_id, render_frame));
+        create index on placement (shot_id);
+        alter table work add foreign key (render_id) references render;
+        create index on work (render_id);
+        create index queue on work (shot_id, layer, first_frame) where state = 'queued'
+        """,
+    ),
   ]
 }

@@ -9,6 +9,7 @@ import server/db { Db }
 import server/http
 import ./access { Role }
 import ./database
+import ./renders
 import ./recut_routes
 import ./work_routes
 import ./progress
@@ -23,6 +24,7 @@ fn add_routes(edit router: http.Router<Text>) {
   progress.add_routes(edit router)
   work_routes.add_routes(edit router)
   recut_routes.add_routes(edit router)
+  renders.add_routes(edit router)
   router.health("/healthz", () => true)
 }
 

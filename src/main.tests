@@ -226,3 +226,67 @@ test "when two editors cut one shot at once, only one does" {
     expect admin().get("/sequences/1").int_at("missing_frames") == 120
   })
 }
+
+// ## Renders
+
+fn start_render(wanted: Str = `{}`) -> Reply { admin().post("/renders", wanted) }
+
+fn finish_render(id: Int) -> Reply {
+  admin().post("/renders/{id}/finish", json.object().put("output", "r{id}.####.exr").finish())
+}
+
+test "a render stops where the cast changes, and is missing until it's finished" {
+  with_chase(() => {
+    render = start_render()
+    expect range_at(render, "frames") == "1-40"
+    expect render.json_at("ingredients.characters") == `[{"name":"fox","version":3}]`
+    expect range_at(start_render(`{"layer":"dust","max_frames":5}`), "frames") == "41-45"
+    expect refusal(start_render(`{"shot_id":2}`)) == "404 no_job"
+    expect admin().get("/sequences/1").int_at("missing_frames") == 120
+
+    _ = finish_render(1)
+    expect admin().get("/sequences/1").json_at("machine_hours") == "6.50"
+    expect listed("/sequences/1/missing")
+      == ["010 beauty 41-100 queued", "010 dust 41-45 rendering", "010 dust 46-60 queued"]
+    expect listed("/jobs") == ["010 beauty 41-100 queued", "010 dust 46-60 queued"]
+  })
+}
+
+test "a render that ends after a split and a trim lands on the pictures that it drew" {
+  with_chase(() => {
+    _ = start_render()
+    _ = admin().post("/shots/1/split", `{"revision":1,"at":21,"name":"015"}`)
+    _ = admin().post("/shots/2/trim", `{"revision":1,"keep":{"first":6,"last":80}}`)
+    expect finish_render(1).json_at("used_in.1") == `{"shot_id":2,"frames":{"first":1,"last":15}}`
+
+    expect listed("/shots/1/frames") == ["010 beauty 1-20 finished"]
+    expect listed("/shots/2/frames")[0] == "015 beauty 1-15 finished"
+    tail = admin().get("/shots/2/frames")
+    expect range_at(tail, "items.0.render_frames") == "26-40"
+    expect tail.text_at("items.0.output") == "r1.####.exr"
+  })
+}
+
+test "a render of an old version counts only if the shot goes back to it" {
+  with_chase(() => {
+    _ = start_render()
+    _ = admin().post("/shots/1/versions", `{"revision":1,"versions":{"characters":{"fox":4}}}`)
+    expect finish_render(1).json_at("used_in") == "[]"
+    expect listed("/shots/1/frames")[0] == "010 beauty 1-100 queued"
+
+    _ = admin().post("/shots/1/versions", `{"revision":2,"versions":{"characters":{"fox":3}}}`)
+    expect listed("/shots/1/frames")[0] == "010 beauty 1-40 finished"
+  })
+}
+
+test "a canceled render's frames rejoin their job, and a render ends once" {
+  with_chase(() => {
+    _ = start_render()
+    expect admin().post("/renders/1/cancel", "").text_at("state") == "canceled"
+    expect refusal(finish_render(1)) == "409 already_canceled"
+    expect listed("/jobs")[0] == "010 beauty 1-100 queued"
+
+    _ = finish_render(start_render().int_at("id"))
+    expect refusal(admin().post("/renders/2/cancel", "")) == "409 already_finished"
+  })
+}

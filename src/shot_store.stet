@@ -9,9 +9,11 @@ import server/row_ids
 import server/tables
 import ./core/frames { Frame, Span }
 import ./core/schedule
-import ./core/shots { Asset, Layer, Seconds, Shot, Version }
+import ./core/shots { Asset, Footage, Ingredients, Layer, Placement, Seconds, Shot, Version }
 import ./core/tracks { Clip }
 import ./names { Name }
+import ./places { Place }
+import ./renders { RenderRow }
 import ./sequences { LockedSequence }
 
 // ## Tables
@@ -38,26 +40,21 @@ pub ShotRow is row_ids.Table {
   fn column() -> row_ids.Column { ShotRow.whole().ids_in("id") }
 }
 
-// The columns that tie a row to some of a shot's frames.
-pub data Place is Row { shot_id: Int, first_frame: Frame, last_frame: Frame }
-
-fn Place.new(shot_id: Int, span: Span) -> Place {
-  Place { shot_id, first_frame: span.first, last_frame: span.last }
-}
-
-pub fn Place.span(self) -> Span { Span { first: @first_frame, last: @last_frame } }
-
 data CastRow is Row { place: Place, name: Name, version: Version }
 CastRow is tables.Shared { name = "appearance" }
 
 data LayerRow is Row { place: Place, name: Name, seconds_per_frame: Seconds }
 LayerRow is tables.Shared { name = "layer" }
 
+// `render_frame` is the number that the first frame has in the render.
+data PlacementRow is Row { place: Place, render_id: Int, render_frame: Int }
+PlacementRow is tables.Shared { name = "placement" }
+
 pub type WorkState = queued | rendering | finished
 pub WorkState is Json
 pub WorkState is Row
 
-// `render_frame` is the number that the first frame has in the render.
+// The schedule. Its queued rows are the jobs.
 pub data WorkRow is Row {
   place: Place,
   layer: Name,
@@ -100,7 +97,37 @@ pub fn load_outline(edit tx: Tx, stored: ShotRow) -> Shot {
   }
 }
 
-pub fn load(edit tx: Tx, stored: ShotRow) -> Shot { load_outline(edit tx, stored) }
+pub fn load(edit tx: Tx, stored: ShotRow) -> Shot {
+  var shot = load_outline(edit tx, stored)
+  shot.placements = load_placements(edit tx, stored.id, renders.rows())
+  shot
+}
+
+data PlacedRender is Row {
+  placed: PlacementRow,
+  layer: Name,
+  ingredients: json.AsText<Ingredients>,
+  is_finished: Bool,
+}
+
+fn load_placements(edit tx: Tx, id: Int, among: sql.Rows<RenderRow>) -> List<Placement> {
+  found = tx.all<PlacedRender>("""
+    select placement.*, render.layer, render.ingredients, render.state = 'finished' as is_finished
+    from {PlacementRow.rows()} join {among} on render.id = placement.render_id
+    where placement.shot_id = {id} order by render.id, placement.first_frame
+    """)
+
+  found.map(render => Placement {
+    frames: render.placed.place.span(),
+    layer: render.layer,
+    ingredients: render.ingredients.value,
+    footage: Footage {
+      render_id: render.placed.render_id,
+      offset: render.placed.render_frame - render.placed.place.first_frame,
+      is_finished: render.is_finished,
+    },
+  })
+}
 
 // ## Locking
 
@@ -171,6 +198,44 @@ pub fn remove(edit tx: Tx, locked: LockedShot) {
   shift_later_shots(edit tx, locked.row, -1)
 }
 
+pub fn place_render(edit tx: Tx, locked: LockedShot, render: RenderRow) {
+  tx.insert(PlacementRow.rows(), PlacementRow {
+    place: Place(locked.row.id, Span { first: render.first_frame, last: render.last_frame }),
+    render_id: render.id,
+    render_frame: render.first_frame,
+  })
+
+  reschedule(edit tx, locked.row, render.layer)
+}
+
+// Reschedules each shot that has some of the pictures of a render that has just ended.
+pub fn settle_render(edit tx: Tx, sequence: LockedSequence, render: RenderRow) {
+  holders = tx.all<ShotRow>("""
+    select * from {ShotRow.rows()} where sequence_id = {sequence.id} and id in (
+      select placement.shot_id from {PlacementRow.rows()} where placement.render_id = {render.id})
+    """)
+
+  if render.state is :canceled {
+    tx.execute("delete from {PlacementRow.rows()} where render_id = {render.id}")
+  }
+
+  for stored in holders { reschedule(edit tx, stored, render.layer) }
+}
+
+// This runs twice for every render, so it reads one layer, and writes only the rows that differ.
+fn reschedule(edit tx: Tx, stored: ShotRow, layer: Name) {
+  var shot = load_outline(edit tx, stored)
+  shot.placements = load_placements(edit tx, stored.id, renders.rows().where("layer = {layer}"))
+
+  of_layer = WorkRow.rows().where("shot_id = {stored.id} and layer = {layer}")
+  before = Set.of(tx.all<WorkRow>("select * from {of_layer}"))
+  after = Set.of(work_of(stored.id, shot, layer))
+
+  outdated = before.difference(after).map(work => Int(work.place.first_frame))
+  tx.execute("delete from {of_layer} where first_frame = any({outdated})")
+  _ = tx.insert_all(WorkRow.rows(), after.difference(before).into_list())
+}
+
 // A sequence's positions run from 1, with no gaps.
 fn shift_later_shots(edit tx: Tx, after: ShotRow, by: Int) {
   tx.execute("""
@@ -182,6 +247,7 @@ fn shift_later_shots(edit tx: Tx, after: ShotRow, by: Int) {
 fn delete_contents(edit tx: Tx, id: Int) {
   tx.execute("delete from {CastRow.rows()} where shot_id = {id}")
   tx.execute("delete from {LayerRow.rows()} where shot_id = {id}")
+  tx.execute("delete from {PlacementRow.rows()} where shot_id = {id}")
   tx.execute("delete from {WorkRow.rows()} where shot_id = {id}")
 }
 
@@ -214,6 +280,14 @@ fn insert_contents(edit tx: Tx, id: Int, shot: Shot) {
       place: Place(id, clip.frames),
       name: clip.value.name,
       seconds_per_frame: clip.value.seconds_per_frame,
+    }),
+  )
+  _ = tx.insert_all(
+    PlacementRow.rows(),
+    shot.placements.map(placed => PlacementRow {
+      place: Place(id, placed.frames),
+      render_id: placed.footage.render_id,
+      render_frame: placed.frames.first + placed.footage.offset,
     }),
   )
 

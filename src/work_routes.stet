@@ -7,6 +7,7 @@ import server/verbs { Verbs }
 import ./core/frames { Span }
 import ./paging { Paging }
 import ./progress { Hours }
+import ./renders
 import ./sequences
 import ./shot_store { WorkRow, WorkState }
 
@@ -30,15 +31,23 @@ fn list_frames(_: SignedIn<Text>, edit tx: Tx, id: Int, wanted: Paging) -> Page<
   page_of(edit tx, all_work().where("shot_id = {stored.id}"), wanted)
 }
 
-data ShotWork is Row { sequence_id: Int, position: Int, shot_name: Text, work: WorkRow }
+data ShotWork is Row {
+  sequence_id: Int,
+  position: Int,
+  shot_name: Text,
+  work: WorkRow,
+  output: Text?,
+}
 
 fn all_work() -> sql.Rows<ShotWork> {
   """
-    select shot.sequence_id, shot.position, shot.name as shot_name, work.*
+    select shot.sequence_id, shot.position, shot.name as shot_name, work.*,
+      (select render.output from {renders.rows()} where render.id = work.render_id) as output
     from {shot_store.shot_rows()} join {shot_store.work_rows()} on work.shot_id = shot.id
     """
 }
 
+// `render_frames` are the numbers that these frames have in the render, and so in its files.
 data WorkView is Json {
   shot_id: Int,
   shot: Text,
@@ -46,6 +55,9 @@ data WorkView is Json {
   frames: Span,
   state: WorkState,
   machine_hours: Hours?,
+  render_id: Int?,
+  render_frames: Span?,
+  output: Text?,
 }
 
 fn page_of(edit tx: Tx, rows: sql.Rows<ShotWork>, wanted: Paging) -> Page<WorkView> {
@@ -63,5 +75,8 @@ fn ShotWork.view(self) -> WorkView {
     frames: span,
     state: @work.state,
     machine_hours: if @work.state is :finished { none } else { progress.hours(seconds) },
+    render_id: @work.render_id,
+    render_frames: @work.render_frame.map(first => Span { first, last: first + span.count() - 1 }),
+    output: @output,
   }
 }

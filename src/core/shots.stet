@@ -12,6 +12,7 @@ pub Asset is Json
 pub Asset is Ordered
 
 pub data Ingredients { camera: Asset, characters: Set<Asset> }
+pub Ingredients is Json
 
 // The estimated machine time for one frame, which is at most 30 days.
 pub type Seconds = Int where 1 <= it <= 30 * 24 * 3600
@@ -86,4 +87,16 @@ pub fn Shot.steady_part(self, span: Span) -> Span {
   }
 
   Span { first: span.first, last }
+}
+
+// Returns the frames at the start of a job that one render can make, and what it makes them from.
+pub fn Shot.next_render(self, job: Span, max_frames: Frame) -> (Span, Ingredients) {
+  claim result.0.first == job.first and result.0.last <= job.last
+  claim result.0.last - result.0.first < max_frames
+
+  // No machine is sent to draw a frame that the shot couldn't use.
+  claim every frame in result.0.first..=result.0.last { matches(self, result.1, frame) }
+
+  wanted = Span { first: job.first, last: min(job.last, job.first + max_frames - 1) }
+  (@steady_part(wanted), @ingredients_at(job.first))
 }

@@ -1,0 +1,166 @@
+// The farm's routes. A render is a machine's run over the start of a job. Its layer, frame numbers
+// and ingredients never change, so the machine needn't know of any recut that happens meanwhile.
+import error
+import json { Json }
+import sql { Row }
+import server/db { Tx }
+import server/http { Created, SignedIn }
+import server/row
+import server/row_ids { Id }
+import server/tables
+import server/verbs { Verbs }
+import ./access { Farm }
+import ./core/frames { Frame, Span }
+import ./core/shots { Ingredients }
+import ./names { Name }
+import ./sequences
+import ./places { Place, PlaceView }
+import ./shot_store
+
+pub fn add_routes(edit router: http.Router<Text>) {
+  router.change("POST /renders", start)
+  router.query("GET /renders/:id", show)
+  router.change("POST /renders/:id/finish", finish)
+  router.change("POST /renders/:id/cancel", cancel)
+}
+
+pub type RenderState = rendering | finished | canceled
+pub RenderState is Json
+pub RenderState is Row
+
+pub data RenderRow is Row {
+  id: Int,
+  sequence_id: Int,
+  shot_name: Name,
+  layer: Name,
+  first_frame: Frame,
+  last_frame: Frame,
+  ingredients: json.AsText<Ingredients>,
+  started_at: Moment,
+  state: RenderState,
+  output: Text?,
+}
+
+RenderRow is tables.Shared {
+  name = "render"
+  fixed = ["sequence_id", "layer", "first_frame", "last_frame", "ingredients"]
+}
+
+pub RenderRow is row_ids.Table {
+  Key = Int
+  fn column() -> row_ids.Column { RenderRow.whole().ids_in("id") }
+}
+
+pub fn rows() -> sql.Rows<RenderRow> { RenderRow.rows().read_only() }
+
+// ## Starting
+
+data Wanted is Json { shot_id: Int?, layer: Name?, max_frames: Frame = frames.max_frames }
+data Job is Row { sequence_id: Int, place: Place, layer: Name }
+
+fn start(_: Farm, edit tx: Tx, wanted: Wanted) -> Created<RenderView> {
+  job = lock_first_job(edit tx, wanted)
+    else fail error.new(404, "No such job is queued.", code: "no_job")
+  locked = shot_store.lock(edit tx, job.place.shot_id)
+  shot = shot_store.load_outline(edit tx, locked.row)
+  (span, ingredients) = shot.next_render(job.place.span(), wanted.max_frames)
+
+  render = row.required(tx.execute_one<RenderRow>("""
+    insert into {RenderRow.rows()}
+      (sequence_id, shot_name, layer, first_frame, last_frame, ingredients, state)
+    values ({job.sequence_id}, {locked.row.name}, {job.layer}, {span.first}, {span.last},
+      {json.AsText(ingredients)}, {RenderState.rendering})
+    returning *
+    """))
+
+  shot_store.place_render(edit tx, locked, render)
+  Created(render.view(edit tx))
+}
+
+// Returns the first job in the order of the cut, with its sequence locked. If other machines empty
+// a sequence while we wait for it, we go on to a later one, so locks are always taken in order.
+fn lock_first_job(edit tx: Tx, wanted: Wanted) -> Job? {
+  var locked_id = 0
+  loop {
+    job = try first_job_from(edit tx, locked_id, wanted)
+    if job.sequence_id == locked_id { return job }
+    locked_id = sequences.lock(edit tx, job.sequence_id).id
+  }
+}
+
+fn first_job_from(edit tx: Tx, sequence_id: Int, wanted: Wanted) -> Job? {
+  var jobs = shot_store.work_rows().where("state = 'queued'")
+  if wanted.shot_id is some(id) { jobs = jobs.where("shot_id = {id}") }
+  if wanted.layer is some(layer) { jobs = jobs.where("layer = {layer}") }
+  tx.one<Job>("""
+    select shot.sequence_id, work.*
+    from {shot_store.shot_rows()} join {jobs} on work.shot_id = shot.id
+    where shot.sequence_id >= {sequence_id}
+    order by shot.sequence_id, shot.position, work.layer, work.first_frame limit 1
+    """)
+}
+
+// ## Ending
+
+type Output = Text where 1 <= it.size <= 1000
+data Finished is Json { output: Output }
+
+// A render is accepted even if no shot can use it now, since one may go back to its versions.
+fn finish(_: Farm, edit tx: Tx, id: Int, finished: Finished) -> RenderView {
+  end(edit tx, id, :finished, finished.output)
+}
+
+fn cancel(_: Farm, edit tx: Tx, id: Int) -> RenderView { end(edit tx, id, :canceled, none) }
+
+fn end(edit tx: Tx, id: Int, state: RenderState, output: Str?) -> RenderView {
+  sequence_id = find(edit tx, id).sequence_id
+  sequence = sequences.lock(edit tx, sequence_id)
+  render = find(edit tx, id)
+  if render.state != :rendering {
+    fail error.conflict("That render has already ended.", code: "already_{render.state}")
+  }
+
+  ended = RenderRow { ..render, state, output }
+  tx.save(RenderRow.rows(), render, ended)
+  shot_store.settle_render(edit tx, sequence, ended)
+  ended.view(edit tx)
+}
+
+// ## Showing
+
+// `shot` and `frames` are as they were at the start. `used_in` is where its frames count today.
+data RenderView is Json {
+  id: Id<RenderRow>,
+  shot: Name,
+  layer: Name,
+  frames: Span,
+  ingredients: Ingredients,
+  started_at: Moment,
+  state: RenderState,
+  output: Text?,
+  used_in: List<PlaceView>,
+}
+
+RenderView is row_ids.Searchable { skip ingredients }
+
+fn show(_: SignedIn<Text>, edit tx: Tx, id: Int) -> RenderView { find(edit tx, id).view(edit tx) }
+
+fn find(edit tx: Tx, id: Int) -> RenderRow { error.found(tx.find<RenderRow>(rows(), id)) }
+
+fn RenderRow.view(self, edit tx: Tx) -> RenderView {
+  used_in = tx.all<Place>(
+    "select * from {shot_store.work_rows()} where render_id = {@id} order by render_frame"
+  )
+
+  RenderView {
+    id: Id(@id),
+    shot: @shot_name,
+    layer: @layer,
+    frames: Span { first: @first_frame, last: @last_frame },
+    ingredients: @ingredients.value,
+    started_at: @started_at,
+    state: @state,
+    output: @output,
+    used_in: used_in.map(place => place.view()),
+  }
+}
