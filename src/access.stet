@@ -38,6 +38,22 @@ pub Farm is verbs.Caller<Text> {
   }
 }
 
+// A caller who may write notes.
+pub check Reviewer { pub account_id: Int }
+
+const reviewing_roles: List<Role> = [:reviewer, :editor, :supervisor]
+
+pub Reviewer is verbs.Caller<Text> {
+  checks = refused_roles(reviewing_roles)
+
+  fn admit(take by: SignedIn<Text>, _given: (), edit _tx: verbs.NoDatabase) -> Reviewer {
+    check_role(by, reviewing_roles)
+    Reviewer {
+      account_id: by.id.to_int() else panic("sign_in names a caller by their account's id"),
+    }
+  }
+}
+
 fn check_role(caller: SignedIn<Text>, allowed: [Role]) {
   if not allowed.any(role => Int(role) == caller.role) { fail error.forbidden() }
 }

@@ -92,5 +92,26 @@ pub Migrations is db.Schema {
         create index queue on work (shot_id, layer, first_frame) where state = 'queued'
         """,
     ),
+    db.step(
+      "create_note",
+      """
+        create table note (
+          id bigserial primary key,
+          sequence_id bigint not null references sequence,
+          author_id bigint not null references account,
+          text text not null,
+          shot_name text not null,
+          first_frame integer not null,
+          last_frame integer not null);
+        create index on note (sequence_id, id);
+        create table pin (
+          shot_id bigint not null references shot,
+          first_frame integer not null,
+          last_frame integer not null,
+          note_id bigint not null references note,
+          primary key (shot_id, note_id, first_frame));
+        create index on pin (note_id)
+        """,
+    ),
   ]
 }

@@ -9,6 +9,7 @@ import server/db { Db }
 import server/http
 import ./access { Role }
 import ./database
+import ./notes
 import ./renders
 import ./recut_routes
 import ./work_routes
@@ -25,6 +26,7 @@ fn add_routes(edit router: http.Router<Text>) {
   work_routes.add_routes(edit router)
   recut_routes.add_routes(edit router)
   renders.add_routes(edit router)
+  notes.add_routes(edit router)
   router.health("/healthz", () => true)
 }
 

@@ -290,3 +290,43 @@ test "a canceled render's frames rejoin their job, and a render ends once" {
     expect refusal(admin().post("/renders/2/cancel", "")) == "409 already_finished"
   })
 }
+
+// ## Notes
+
+const wing_note: Str = `{"revision":1,"frames":{"first":45,"last":55},"text":"The wing pops."}`
+
+fn places_of_note() -> List<Text> {
+  reply = admin().get("/sequences/1/notes")
+  List.filled_by(reply.int_at("items.0.now_on.size"), at => {
+    place = "items.0.now_on.{at}"
+    "shot {reply.int_at("{place}.shot_id")} {range_at(reply, "{place}.frames")}"
+  })
+}
+
+test "a note follows its pictures through a split, a trim and a join, and outlives them" {
+  with_chase(() => {
+    expect add_account("reviewer").post("/shots/1/notes", wing_note).int_at("author_id") == 2
+    _ = admin().post("/shots/1/split", split_in_half)
+    expect places_of_note() == ["shot 1 45-50", "shot 2 1-5"]
+    expect admin().get("/shots/2/notes").text_at("items.0.text") == "The wing pops."
+
+    _ = admin().post("/shots/1/trim", `{"revision":2,"keep":{"first":41,"last":48}}`)
+    expect places_of_note() == ["shot 1 5-8", "shot 2 1-5"]
+    _ = admin().post("/shots/1/join", `{"revision":3,"next":{"id":2,"revision":1}}`)
+    expect places_of_note() == ["shot 1 5-13"]
+
+    _ = admin().post("/shots/1/trim", `{"revision":4,"keep":{"first":14,"last":20}}`)
+    expect places_of_note().is_empty()
+    expect admin().get("/shots/1/notes").int_at("items.size") == 0
+    expect range_at(admin().get("/sequences/1/notes"), "items.0.written_on.frames") == "45-55"
+  })
+}
+
+test "a note is refused if its frame numbers are from an earlier cut, or past the end" {
+  with_chase(() => {
+    _ = admin().post("/shots/1/trim", `{"revision":1,"keep":{"first":47,"last":100}}`)
+    expect refusal(admin().post("/shots/1/notes", wing_note)) == "409 stale_revision"
+    current = wing_note.replace(`"revision":1`, `"revision":2`)
+    expect refusal(admin().post("/shots/1/notes", current)) == "422 outside_shot"
+  })
+}

@@ -46,6 +46,9 @@ CastRow is tables.Shared { name = "appearance" }
 data LayerRow is Row { place: Place, name: Name, seconds_per_frame: Seconds }
 LayerRow is tables.Shared { name = "layer" }
 
+pub data PinRow is Row { place: Place, note_id: Int }
+PinRow is tables.Shared { name = "pin" }
+
 // `render_frame` is the number that the first frame has in the render.
 data PlacementRow is Row { place: Place, render_id: Int, render_frame: Int }
 PlacementRow is tables.Shared { name = "placement" }
@@ -67,6 +70,8 @@ pub data WorkRow is Row {
 WorkRow is tables.Shared { name = "work" }
 
 pub fn shot_rows() -> sql.Rows<ShotRow> { ShotRow.rows().read_only() }
+
+pub fn pin_rows() -> sql.Rows<PinRow> { PinRow.rows().read_only() }
 
 pub fn work_rows() -> sql.Rows<WorkRow> { WorkRow.rows().read_only() }
 
@@ -99,6 +104,8 @@ pub fn load_outline(edit tx: Tx, stored: ShotRow) -> Shot {
 
 pub fn load(edit tx: Tx, stored: ShotRow) -> Shot {
   var shot = load_outline(edit tx, stored)
+  pins = tx.all<PinRow>("select * from {PinRow.rows()} where shot_id = {stored.id}")
+  shot.notes = pins.map(pin => Clip { frames: pin.place.span(), value: pin.note_id })
   shot.placements = load_placements(edit tx, stored.id, renders.rows())
   shot
 }
@@ -198,6 +205,10 @@ pub fn remove(edit tx: Tx, locked: LockedShot) {
   shift_later_shots(edit tx, locked.row, -1)
 }
 
+pub fn pin_note(edit tx: Tx, locked: LockedShot, note_id: Int, span: Span) {
+  tx.insert(PinRow.rows(), PinRow { place: Place(locked.row.id, span), note_id })
+}
+
 pub fn place_render(edit tx: Tx, locked: LockedShot, render: RenderRow) {
   tx.insert(PlacementRow.rows(), PlacementRow {
     place: Place(locked.row.id, Span { first: render.first_frame, last: render.last_frame }),
@@ -247,6 +258,7 @@ fn shift_later_shots(edit tx: Tx, after: ShotRow, by: Int) {
 fn delete_contents(edit tx: Tx, id: Int) {
   tx.execute("delete from {CastRow.rows()} where shot_id = {id}")
   tx.execute("delete from {LayerRow.rows()} where shot_id = {id}")
+  tx.execute("delete from {PinRow.rows()} where shot_id = {id}")
   tx.execute("delete from {PlacementRow.rows()} where shot_id = {id}")
   tx.execute("delete from {WorkRow.rows()} where shot_id = {id}")
 }
@@ -281,6 +293,10 @@ fn insert_contents(edit tx: Tx, id: Int, shot: Shot) {
       name: clip.value.name,
       seconds_per_frame: clip.value.seconds_per_frame,
     }),
+  )
+  _ = tx.insert_all(
+    PinRow.rows(),
+    shot.notes.map(clip => PinRow { place: Place(id, clip.frames), note_id: clip.value }),
   )
   _ = tx.insert_all(
     PlacementRow.rows(),
