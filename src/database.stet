@@ -1,5 +1,6 @@
 // The tables.
 import server/db
+import server/db_rules
 import server/idempotency_sql
 
 pub type Migrations {}
@@ -111,6 +112,23 @@ pub Migrations is db.Schema {
           note_id bigint not null references note,
           primary key (shot_id, note_id, first_frame));
         create index on pin (note_id)
+        """,
+    ),
+
+    // The schedule is proved, but saving it isn't. So the database checks that each layer's work
+    // covers just the frames that it needs, and that there's no more of it than that.
+    db_rules.always(
+      "each_frame_is_scheduled_once",
+      "shot",
+      """
+        array(
+          select (layer.name, range_agg(int4range(layer.first_frame, layer.last_frame + 1)),
+            sum(layer.last_frame - layer.first_frame + 1))::text
+          from layer where layer.shot_id = shot.id group by layer.name order by layer.name)
+        = array(
+          select (work.layer, range_agg(int4range(work.first_frame, work.last_frame + 1)),
+            sum(work.last_frame - work.first_frame + 1))::text
+          from work where work.shot_id = shot.id group by work.layer order by work.layer)
         """,
     ),
   ]

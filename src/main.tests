@@ -330,3 +330,110 @@ test "a note is refused if its frame numbers are from an earlier cut, or past th
     expect refusal(admin().post("/shots/1/notes", current)) == "422 outside_shot"
   })
 }
+
+// ## Races, failures and roles
+
+test "the database refuses a schedule that drops, repeats or invents a frame" {
+  with_chase(() => {
+    with db.Pool = db.new_pool(), db.Db = test_db.of_scene() {
+      expect db.execute("delete from work where layer = 'dust'") fails _
+      expect db.execute("insert into work values (1, 'dust', 50, 50, 90, 'queued')") fails _
+      expect db.execute("insert into work values (1, 'rain', 50, 50, 90, 'queued')") fails _
+      expect db.execute(
+        "update work set first_frame = 42, last_frame = 61 where layer = 'dust'"
+      ) fails _
+      expect db.execute("update work set first_frame = 41, last_frame = 60 where layer = 'dust'")
+        == 1
+    }
+
+    expect listed("/jobs") == ["010 beauty 1-100 queued", "010 dust 41-60 queued"]
+  })
+}
+
+test "machines that ask at once get different frames, even from the next sequence" {
+  with_chase(() => {
+    _ = admin().post("/sequences", `{"name":"feast"}`)
+    _ = admin().post("/sequences/2/shots", chase.replace("010", "020"))
+    given = tasks.map_index(5, _ => {
+      render = start_render(`{"layer":"beauty"}`)
+      "{render.text_at("shot")} {range_at(render, "frames")}"
+    })
+
+    expect given.sorted() == ["010 1-40", "010 41-60", "010 61-100", "020 1-40", "020 41-60"]
+  })
+}
+
+test "a render that finishes while its shot is being joined isn't lost" {
+  with_chase(() => {
+    _ = admin().post("/shots/1/split", split_in_half)
+    _ = start_render(`{"shot_id":2}`)
+    joiner = each(0, 1)
+    replies = tasks.map_index(2, at => {
+      if at == joiner { admin().post("/shots/1/join", join_halves) } else { finish_render(1) }
+    })
+
+    expect replies.all(reply => reply.status() == 200)
+    expect listed("/shots/1/frames") == [
+      "010 beauty 1-50 queued",
+      "010 beauty 51-60 finished",
+      "010 beauty 61-100 queued",
+      "010 dust 41-60 queued",
+    ]
+  })
+}
+
+test "whatever fails, a retried start and split each happen once" {
+  set_time_limit(5m)
+  with_chase(() => {
+    farm = admin().with_header("idempotency-key", "start")
+    editor = admin().with_header("idempotency-key", "split")
+    simulate(() => {
+      _ = farm.post("/renders", `{}`)
+      _ = editor.post("/shots/1/split", split_in_half)
+    })
+
+    expect farm.post("/renders", `{}`).status() == 201
+    expect editor.post("/shots/1/split", split_in_half).status() == 200
+    expect listed("/sequences/1/missing") == [
+      "010 beauty 1-40 rendering",
+      "010 beauty 41-50 queued",
+      "010 dust 41-50 queued",
+      "015 beauty 1-50 queued",
+      "015 dust 1-10 queued",
+    ]
+  })
+}
+
+test "each role may use just its own routes" {
+  with_chase(() => {
+    clients = ["reviewer", "farm", "editor", "supervisor"].map(role => (role, add_account(role)))
+    for (path, allowed) in [
+      ("/accounts", "supervisor"),
+      ("/accounts/9/token", "supervisor"),
+      ("/sequences", "editor supervisor"),
+      ("/sequences/9/shots", "editor supervisor"),
+      ("/shots/9/trim", "editor supervisor"),
+      ("/shots/9/split", "editor supervisor"),
+      ("/shots/9/join", "editor supervisor"),
+      ("/shots/9/versions", "editor supervisor"),
+      ("/shots/9/notes", "reviewer editor supervisor"),
+      ("/renders", "farm supervisor"),
+      ("/renders/9/finish", "farm supervisor"),
+      ("/renders/9/cancel", "farm supervisor"),
+    ] {
+      expect anonymous().post(path, `{}`).status() == 401
+      for (role, client) in clients {
+        expect (client.post(path, `{}`).status() != 403) == allowed.contains(role)
+      }
+    }
+
+    _ = start_render()
+    for path in [
+      "/jobs", "/sequences", "/sequences/1", "/sequences/1/shots", "/sequences/1/missing",
+      "/sequences/1/notes", "/shots/1", "/shots/1/frames", "/shots/1/notes", "/renders/1",
+    ] {
+      expect anonymous().get(path).status() == 401
+      for (_, client) in clients { expect client.get(path).status() == 200 }
+    }
+  })
+}
