@@ -5,6 +5,7 @@ import tasks
 import server/db { Schema }
 import server/scenarios { Reply, TestClient, anonymous, as_user }
 import server/test_db
+import ./film_strip
 
 with scenarios
 
@@ -328,6 +329,19 @@ test "a note is refused if its frame numbers are from an earlier cut, or past th
     expect refusal(admin().post("/shots/1/notes", wing_note)) == "409 stale_revision"
     current = wing_note.replace(`"revision":1`, `"revision":2`)
     expect refusal(admin().post("/shots/1/notes", current)) == "422 outside_shot"
+  })
+}
+
+// ## Everything together
+
+test "the server agrees with a strip of pictures after every step" (seed: u64) {
+  set_time_limit(5m)
+  with_server(() => {
+    var model = film_strip.Model(admin(), seed)
+    for _ in 0..30 {
+      model.step()
+      model.compare()
+    }
   })
 }
 
