@@ -1,0 +1,67 @@
+#!/usr/bin/env python3
+"""Eight machines render through two copies of the server, while an editor splits and joins the
+shot. Every frame has to be drawn once, and end up in its own place."""
+import random
+import time
+from concurrent.futures import ThreadPoolExecutor
+
+from support.service import running
+
+FRAMES = 240
+LAYERS = ["beauty", "shadow"]
+
+
+def numbers(span):
+    return range(span["first"], span["last"] + 1)
+
+
+def render_until_done(service):
+    drawn = 0
+    for _ in range(FRAMES * len(LAYERS) + 1):
+        status, render = service.send("/renders", {"max_frames": 3})
+        if status != 201:
+            assert render.get("code") == "no_job", render
+            return drawn
+        service.call(f"/renders/{render['id']}/finish", {"output": f"r{render['id']}"})
+        drawn += len(numbers(render["frames"]))
+    raise AssertionError("the queue never emptied")
+
+
+def split_and_join(service, shot):
+    cut = {"revision": shot["revision"], "at": random.randint(2, FRAMES), "name": "015"}
+    halves = service.call("/shots/1/split", cut)
+    time.sleep(0.01)
+    following = {key: halves["tail"][key] for key in ("id", "revision")}
+    return service.call("/shots/1/join", {"revision": halves["head"]["revision"], "next": following})
+
+
+with running() as one, running(copy=1) as other:
+    one.call("/sequences", {"name": "forest"})
+
+    # A different extra is on screen every four frames, which shows where each render belongs.
+    shot = one.call("/sequences/1/shots", {
+        "name": "010",
+        "frame_count": FRAMES,
+        "camera": {"name": "wide", "version": 1},
+        "characters": [
+            {"name": f"extra {at // 4}", "version": 1, "frames": {"first": at + 1, "last": at + 4}}
+            for at in range(0, FRAMES, 4)
+        ],
+        "layers": [{"name": name, "seconds_per_frame": 60} for name in LAYERS],
+    })
+
+    with ThreadPoolExecutor(8) as pool:
+        machines = [pool.submit(render_until_done, service) for service in [one, other] * 4]
+        while not all(machine.done() for machine in machines):
+            shot = split_and_join(one, shot)
+    assert sum(machine.result() for machine in machines) == FRAMES * len(LAYERS)
+
+    finished = []
+    for work in other.items("/shots/1/frames"):
+        assert work["state"] == "finished", work
+        [extra] = other.call(f"/renders/{work['render_id']}")["ingredients"]["characters"]
+        for frame in numbers(work["frames"]):
+            assert extra["name"] == f"extra {(frame - 1) // 4}", (work, extra)
+            finished.append((work["layer"], frame))
+    assert finished == [(layer, frame) for layer in LAYERS for frame in range(1, FRAMES + 1)]
+    assert other.call("/sequences/1")["machine_hours"] == 0
