@@ -69,6 +69,8 @@ pub Migrations is db.Schema {
     db.step(
       "create_render",
       """
+        create table recipe (id bigserial primary key, ingredients jsonb not null);
+        create index on recipe using hash (ingredients);
         create table render (
           id bigserial primary key,
           sequence_id bigint not null references sequence,
@@ -76,7 +78,7 @@ pub Migrations is db.Schema {
           layer text not null,
           first_frame integer not null,
           last_frame integer not null,
-          ingredients jsonb not null,
+          recipe_id bigint not null references recipe,
           started_at timestamptz not null default now(),
           state text not null,
           output text check ((output is not null) = (state = 'finished')));

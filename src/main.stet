@@ -8,26 +8,30 @@ import server/config
 import server/db { Db }
 import server/http
 import ./access { Role }
+import ./accounts
 import ./database
 import ./notes
-import ./renders
-import ./recut_routes
-import ./work_routes
 import ./progress
-import ./shot_routes
-import ./accounts
+import ./recut_routes
+import ./renders
 import ./sequences
+import ./shot_routes
+import ./work_routes
 
 fn add_routes(edit router: http.Router<Text>) {
   sequences.add_routes(edit router)
   accounts.add_routes(edit router)
-  shot_routes.add_routes(edit router)
   progress.add_routes(edit router)
   work_routes.add_routes(edit router)
-  recut_routes.add_routes(edit router)
-  renders.add_routes(edit router)
   notes.add_routes(edit router)
   router.health("/healthz", () => true)
+
+  // These schedule a shot, which may have a render for every frame of every layer.
+  router.with(http.Options { cpu: 10s, memory: 1 << 30 }, group => {
+    shot_routes.add_routes(edit group)
+    recut_routes.add_routes(edit group)
+    renders.add_routes(edit group)
+  })
 }
 
 // HOSTS lists the names that the server answers to, and DATABASE_URL names the database.
@@ -39,7 +43,7 @@ fn main() {
     fail config.invalid("ADMIN_TOKEN", "it's under 16 bytes, so it could be guessed")
   }
 
-  http_config = http.Config { max_body: 65_536, staff_role: Int(Role.supervisor) }
+  http_config = http.Config { max_body: 256 * 1024, staff_role: Int(Role.supervisor) }
 
   // Check the settings first, since a migration can't be undone.
   http_config.validate(host)

@@ -292,6 +292,13 @@ test "a canceled render's frames rejoin their job, and a render ends once" {
   })
 }
 
+test "renders from the same ingredients share one copy of them" {
+  with_chase(() => {
+    for _ in 0..3 { _ = start_render(`{"max_frames":20}`) }
+    expect test_db.rows("select id from recipe").size == 2
+  })
+}
+
 // ## Notes
 
 const wing_note: Str = `{"revision":1,"frames":{"first":45,"last":55},"text":"The wing pops."}`

@@ -13,6 +13,7 @@ import ./access { Farm }
 import ./core/frames { Frame, Span }
 import ./core/shots { Ingredients }
 import ./names { Name }
+import ./recipes
 import ./sequences
 import ./places { Place, PlaceView }
 import ./shot_store
@@ -35,7 +36,7 @@ pub data RenderRow is Row {
   layer: Name,
   first_frame: Frame,
   last_frame: Frame,
-  ingredients: json.AsText<Ingredients>,
+  recipe_id: Int,
   started_at: Moment,
   state: RenderState,
   output: Text?,
@@ -43,7 +44,7 @@ pub data RenderRow is Row {
 
 RenderRow is tables.Shared {
   name = "render"
-  fixed = ["sequence_id", "layer", "first_frame", "last_frame", "ingredients"]
+  fixed = ["sequence_id", "layer", "first_frame", "last_frame", "recipe_id"]
 }
 
 pub RenderRow is row_ids.Table {
@@ -64,12 +65,13 @@ fn start(_: Farm, edit tx: Tx, wanted: Wanted) -> Created<RenderView> {
   locked = shot_store.lock(edit tx, job.place.shot_id)
   shot = shot_store.load_outline(edit tx, locked.row)
   (span, ingredients) = shot.next_render(job.place.span(), wanted.max_frames)
+  recipe_id = recipes.find_or_add(edit tx, ingredients)
 
   render = row.required(tx.execute_one<RenderRow>("""
     insert into {RenderRow.rows()}
-      (sequence_id, shot_name, layer, first_frame, last_frame, ingredients, state)
+      (sequence_id, shot_name, layer, first_frame, last_frame, recipe_id, state)
     values ({job.sequence_id}, {locked.row.name}, {job.layer}, {span.first}, {span.last},
-      {json.AsText(ingredients)}, {RenderState.rendering})
+      {recipe_id}, {RenderState.rendering})
     returning *
     """))
 
@@ -157,7 +159,7 @@ fn RenderRow.view(self, edit tx: Tx) -> RenderView {
     shot: @shot_name,
     layer: @layer,
     frames: Span { first: @first_frame, last: @last_frame },
-    ingredients: @ingredients.value,
+    ingredients: recipes.load(edit tx, @recipe_id),
     started_at: @started_at,
     state: @state,
     output: @output,

@@ -13,6 +13,7 @@ import ./core/shots { Asset, Footage, Ingredients, Layer, Placement, Seconds, Sh
 import ./core/tracks { Clip }
 import ./names { Name }
 import ./places { Place }
+import ./recipes
 import ./renders { RenderRow }
 import ./sequences { LockedSequence }
 
@@ -110,24 +111,20 @@ pub fn load(edit tx: Tx, stored: ShotRow) -> Shot {
   shot
 }
 
-data PlacedRender is Row {
-  placed: PlacementRow,
-  layer: Name,
-  ingredients: json.AsText<Ingredients>,
-  is_finished: Bool,
-}
+data PlacedRender is Row { placed: PlacementRow, layer: Name, recipe_id: Int, is_finished: Bool }
 
 fn load_placements(edit tx: Tx, id: Int, among: sql.Rows<RenderRow>) -> List<Placement> {
   found = tx.all<PlacedRender>("""
-    select placement.*, render.layer, render.ingredients, render.state = 'finished' as is_finished
+    select placement.*, render.layer, render.recipe_id, render.state = 'finished' as is_finished
     from {PlacementRow.rows()} join {among} on render.id = placement.render_id
     where placement.shot_id = {id} order by render.id, placement.first_frame
     """)
 
+  ingredients = recipes.load_all(edit tx, Set.of(found.map(render => render.recipe_id)))
   found.map(render => Placement {
     frames: render.placed.place.span(),
     layer: render.layer,
-    ingredients: render.ingredients.value,
+    ingredients: ingredients.get(render.recipe_id) else panic("every render has a recipe"),
     footage: Footage {
       render_id: render.placed.render_id,
       offset: render.placed.render_frame - render.placed.place.first_frame,

@@ -30,7 +30,7 @@ pub fn render(edit shot: Shot, render_id: Int, drawn: Span, is_finished: Bool = 
   shot.placements.push(Placement {
     frames: drawn,
     layer: "beauty",
-    ingredients: shot.ingredients_at(drawn.first),
+    ingredients: Frozen.of(shot.ingredients_at(drawn.first)),
     footage: Footage { render_id, offset: 0, is_finished },
   })
 }

@@ -17,7 +17,7 @@ pub spec fn is_needed(shot: Shot, layer: Name, frame: Int) -> Bool {
 pub spec fn is_usable(shot: Shot, placed: Placement, layer: Name, frame: Int) -> Bool {
   placed.layer == layer
     and placed.frames.first <= frame <= placed.frames.last
-    and matches(shot, placed.ingredients, frame)
+    and matches(shot, placed.ingredients.value, frame)
 }
 
 spec fn is_sound(shot: Shot, layer: Name, frame: Int, chosen: Footage?) -> Bool {
@@ -126,7 +126,7 @@ fn matching_frames(shot: Shot, placed: Placement) -> List<Frame> {
     result.has(frame)
       == (frame <= shot.frame_count
         and placed.frames.has(frame)
-        and matches(shot, placed.ingredients, frame))
+        and matches(shot, placed.ingredients.value, frame))
   }
 
   var matching = List<Frame>(), next = Int(placed.frames.first)
@@ -137,15 +137,16 @@ fn matching_frames(shot: Shot, placed: Placement) -> List<Frame> {
       matching.has(frame)
         == (placed.frames.first <= frame < next
           and frame <= last
-          and matches(shot, placed.ingredients, frame))
+          and matches(shot, placed.ingredients.value, frame))
     }
 
     part = shot.steady_part(frames.Span { first: next, last })
     prove every frame in part.first..=part.last {
-      matches(shot, placed.ingredients, frame) == matches(shot, placed.ingredients, part.first)
+      matches(shot, placed.ingredients.value, frame)
+        == matches(shot, placed.ingredients.value, part.first)
     }
 
-    if shot.is_made_from(placed.ingredients, part.first) { matching.append(part.list()) }
+    if shot.is_made_from(placed.ingredients.value, part.first) { matching.append(part.list()) }
 
     next = part.last + 1
   }

@@ -25,7 +25,7 @@ pub data Footage { render_id: Int, offset: Int, is_finished: Bool }
 
 // Where some of a render's pictures now are. It's kept even while its ingredients are out of date,
 // since the shot may go back to them.
-pub data Placement { frames: Span, layer: Name, ingredients: Ingredients, footage: Footage }
+pub data Placement { frames: Span, layer: Name, ingredients: Frozen<Ingredients>, footage: Footage }
 
 pub data Shot {
   frame_count: Frame,
