@@ -2,7 +2,9 @@
 import json
 import keys { FakeKeys }
 import tasks
+import server/access_test { Customer }
 import server/db { Schema }
+import server/request_search
 import server/scenarios { Reply, TestClient, anonymous, as_user }
 import server/test_db
 import ./film_strip
@@ -280,6 +282,15 @@ test "a render of an old version counts only if the shot goes back to it" {
   })
 }
 
+test "a split that gives the second shot a new camera keeps the first shot's frames" {
+  with_chase(() => {
+    _ = finish_render(start_render().int_at("id"))
+    split = `{"revision":1,"at":21,"name":"015","versions":{"camera":{"name":"close","version":1}}}`
+    expect admin().post("/shots/1/split", split).text_at("head.camera.name") == "wide"
+    expect listed("/sequences/1/missing") == ["015 beauty 1-80 queued", "015 dust 21-40 queued"]
+  })
+}
+
 test "a canceled render's frames rejoin their job, and a render ends once" {
   with_chase(() => {
     _ = start_render()
@@ -336,6 +347,20 @@ test "a note is refused if its frame numbers are from an earlier cut, or past th
     expect refusal(admin().post("/shots/1/notes", wing_note)) == "409 stale_revision"
     current = wing_note.replace(`"revision":1`, `"revision":2`)
     expect refusal(admin().post("/shots/1/notes", current)) == "422 outside_shot"
+  })
+}
+
+test "a sequence holds 10,000 notes" {
+  with_chase(() => {
+    with db.Pool = db.new_pool(), db.Db = test_db.of_scene() {
+      _ = db.execute("""
+        insert into note (sequence_id, author_id, text, shot_name, first_frame, last_frame)
+        select 1, 1, 'Too dark.', '010', 1, 1 from generate_series(1, 9999)
+        """)
+    }
+
+    expect admin().post("/shots/1/notes", wing_note).status() == 201
+    expect refusal(admin().post("/shots/1/notes", wing_note)) == "422 over_quota"
   })
 }
 
@@ -457,4 +482,21 @@ test "each role may use just its own routes" {
       for (_, client) in clients { expect client.get(path).status() == 200 }
     }
   })
+}
+
+fn set_up_studio(name: Str) -> Customer {
+  supervisor = add_account("supervisor")
+  sequence = supervisor.post("/sequences", json.object().put("name", name).finish()).int_at("id")
+  shot = supervisor.post("/sequences/{sequence}/shots", chase).int_at("id")
+  _ = supervisor.post("/shots/{shot}/notes", wing_note)
+  _ = supervisor.post("/renders", `{"max_frames":5}`)
+  _ = supervisor.post("/shots/{shot}/split", split_in_half)
+  Customer { people: [supervisor] }
+}
+
+test "no generated request panics or breaks one of the database's rules" (
+  seed: request_search.Seed,
+) {
+  set_time_limit(5m)
+  request_search.run(with_server, seed, set_up_studio)
 }

@@ -40,3 +40,7 @@ with running() as service:
     service.call("/shots/1/versions", {"revision": 4, "versions": versions})
     assert service.call("/sequences/1")["missing_frames"] == (FRAMES - 1) * RANGES
     assert len(list(service.items("/jobs"))) == RANGES
+
+    last = {**shot, "name": "last", "frame_count": 1, "characters": [], "layers": extra_layer["layers"][-1:]}
+    following = {"id": service.call("/sequences/1/shots", last)["id"], "revision": 1}
+    assert service.send("/shots/1/join", {"revision": 5, "next": following})[1]["code"] == "over_quota"

@@ -132,6 +132,15 @@ pub fn join(head: Shot, tail: Shot, choices: Choices) -> Shot {
         and not revised.mixes_versions())
   }
 
+  // Nobody's looks change partway through the joined shot.
+  claim if succeeds {
+    every one in result.cast {
+      every other in result.cast {
+        if one.value.name == other.value.name { one.value == other.value }
+      }
+    }
+  }
+
   if choices.camera is none and head.camera != tail.camera { fail Refusal.camera_conflict }
   joined = revise(end_to_end(head, tail), choices)
   if joined.mixes_versions() { fail Refusal.version_conflict }

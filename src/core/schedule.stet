@@ -2,7 +2,7 @@
 // the shot, so no change has to patch a queue, and none can leave it wrong.
 import /src/names { Name }
 import ./frames { Frame }
-import ./shots { Footage, Placement, Seconds, Shot, matches }
+import ./shots { Footage, Layer, Placement, Seconds, Shot, matches }
 import ./tracks { Clip }
 
 // A frame with no footage is waiting for a machine.
@@ -12,6 +12,10 @@ pub spec fn is_needed(shot: Shot, layer: Name, frame: Int) -> Bool {
   frame <= shot.frame_count and any clip in shot.layers {
     clip.value.name == layer and clip.frames.first <= frame <= clip.frames.last
   }
+}
+
+spec fn has_cost(shot: Shot, name: Name, frame: Int, seconds_per_frame: Seconds) -> Bool {
+  tracks.is_on(shot.layers, Layer { name, seconds_per_frame }, frame)
 }
 
 pub spec fn is_usable(shot: Shot, placed: Placement, layer: Name, frame: Int) -> Bool {
@@ -53,6 +57,13 @@ pub fn of_layer(shot: Shot, layer: Name) -> List<Clip<Work>> {
     }
   }
 
+  // A frame is estimated at the cost that its layer has there.
+  claim every clip in result {
+    every frame in clip.frames.first..=clip.frames.last {
+      has_cost(shot, layer, frame, clip.value.seconds_per_frame)
+    }
+  }
+
   (costs, footage) = (cost_of_each_frame(shot, layer), footage_of_each_frame(shot, layer))
   tracks.of_frames(List.filled_by(shot.frame_count, at => {
     costs[at].map(seconds_per_frame => Work { seconds_per_frame, footage: footage[at] })
@@ -63,6 +74,9 @@ pub fn of_layer(shot: Shot, layer: Name) -> List<Clip<Work>> {
 fn cost_of_each_frame(shot: Shot, layer: Name) -> List<Seconds?> {
   claim result.size == shot.frame_count
   claim every at, cost in result { (cost is not none) == is_needed(shot, layer, at + 1) }
+  claim every at, cost in result {
+    if cost is some(seconds) { has_cost(shot, layer, at + 1, seconds) }
+  }
 
   needed = shot.layers.filter(clip => clip.value.name == layer)
   List.filled_by(shot.frame_count, at => {

@@ -9,7 +9,6 @@ pub type Version = Int where 0 <= it
 // A version of a camera or of a character.
 pub data Asset { name: Name, version: Version }
 pub Asset is Json
-pub Asset is Ordered
 
 pub data Ingredients { camera: Asset, characters: Set<Asset> }
 pub Ingredients is Json
