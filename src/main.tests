@@ -490,7 +490,8 @@ fn set_up_studio(name: Str) -> Customer {
   shot = supervisor.post("/sequences/{sequence}/shots", chase).int_at("id")
   _ = supervisor.post("/shots/{shot}/notes", wing_note)
   _ = supervisor.post("/renders", `{"max_frames":5}`)
-  _ = supervisor.post("/shots/{shot}/split", split_in_half)
+  tail = supervisor.post("/shots/{shot}/split", split_in_half).int_at("tail.id")
+  _ = supervisor.post("/shots/{shot}/join", join_halves.replace(`"id":2`, "\"id\":{tail}"))
   Customer { people: [supervisor] }
 }
 
