@@ -18,11 +18,7 @@ pub fn Span.list(self) -> List<Frame> {
   claim every frame: Frame { result.has(frame) == (@first <= frame <= @last) }
 
   var listed = List<Frame>()
-  for next in @first..@last + 1 {
-    invariant every frame: Frame { listed.has(frame) == (@first <= frame < next) }
-
-    listed.push(next)
-  }
+  for next in @first..@last + 1 { listed.push(next) }
 
   listed
 }

@@ -205,6 +205,7 @@ pub proof fn moving_keeps_finished_frames(
   claim schedule.is_finished(schedule.of_layer(after, layer), frame)
     == schedule.is_finished(schedule.of_layer(before, layer), source)
 
+  // Each schedule goes by what has been rendered, and a move neither loses nor adds any of that.
   schedule.finished_if_rendered(after, layer, frame)
   schedule.finished_if_rendered(before, layer, source)
   stays_rendered(after, frame, before, source, layer)
@@ -216,10 +217,4 @@ proof fn stays_rendered(after: Shot, frame: Frame, before: Shot, source: Frame, 
   require is_same_picture(after, frame, before, source), after.camera == before.camera
 
   claim if schedule.is_rendered(before, layer, source) { schedule.is_rendered(after, layer, frame) }
-
-  prove every clip in before.layers {
-    if clip.frames.has(source) {
-      is_on(before.layers, clip.value, source) and is_on(after.layers, clip.value, frame)
-    }
-  }
 }

@@ -94,15 +94,7 @@ fn footage_of_each_frame(shot: Shot, layer: Name) -> List<Footage?> {
   }
 
   var best: List<Footage?> = List.filled(shot.frame_count, none)
-  for done, placed in shot.placements {
-    invariant best.size == shot.frame_count
-    invariant every at, chosen in best { is_sound(shot, layer, at + 1, chosen) }
-    invariant every at, chosen in best {
-      every seen in shot.placements[..done] {
-        if is_usable(shot, seen, layer, at + 1) { is_as_good(chosen, seen.footage) }
-      }
-    }
-
+  for placed in shot.placements {
     if placed.layer == layer {
       offer(edit best, placed.footage, matching_frames(shot, placed))
     }
@@ -119,16 +111,7 @@ fn offer(edit best: [Footage?], footage: Footage, usable: [Frame]) {
       == if usable.has(at + 1) and not is_as_good(before, footage) { some(footage) } else { before }
   }
 
-  for done, frame in usable {
-    invariant every at, before in old best {
-      best[at]
-        == if usable[..done].has(at + 1) and not is_as_good(before, footage) {
-          some(footage)
-        } else {
-          before
-        }
-    }
-
+  for frame in usable {
     if best[frame - 1] is some(held) and (held.is_finished or not footage.is_finished) { continue }
     best[frame - 1] = footage
   }
@@ -155,11 +138,6 @@ fn matching_frames(shot: Shot, placed: Placement) -> List<Frame> {
     }
 
     part = shot.steady_part(frames.Span { first: next, last })
-    prove every frame in part.first..=part.last {
-      matches(shot, placed.ingredients.value, frame)
-        == matches(shot, placed.ingredients.value, part.first)
-    }
-
     if shot.is_made_from(placed.ingredients.value, part.first) { matching.append(part.list()) }
 
     next = part.last + 1

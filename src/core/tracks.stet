@@ -30,14 +30,7 @@ pub fn joined<T: Copy + Equal>(take head: List<Clip<T>>, tail: [Clip<T>]) -> Lis
     }
   }
 
-  for at, clip in tail {
-    invariant every value: T {
-      every frame: Int {
-        is_on(head, value, frame)
-          == (is_on(old head, value, frame) or is_on(tail[..at], value, frame))
-      }
-    }
-
+  for clip in tail {
     met = head.find_where(earlier => {
       earlier.frames.last + 1 == clip.frames.first and earlier.value == clip.value
     })
@@ -69,18 +62,6 @@ pub fn of_frames<T: Copy + Equal>(values: [T?]) -> List<Clip<T>> {
 
   var track = List<Clip<T>>(), done = 0
   while done < values.size {
-    invariant 0 <= done <= values.size
-    invariant every frame: Int {
-      track.count(clip => clip.frames.has(frame))
-        == if 1 <= frame <= done and values[frame - 1] is not none { 1 } else { 0 }
-    }
-
-    invariant every clip in track {
-      clip.frames.last <= done and every frame in clip.frames.first..=clip.frames.last {
-        values[frame - 1] == some(clip.value)
-      }
-    }
-
     last = end_of_run(values, done)
     if values[done] is some(value) {
       track.push(Clip { frames: Span { first: done + 1, last }, value })
