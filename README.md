@@ -1,4 +1,99 @@
 # recut
 
 An HTTP service on Postgres that splits, joins and trims animation shots, keeps every rendered frame
-that's still usable, and repairs the render queue.
+that's still usable, and repairs the render queue. Review notes follow their pictures, and
+supervisors see each sequence's missing frames and machine hours.
+
+## Running it
+
+Build it with `stet build`. It needs Postgres 14 or later, and creates its own tables.
+
+    export ADMIN_TOKEN=$(openssl rand -hex 16)
+    kit/bin/with-database tmp/main &
+
+That serves http://127.0.0.1:8080 from a development database. For a real one, set `DATABASE_URL`
+and run the program directly. `HOST` and `PORT` say where it listens, and `HOSTS` lists the names
+that it answers to. Several copies can share a database.
+
+    api() { curl -s -H "Authorization: Bearer $ADMIN_TOKEN" "127.0.0.1:8080$1" ${2:+--json "$2"}; echo; }
+
+    api /sequences '{"name": "forest"}'
+    api /sequences/1/shots '{"name": "010", "frame_count": 100,
+      "camera": {"name": "wide", "version": 1},
+      "characters": [{"name": "fox", "version": 3, "frames": {"first": 1, "last": 60}}],
+      "layers": [{"name": "beauty", "seconds_per_frame": 360}]}'
+    api /shots/1/notes '{"revision": 1, "frames": {"first": 55, "last": 55}, "text": "The tail pops."}'
+    api /renders '{}'                     # A machine takes frames 1 to 60.
+    api /shots/1/split '{"revision": 1, "at": 51, "name": "015"}'
+    api /renders/1/finish '{"output": "renders/1/beauty.####.exr"}'
+    api /shots/2/frames                   # Frames 1 to 10 are the render's 51 to 60.
+    api /shots/2/notes                    # The note is now on frame 5.
+    api /sequences                        # 40 frames and 4.00 machine hours are left.
+
+## The API
+
+A shot's frames are numbered from 1, and a range is `{"first", "last"}`, including both. A recut or a
+note names the shot's `revision`, and gets 409 if the shot has been recut or given new versions since.
+
+| POST | Body | Who | What it does |
+|-|-|-|-|
+| `/sequences` | `name` | editor | Adds a sequence |
+| `/sequences/:id/shots` | as above | editor | Adds a shot at the end, and queues it. A character or a layer with no `frames` covers all of it |
+| `/shots/:id/trim` | `revision`, `keep` | editor | Keeps one range |
+| `/shots/:id/split` | `revision`, `at`, `name`, `versions`? | editor | Starts a second shot at frame `at`, with that name and those versions |
+| `/shots/:id/join` | `revision`, `next: {id, revision}`, `versions`? | editor | Takes in the next shot. `versions` has to settle any disagreement |
+| `/shots/:id/versions` | `revision`, `versions` | editor | Changes the camera or characters' versions |
+| `/shots/:id/notes` | `revision`, `frames`, `text` | reviewer, editor | Adds a note |
+| `/renders` | `shot_id`?, `layer`?, `max_frames`? | farm | Starts on the first job that fits, and says what to draw. It's 404 `no_job` if there's none |
+| `/renders/:id/finish` | `output` | farm | Records where the pictures are |
+| `/renders/:id/cancel` | | farm | Puts its frames back in the queue |
+| `/accounts` | `name`, `role` | supervisor | Adds a `reviewer`, `farm`, `editor` or `supervisor` |
+| `/accounts/:id/token` | | supervisor | Replaces the account's bearer token |
+
+`versions` looks like `{"camera": {"name": "wide", "version": 2}, "characters": {"fox": 4}}`, and
+whatever it leaves out stays as it is. A supervisor, as `ADMIN_TOKEN` is, may use every route. Send an
+`Idempotency-Key` header to make a retry safe, above all with `POST /renders`.
+
+| GET, for any role | What it shows |
+|-|-|
+| `/sequences`, `/sequences/:id` | Needed frames, missing frames and machine hours |
+| `/sequences/:id/shots` | The same for each shot, in the order of the cut |
+| `/sequences/:id/missing` | Each range that's `queued` or `rendering` |
+| `/jobs` | The ranges that are waiting for a machine, in the order that they're handed out |
+| `/shots/:id` | The revision, camera, characters and layers |
+| `/shots/:id/frames` | Every needed range. A finished one has its `output`, and its `render_frames`, which number its files |
+| `/shots/:id/notes`, `/sequences/:id/notes` | Notes, with the frames that they were `written_on` and are `now_on` |
+| `/renders/:id` | A render, and the frames that it's `used_in`. If there are none, its machine may as well stop |
+
+A list is `{"items", "next"}`, and takes `?limit=` (up to 200) and `?after=NEXT`. A refusal is
+`{"error"}`, usually with a `code`. NOTES.md has the limits and the open questions.
+
+## What's proved
+
+These hold for every shot in memory, by the claims in src/core:
+
+- A layer's schedule has each needed frame exactly once, as finished, rendering or queued, at the
+  layer's cost for that frame. It has no other frame.
+- A rendered frame is used only if its camera is the shot's, and its characters and their versions
+  are just those on screen there. No frame is queued if it has such a render.
+- A trim, a split or a join leaves each surviving picture with just the notes, layers and rendered
+  frames that it had, and the same characters. Only the versions that the editor chose change.
+- A picture whose versions don't change is finished after a recut exactly if it was before.
+- A render is started with ingredients that match all of its frames.
+
+Machine seconds are also proved to round up to the next hundredth of an hour.
+
+**Checked as it runs:** at each commit, Postgres checks that the saved schedule has each needed frame
+exactly once. Every new or joined shot is checked for a character in two versions.
+
+**Only tested:** loading and saving shots, finding a render's shots when it ends, adding up frames
+and hours, locking, retries and roles. The tests compare the server with a model that has a picture
+for each frame, inject crashes and lost replies, and race a farm against an editor on two real
+servers.
+
+## Size
+
+A recut rewrites a row for each render in the shot, and other writes to its sequence wait for it. On
+four cores that took 0.08 s for 2,000 renders, 0.9 s for 20,000 and 15 s for 400,000. A request has
+30 s, so a shot with more frames than that, over all of its layers, should be rendered several
+frames at a time.
