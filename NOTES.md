@@ -31,7 +31,7 @@
 - Layers of one name become one in a join, but each frame keeps its own needs and its own estimate.
 - Jobs are handed out by sequence, oldest first, then by the order of the cut, the layer's name and
   the frame. Neighboring queued frames of one layer and cost are one job, which has no id.
-- A render stops short of any frame where a character enters or leaves.
+- A render stays within one job, and stops short of any frame where a character enters or leaves.
 - Any farm account may end any render, once. The service trusts its word, and never opens `output`.
 - A sequence's name is unique, and so is a shot's within its sequence. Nothing can be renamed,
   reordered or deleted, and a shot's layers and cast are given when it's added.

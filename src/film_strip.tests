@@ -147,6 +147,7 @@ fn Model.start_render(edit self, at: Int) {
   var number = start
   for picture in strip.pictures[start..].first_items(most) {
     if picture.fox != fox or not @is_queued(strip, picture, layer) { break }
+    if picture.seconds.get(layer) != strip.pictures[start].seconds.get(layer) { break }
     number += 1
     drawing = Drawing { render_id, layer, number, camera: strip.camera, fox }
     @strips[at].pictures[number - 1].drawings.push(drawing)

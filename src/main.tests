@@ -291,6 +291,16 @@ test "a split that gives the second shot a new camera keeps the first shot's fra
   })
 }
 
+test "frames of different costs stay separate jobs after a join, and a render takes one job" {
+  with_chase(() => {
+    _ = admin().post("/shots/1/trim", `{"revision":1,"keep":{"first":1,"last":10}}`)
+    _ = admin().post("/sequences/1/shots", chase.replace("010", "020").replace("360", "720"))
+    _ = admin().post("/shots/1/join", join_halves)
+    expect listed("/jobs")[..2] == ["010 beauty 1-10 queued", "010 beauty 11-110 queued"]
+    expect range_at(start_render(), "frames") == "1-10"
+  })
+}
+
 test "a canceled render's frames rejoin their job, and a render ends once" {
   with_chase(() => {
     _ = start_render()
