@@ -509,5 +509,5 @@ test "no generated request panics or breaks one of the database's rules" (
   seed: request_search.Seed,
 ) {
   set_time_limit(5m)
-  request_search.run(with_server, seed, set_up_studio)
+  request_search.run(with_server, seed, set_up_studio, requests: 150)
 }
