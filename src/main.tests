@@ -301,6 +301,17 @@ test "frames of different costs stay separate jobs after a join, and a render ta
   })
 }
 
+test "a character who's listed for two ranges that meet is on screen without a break" {
+  with_chase(() => {
+    body = chase.replace(
+      `"owl","version":1,"frames":{"first":41`,
+      `"fox","version":3,"frames":{"first":61`,
+    )
+    _ = admin().post("/sequences/1/shots", body.replace("010", "020"))
+    expect range_at(start_render(`{"shot_id":2}`), "frames") == "1-100"
+  })
+}
+
 test "a canceled render's frames rejoin their job, and a render ends once" {
   with_chase(() => {
     _ = start_render()

@@ -101,7 +101,7 @@ fn NewShot.checked(self) -> Shot {
   check_ranges(whole, shot.cast.map(clip => (clip.value.name, clip.frames)))
   check_ranges(whole, shot.layers.map(clip => (clip.value.name, clip.frames)))
   if shot.mixes_versions() { fail refused(:version_conflict) }
-  shot
+  Shot { ..shot, cast: tracks.healed(shot.cast), layers: tracks.healed(shot.layers) }
 }
 
 fn check_ranges(whole: Span, ranges: [(Name, Span)]) {

@@ -102,11 +102,15 @@ pub fn revise(shot: Shot, choices: Choices) -> Shot {
   }
 
   claim if succeeds {
-    result.cast.size == shot.cast.size and every at, clip in shot.cast {
-      result.cast[at].frames == clip.frames
-        and result.cast[at].value.name == clip.value.name
-        and result.cast[at].value.version
-          == (choices.characters.get(clip.value.name) else clip.value.version)
+    every character: Asset {
+      every frame: Int {
+        is_on(result.cast, character, frame) == any clip in shot.cast {
+          clip.frames.first <= frame <= clip.frames.last
+            and character.name == clip.value.name
+            and character.version
+              == (choices.characters.get(clip.value.name) else clip.value.version)
+        }
+      }
     }
   }
 
@@ -119,7 +123,7 @@ pub fn revise(shot: Shot, choices: Choices) -> Shot {
     Clip { frames: clip.frames, value: Asset { name: clip.value.name, version } }
   })
 
-  Shot { ..shot, camera: choices.camera else shot.camera, cast }
+  Shot { ..shot, camera: choices.camera else shot.camera, cast: tracks.healed(cast) }
 }
 
 // Where the two disagree about a version, `choices` has to settle it. A guess would throw away
@@ -169,9 +173,9 @@ fn end_to_end(head: Shot, tail: Shot) -> Shot {
   Shot {
     frame_count,
     camera: head.camera,
-    cast: tracks.joined(first.cast, second.cast),
-    layers: tracks.joined(first.layers, second.layers),
-    notes: tracks.joined(first.notes, second.notes),
+    cast: tracks.healed(first.cast + second.cast),
+    layers: tracks.healed(first.layers + second.layers),
+    notes: tracks.healed(first.notes + second.notes),
     placements: first.placements + second.placements,
   }
 }

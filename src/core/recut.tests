@@ -70,3 +70,10 @@ test "a misspelled character and an overlong join are refused" {
   expect join(Shot { ..chase(), frame_count: 19_901 }, chase(), Choices {}) fails :too_long
   expect join(Shot { ..chase(), frame_count: 19_900 }, chase(), Choices {}).frame_count == 20_000
 }
+
+test "a join that settles a character's version leaves no seam to stop a render" {
+  (head, tail) = split(chase(), 21)
+  newer_fox = Choices { characters: Map.of_pairs([("fox", 4)]) }
+  joined = join(head, revise(tail, newer_fox), newer_fox)
+  expect joined.next_render(span(1, 100), 100).0 == span(1, 40)
+}

@@ -21,28 +21,33 @@ pub fn renumbered<T: Copy + Equal>(track: [Clip<T>], by: Renumbering) -> List<Cl
   track.filter_map(clip => Clip { frames: try by.apply(clip.frames), value: clip.value })
 }
 
-// Returns the clips of both tracks. Two of one value become one if they meet end to end, so a join
-// heals what a split has cut.
-pub fn joined<T: Copy + Equal>(take head: List<Clip<T>>, tail: [Clip<T>]) -> List<Clip<T>> {
+// Makes one clip of any that have the same value and meet end to end, as after a split and a join.
+pub fn healed<T: Copy + Equal>(track: [Clip<T>]) -> List<Clip<T>> {
   claim every value: T {
-    every frame: Int {
-      is_on(result, value, frame) == (is_on(old head, value, frame) or is_on(tail, value, frame))
-    }
+    every frame: Int { is_on(result, value, frame) == is_on(track, value, frame) }
   }
 
-  for clip in tail {
-    met = head.find_where(earlier => {
+  in_order = track.sorted_by(clip => clip.frames.first)
+  var whole = List<Clip<T>>()
+  for at, clip in in_order {
+    invariant every value: T {
+      every frame: Int {
+        is_on(whole, value, frame) == is_on(in_order[..at], value, frame)
+      }
+    }
+
+    met = whole.find_where(earlier => {
       earlier.frames.last + 1 == clip.frames.first and earlier.value == clip.value
     })
 
     if met is some(index) {
-      head[index].frames = Span { first: head[index].frames.first, last: clip.frames.last }
+      whole[index].frames = Span { first: whole[index].frames.first, last: clip.frames.last }
     } else {
-      head.push(clip)
+      whole.push(clip)
     }
   }
 
-  head
+  whole
 }
 
 // Makes a track from a value for each frame, with a clip for each run of equal values.

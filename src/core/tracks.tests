@@ -8,7 +8,7 @@ test "renumbering cuts the clips that cross an end, and drops those outside" {
   expect renumbered(track, by) == [clip(2, 1, 1), clip(3, 2, 4), clip(4, 10, 10)]
 }
 
-test "joining heals only the clips of one value that meet" {
-  track = joined([clip(1, 3, 5), clip(2, 1, 4)], [clip(2, 6, 7), clip(1, 6, 9)])
-  expect track == [clip(1, 3, 9), clip(2, 1, 4), clip(2, 6, 7)]
+test "only the clips of one value that meet are healed, in whatever order they come" {
+  track = healed([clip(1, 6, 9), clip(2, 1, 4), clip(2, 6, 7), clip(1, 3, 5)])
+  expect track == [clip(2, 1, 4), clip(1, 3, 9), clip(2, 6, 7)]
 }
