@@ -83,6 +83,8 @@ fn add_shot(_: Editor, edit tx: Tx, id: Int, new: NewShot) -> Created<ShotView> 
 }
 
 fn NewShot.checked(self) -> Shot {
+  claim if succeeds { shots.is_in_bounds(result) }
+
   whole = Span { first: 1, last: @frame_count }
   shot = Shot {
     frame_count: @frame_count,

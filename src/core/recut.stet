@@ -4,7 +4,7 @@ import json { Json }
 import /src/names { Name }
 import ./frames { Frame, Renumbering, Span }
 import ./schedule
-import ./shots { Asset, Footage, Layer, Placement, Shot, Version }
+import ./shots { Asset, Footage, Layer, Placement, Shot, Version, is_in_bounds }
 import ./tracks { Clip, is_on }
 
 pub table Refusal  | message: Literal {
@@ -55,6 +55,7 @@ spec fn has_footage_of(
 
 pub fn trim(shot: Shot, kept: Span) -> Shot {
   claim fails == (kept.last > shot.frame_count)
+  claim if succeeds { is_in_bounds(result) }
   claim if succeeds {
     result.frame_count == kept.last - kept.first + 1
       and result.camera == shot.camera
@@ -70,6 +71,7 @@ pub fn trim(shot: Shot, kept: Span) -> Shot {
 // Frame `at` becomes the first of the second shot.
 pub fn split(shot: Shot, at: Frame) -> (Shot, Shot) {
   claim succeeds == (1 < at <= shot.frame_count)
+  claim if succeeds { is_in_bounds(result.0) and is_in_bounds(result.1) }
   claim if succeeds {
     result.0.frame_count == at - 1
       and result.0.camera == shot.camera
@@ -97,6 +99,7 @@ pub Choices is Json
 pub fn revise(shot: Shot, choices: Choices) -> Shot {
   claim succeeds
     == every name, _ in choices.characters { shot.cast.any(clip => clip.value.name == name) }
+  claim if succeeds and is_in_bounds(shot) { is_in_bounds(result) }
   claim if succeeds {
     identical(result, Shot { ..shot, camera: choices.camera else shot.camera, cast: result.cast })
   }
@@ -129,6 +132,7 @@ pub fn revise(shot: Shot, choices: Choices) -> Shot {
 // Where the two disagree about a version, `choices` has to settle it. A guess would throw away
 // machine hours, and keeping both would change a character's looks in the middle of a shot.
 pub fn join(head: Shot, tail: Shot, choices: Choices) -> Shot {
+  claim if succeeds { is_in_bounds(result) }
   claim if succeeds { identical(result, revise(end_to_end(head, tail), choices)) }
   claim if end_to_end(head, tail) returns both and revise(both, choices) returns revised {
     succeeds
@@ -153,6 +157,7 @@ pub fn join(head: Shot, tail: Shot, choices: Choices) -> Shot {
 
 fn end_to_end(head: Shot, tail: Shot) -> Shot {
   claim succeeds == (head.frame_count + tail.frame_count <= frames.max_frames)
+  claim if succeeds { is_in_bounds(result) }
   claim if succeeds {
     result.frame_count == head.frame_count + tail.frame_count and result.camera == head.camera
   }

@@ -37,6 +37,14 @@ pub data Shot {
 
 pub fn Shot.whole(self) -> Span { Span { first: 1, last: @frame_count } }
 
+// No character, layer, note or footage lies past the shot's last frame.
+pub spec fn is_in_bounds(shot: Shot) -> Bool {
+  tracks.ends_by(shot.cast, shot.frame_count)
+    and tracks.ends_by(shot.layers, shot.frame_count)
+    and tracks.ends_by(shot.notes, shot.frame_count)
+    and every placed in shot.placements { placed.frames.last <= shot.frame_count }
+}
+
 pub fn Shot.layer_names(self) -> List<Name> {
   Set.of(@layers.map(clip => clip.value.name)).into_list()
 }

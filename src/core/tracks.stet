@@ -9,6 +9,10 @@ pub spec fn is_on<T: Equal>(track: [Clip<T>], value: T, frame: Int) -> Bool {
   }
 }
 
+pub spec fn ends_by<T: Equal>(track: [Clip<T>], last: Int) -> Bool {
+  every clip in track { clip.frames.last <= last }
+}
+
 pub fn renumbered<T: Copy + Equal>(track: [Clip<T>], by: Renumbering) -> List<Clip<T>> {
   claim every value: T {
     every frame: Int {
@@ -18,6 +22,8 @@ pub fn renumbered<T: Copy + Equal>(track: [Clip<T>], by: Renumbering) -> List<Cl
     }
   }
 
+  claim ends_by(result, by.kept.last + by.shift)
+
   track.filter_map(clip => Clip { frames: try by.apply(clip.frames), value: clip.value })
 }
 
@@ -25,6 +31,10 @@ pub fn renumbered<T: Copy + Equal>(track: [Clip<T>], by: Renumbering) -> List<Cl
 pub fn healed<T: Copy + Equal>(track: [Clip<T>]) -> List<Clip<T>> {
   claim every value: T {
     every frame: Int { is_on(result, value, frame) == is_on(track, value, frame) }
+  }
+
+  claim every last: Int {
+    if ends_by(track, last) { ends_by(result, last) }
   }
 
   in_order = track.sorted_by(clip => clip.frames.first)
