@@ -35,8 +35,7 @@ data Halves is Json { head: ShotView, tail: ShotView }
 fn split(_: Editor, edit tx: Tx, id: Int, asked: Split) -> Halves {
   locked = shot_store.lock_revision(edit tx, id, asked.revision)
   shot = shot_store.load(edit tx, locked.row)
-  (head, rest) = recut.split(shot, asked.at) catch refusal { fail refused(refusal) }
-  tail = recut.revise(rest, asked.versions) catch refusal { fail refused(refusal) }
+  (head, tail) = recut.split(shot, asked.at, asked.versions) catch refusal { fail refused(refusal) }
 
   saved_head = shot_store.replace(edit tx, locked, head)
   saved_tail = shot_store.insert_after(edit tx, locked, asked.name, tail)

@@ -16,17 +16,43 @@ pub table Refusal  | message: Literal {
   version_conflict | "A character would be in the shot in two versions, so choose one."
 }
 
+// The versions that an editor chooses for a shot. Whatever isn't named stays as it is.
+pub data Choices { camera: Asset? = none, characters: Map<Name, Version> = Map() }
+pub Choices is Json
+
 // Frame `frame` of `after` has just the notes, layers, characters and footage that frame `source`
 // of `before` had.
 pub spec fn is_same_picture(after: Shot, frame: Int, before: Shot, source: Int) -> Bool {
+  has_same_attachments(after, frame, before, source) and every character: Asset {
+    is_on(after.cast, character, frame) == is_on(before.cast, character, source)
+  }
+}
+
+// The same, but its camera and its characters are in the versions that the editor chose.
+pub spec fn is_revised_picture(
+  after: Shot,
+  frame: Int,
+  before: Shot,
+  source: Int,
+  choices: Choices,
+) -> Bool {
+  has_same_attachments(after, frame, before, source)
+    and after.camera == (choices.camera else before.camera)
+    and every character: Asset {
+      is_on(after.cast, character, frame) == any clip in before.cast {
+        clip.frames.first <= source <= clip.frames.last
+          and character.name == clip.value.name
+          and character.version == (choices.characters.get(clip.value.name) else clip.value.version)
+      }
+    }
+}
+
+spec fn has_same_attachments(after: Shot, frame: Int, before: Shot, source: Int) -> Bool {
   (every note: Int {
     is_on(after.notes, note, frame) == is_on(before.notes, note, source)
   })
     and (every layer: Layer {
       is_on(after.layers, layer, frame) == is_on(before.layers, layer, source)
-    })
-    and (every character: Asset {
-      is_on(after.cast, character, frame) == is_on(before.cast, character, source)
     })
     and has_footage_of(after.placements, frame, before.placements, source)
     and has_footage_of(before.placements, source, after.placements, frame)
@@ -68,9 +94,15 @@ pub fn trim(shot: Shot, kept: Span) -> Shot {
   renumbered(shot, Renumbering { kept, shift: 1 - kept.first })
 }
 
-// Frame `at` becomes the first of the second shot.
-pub fn split(shot: Shot, at: Frame) -> (Shot, Shot) {
-  claim succeeds == (1 < at <= shot.frame_count)
+// Frame `at` becomes the first of the second shot, and `choices` are that shot's.
+pub fn split(shot: Shot, at: Frame, choices: Choices = Choices {}) -> (Shot, Shot) {
+  claim succeeds
+    == (1 < at <= shot.frame_count and every name, _ in choices.characters {
+      any clip in shot.cast {
+        clip.value.name == name and at <= clip.frames.last and clip.frames.first <= shot.frame_count
+      }
+    })
+
   claim if succeeds { is_in_bounds(result.0) and is_in_bounds(result.1) }
   claim if succeeds {
     result.0.frame_count == at - 1
@@ -80,21 +112,16 @@ pub fn split(shot: Shot, at: Frame) -> (Shot, Shot) {
 
   claim if succeeds {
     result.0.frame_count + result.1.frame_count == shot.frame_count
-      and result.1.camera == shot.camera
       and every frame in 1..=result.1.frame_count {
-        is_same_picture(result.1, frame, shot, frame + at - 1)
+        is_revised_picture(result.1, frame, shot, frame + at - 1, choices)
       }
   }
 
   if at == 1 or at > shot.frame_count { fail Refusal.empty_half }
   head = trim(shot, Span { first: 1, last: at - 1 })
   tail = trim(shot, Span { first: at, last: shot.frame_count })
-  (head, tail)
+  (head, revise(tail, choices))
 }
-
-// The versions that an editor chooses for a shot. Whatever isn't named stays as it is.
-pub data Choices { camera: Asset? = none, characters: Map<Name, Version> = Map() }
-pub Choices is Json
 
 pub fn revise(shot: Shot, choices: Choices) -> Shot {
   claim succeeds
@@ -105,16 +132,7 @@ pub fn revise(shot: Shot, choices: Choices) -> Shot {
   }
 
   claim if succeeds {
-    every character: Asset {
-      every frame: Int {
-        is_on(result.cast, character, frame) == any clip in shot.cast {
-          clip.frames.first <= frame <= clip.frames.last
-            and character.name == clip.value.name
-            and character.version
-              == (choices.characters.get(clip.value.name) else clip.value.version)
-        }
-      }
-    }
+    every frame: Int { is_revised_picture(result, frame, shot, frame, choices) }
   }
 
   for name, _ in choices.characters {
@@ -133,6 +151,19 @@ pub fn revise(shot: Shot, choices: Choices) -> Shot {
 // machine hours, and keeping both would change a character's looks in the middle of a shot.
 pub fn join(head: Shot, tail: Shot, choices: Choices) -> Shot {
   claim if succeeds { is_in_bounds(result) }
+  claim if succeeds {
+    result.frame_count == head.frame_count + tail.frame_count
+      and every frame in 1..=head.frame_count {
+        is_revised_picture(result, frame, head, frame, choices)
+      }
+  }
+
+  claim if succeeds {
+    every frame in 1..=tail.frame_count {
+      is_revised_picture(result, head.frame_count + frame, tail, frame, choices)
+    }
+  }
+
   claim if succeeds { identical(result, revise(end_to_end(head, tail), choices)) }
   claim if end_to_end(head, tail) returns both and revise(both, choices) returns revised {
     succeeds
@@ -150,8 +181,22 @@ pub fn join(head: Shot, tail: Shot, choices: Choices) -> Shot {
   }
 
   if choices.camera is none and head.camera != tail.camera { fail Refusal.camera_conflict }
-  joined = revise(end_to_end(head, tail), choices)
+  both = end_to_end(head, tail)
+  joined = revise(both, choices)
   if joined.mixes_versions() { fail Refusal.version_conflict }
+
+  prove every frame in 1..=head.frame_count {
+    is_revised_picture(joined, frame, head, frame, choices)
+  } by {
+    moved_then_revised(joined, both, frame, head, frame, choices)
+  }
+
+  prove every frame in 1..=tail.frame_count {
+    is_revised_picture(joined, head.frame_count + frame, tail, frame, choices)
+  } by {
+    moved_then_revised(joined, both, head.frame_count + frame, tail, frame, choices)
+  }
+
   joined
 }
 
@@ -198,6 +243,21 @@ fn renumbered(shot: Shot, by: Renumbering) -> Shot {
       footage: Footage { ..placed.footage, offset: placed.footage.offset - by.shift },
     }),
   }
+}
+
+proof fn moved_then_revised(
+  after: Shot,
+  moved: Shot,
+  frame: Int,
+  before: Shot,
+  source: Int,
+  choices: Choices,
+) {
+  require is_same_picture(moved, frame, before, source)
+  require is_revised_picture(after, frame, moved, frame, choices)
+  require choices.camera is not none or moved.camera == before.camera
+
+  claim is_revised_picture(after, frame, before, source, choices)
 }
 
 // Moving a picture never costs a finished frame, or passes off a missing one as finished.

@@ -20,6 +20,14 @@ test "a split shares out the footage, the jobs and a note that crosses the cut" 
   expect tail.notes.map(clip => clip.frames) == [span(1, 5)]
 }
 
+test "a split's versions are the second shot's, and may only name someone who's in it" {
+  newer_fox = Choices { characters: Map.of_pairs([("fox", 4)]) }
+  (head, tail) = split(half_rendered(), 60, newer_fox)
+  expect scheduled(head) == "1-40 #1@1, 41-59 #2@41"
+  expect scheduled(tail) == "1-1 queued, 2-11 #3@61?, 12-41 queued"
+  expect split(half_rendered(), 61, newer_fox) fails :not_in_cast
+}
+
 test "a trim drops the work and the notes of the frames that it cuts" {
   trimmed = trim(half_rendered(), span(66, 80))
   expect scheduled(trimmed) == "1-5 #3@66?, 6-15 queued"
