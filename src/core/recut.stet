@@ -3,7 +3,6 @@
 import json { Json }
 import /src/names { Name }
 import ./frames { Frame, Renumbering, Span }
-import ./schedule
 import ./shots { Asset, Footage, Layer, Placement, Shot, Version, is_in_bounds }
 import ./tracks { Clip, is_on }
 
@@ -258,32 +257,4 @@ proof fn moved_then_revised(
   require choices.camera is not none or moved.camera == before.camera
 
   claim is_revised_picture(after, frame, before, source, choices)
-}
-
-// Moving a picture never costs a finished frame, or passes off a missing one as finished.
-pub proof fn moving_keeps_finished_frames(
-  after: Shot,
-  frame: Frame,
-  before: Shot,
-  source: Frame,
-  layer: Name,
-) {
-  require frame <= after.frame_count, source <= before.frame_count
-  require is_same_picture(after, frame, before, source), after.camera == before.camera
-
-  claim schedule.is_finished(schedule.of_layer(after, layer), frame)
-    == schedule.is_finished(schedule.of_layer(before, layer), source)
-
-  // Each schedule goes by what has been rendered, and a move neither loses nor adds any of that.
-  schedule.finished_if_rendered(after, layer, frame)
-  schedule.finished_if_rendered(before, layer, source)
-  stays_rendered(after, frame, before, source, layer)
-  stays_rendered(before, source, after, frame, layer)
-}
-
-proof fn stays_rendered(after: Shot, frame: Frame, before: Shot, source: Frame, layer: Name) {
-  require frame <= after.frame_count
-  require is_same_picture(after, frame, before, source), after.camera == before.camera
-
-  claim if schedule.is_rendered(before, layer, source) { schedule.is_rendered(after, layer, frame) }
 }

@@ -152,12 +152,31 @@ pub spec fn is_finished(work: [Clip<Work>], frame: Int) -> Bool {
   }
 }
 
+pub spec fn is_rendering(work: [Clip<Work>], frame: Int) -> Bool {
+  any clip in work {
+    clip.frames.has(frame) and clip.value.footage is some(footage) and not footage.is_finished
+  }
+}
+
+pub spec fn is_queued(work: [Clip<Work>], frame: Int) -> Bool {
+  any clip in work { clip.frames.has(frame) and clip.value.footage is none }
+}
+
+pub spec fn is_started(shot: Shot, layer: Name, frame: Int) -> Bool {
+  is_needed(shot, layer, frame)
+    and any placed in shot.placements { is_usable(shot, placed, layer, frame) }
+}
+
 pub spec fn is_rendered(shot: Shot, layer: Name, frame: Int) -> Bool {
   is_needed(shot, layer, frame) and any placed in shot.placements {
     placed.footage.is_finished and is_usable(shot, placed, layer, frame)
   }
 }
 
-pub proof fn finished_if_rendered(shot: Shot, layer: Name, frame: Frame) {
+pub proof fn state_follows_footage(shot: Shot, layer: Name, frame: Frame) {
   claim is_finished(of_layer(shot, layer), frame) == is_rendered(shot, layer, frame)
+  claim is_rendering(of_layer(shot, layer), frame)
+    == (is_started(shot, layer, frame) and not is_rendered(shot, layer, frame))
+  claim is_queued(of_layer(shot, layer), frame)
+    == (is_needed(shot, layer, frame) and not is_started(shot, layer, frame))
 }
