@@ -84,6 +84,7 @@ fn add_shot(_: Editor, edit tx: Tx, id: Int, new: NewShot) -> Created<ShotView> 
 
 fn NewShot.checked(self) -> Shot {
   claim if succeeds { shots.is_in_bounds(result) }
+  claim if succeeds { shots.has_one_version_each(result) }
 
   whole = Span { first: 1, last: @frame_count }
   shot = Shot {
@@ -102,11 +103,17 @@ fn NewShot.checked(self) -> Shot {
   check_quotas(shot)
   check_ranges(whole, shot.cast.map(clip => (clip.value.name, clip.frames)))
   check_ranges(whole, shot.layers.map(clip => (clip.value.name, clip.frames)))
+  prove tracks.ends_by(shot.cast, @frame_count)
+  prove tracks.ends_by(shot.layers, @frame_count)
   if shot.mixes_versions() { fail refused(:version_conflict) }
   Shot { ..shot, cast: tracks.healed(shot.cast), layers: tracks.healed(shot.layers) }
 }
 
 fn check_ranges(whole: Span, ranges: [(Name, Span)]) {
+  claim if succeeds {
+    every range in ranges { range.1.last <= whole.last }
+  }
+
   for at, (name, span) in ranges {
     if not whole.has(span.last) { fail refused(:outside_shot) }
     if ranges[..at].any(((other, earlier)) => other == name and earlier.overlap(span) is not none) {

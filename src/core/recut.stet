@@ -4,7 +4,7 @@ import json { Json }
 import /src/names { Name }
 import ./frames { Frame, Renumbering, Span }
 import ./shots { Asset, Footage, Layer, Placement, Shot, Version, is_in_bounds }
-import ./tracks { Clip, is_on }
+import ./tracks { Clip, has, is_on }
 
 pub table Refusal  | message: Literal {
   outside_shot     | "Those frames aren't all in the shot."
@@ -134,6 +134,16 @@ pub fn revise(shot: Shot, choices: Choices) -> Shot {
     every frame: Int { is_revised_picture(result, frame, shot, frame, choices) }
   }
 
+  claim if succeeds {
+    shots.has_one_version_each(result) == every one in shot.cast {
+      every other in shot.cast {
+        one.value.name != other.value.name
+          or one.value == other.value
+          or choices.characters.has(one.value.name)
+      }
+    }
+  }
+
   for name, _ in choices.characters {
     if not shot.cast.any(clip => clip.value.name == name) { fail Refusal.not_in_cast }
   }
@@ -146,9 +156,39 @@ pub fn revise(shot: Shot, choices: Choices) -> Shot {
   Shot { ..shot, camera: choices.camera else shot.camera, cast: tracks.healed(cast) }
 }
 
+spec fn is_in_either(head: Shot, tail: Shot, character: Asset) -> Bool {
+  (any clip in head.cast {
+    clip.value == character and clip.frames.first <= head.frame_count
+  })
+    or (any clip in tail.cast {
+      clip.value == character and clip.frames.first <= tail.frame_count
+    })
+}
+
+// The choices name only characters of the two shots, and all of those who are in two versions.
+spec fn settles_cast(head: Shot, tail: Shot, choices: Choices) -> Bool {
+  (every name, _ in choices.characters {
+    any character: Asset {
+      character.name == name and is_in_either(head, tail, character)
+    }
+  })
+    and every one: Asset {
+      every other: Asset {
+        if is_in_either(head, tail, one) and is_in_either(head, tail, other) {
+          one.name != other.name or one == other or choices.characters.has(one.name)
+        }
+      }
+    }
+}
+
 // Where the two disagree about a version, `choices` has to settle it. A guess would throw away
 // machine hours, and keeping both would change a character's looks in the middle of a shot.
 pub fn join(head: Shot, tail: Shot, choices: Choices) -> Shot {
+  claim succeeds
+    == (head.frame_count + tail.frame_count <= frames.max_frames
+      and (choices.camera is not none or head.camera == tail.camera)
+      and settles_cast(head, tail, choices))
+
   claim if succeeds { is_in_bounds(result) }
   claim if succeeds {
     result.frame_count == head.frame_count + tail.frame_count
@@ -163,21 +203,8 @@ pub fn join(head: Shot, tail: Shot, choices: Choices) -> Shot {
     }
   }
 
-  claim if succeeds { identical(result, revise(end_to_end(head, tail), choices)) }
-  claim if end_to_end(head, tail) returns both and revise(both, choices) returns revised {
-    succeeds
-      == ((choices.camera is not none or head.camera == tail.camera)
-        and not revised.mixes_versions())
-  }
-
   // Nobody's looks change partway through the joined shot.
-  claim if succeeds {
-    every one in result.cast {
-      every other in result.cast {
-        if one.value.name == other.value.name { one.value == other.value }
-      }
-    }
-  }
+  claim if succeeds { shots.has_one_version_each(result) }
 
   if choices.camera is none and head.camera != tail.camera { fail Refusal.camera_conflict }
   both = end_to_end(head, tail)
@@ -213,6 +240,12 @@ fn end_to_end(head: Shot, tail: Shot) -> Shot {
   claim if succeeds {
     every frame in 1..=tail.frame_count {
       is_same_picture(result, head.frame_count + frame, tail, frame)
+    }
+  }
+
+  claim if succeeds {
+    every character: Asset {
+      has(result.cast, character) == is_in_either(head, tail, character)
     }
   }
 

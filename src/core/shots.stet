@@ -46,10 +46,25 @@ pub spec fn is_in_bounds(shot: Shot) -> Bool {
 }
 
 pub fn Shot.layer_names(self) -> List<Name> {
+  claim every name: Name {
+    result.count(listed => listed == name)
+      == if @layers.any(clip => clip.value.name == name) { 1 } else { 0 }
+  }
+
   Set.of(@layers.map(clip => clip.value.name)).into_list()
 }
 
+pub spec fn has_one_version_each(shot: Shot) -> Bool {
+  every one in shot.cast {
+    every other in shot.cast {
+      if one.value.name == other.value.name { one.value == other.value }
+    }
+  }
+}
+
 pub fn Shot.mixes_versions(self) -> Bool {
+  claim result == not has_one_version_each(self)
+
   @cast.any(one => @cast.any(other => {
     one.value.name == other.value.name and one.value.version != other.value.version
   }))

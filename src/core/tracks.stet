@@ -9,6 +9,10 @@ pub spec fn is_on<T: Equal>(track: [Clip<T>], value: T, frame: Int) -> Bool {
   }
 }
 
+pub spec fn has<T: Equal>(track: [Clip<T>], value: T) -> Bool {
+  any clip in track { clip.value == value }
+}
+
 pub spec fn ends_by<T: Equal>(track: [Clip<T>], last: Int) -> Bool {
   every clip in track { clip.frames.last <= last }
 }
@@ -19,6 +23,14 @@ pub fn renumbered<T: Copy + Equal>(track: [Clip<T>], by: Renumbering) -> List<Cl
       is_on(result, value, frame)
         == (by.kept.first <= frame - by.shift <= by.kept.last
           and is_on(track, value, frame - by.shift))
+    }
+  }
+
+  claim every value: T {
+    has(result, value) == any clip in track {
+      clip.value == value
+        and clip.frames.first <= by.kept.last
+        and by.kept.first <= clip.frames.last
     }
   }
 
@@ -33,6 +45,7 @@ pub fn healed<T: Copy + Equal>(track: [Clip<T>]) -> List<Clip<T>> {
     every frame: Int { is_on(result, value, frame) == is_on(track, value, frame) }
   }
 
+  claim every value: T { has(result, value) == has(track, value) }
   claim every last: Int {
     if ends_by(track, last) { ends_by(result, last) }
   }
@@ -45,6 +58,8 @@ pub fn healed<T: Copy + Equal>(track: [Clip<T>]) -> List<Clip<T>> {
         is_on(whole, value, frame) == is_on(in_order[..at], value, frame)
       }
     }
+
+    invariant every value: T { has(whole, value) == has(in_order[..at], value) }
 
     met = whole.find_where(earlier => {
       earlier.frames.last + 1 == clip.frames.first and earlier.value == clip.value
