@@ -307,7 +307,38 @@ fn insert_contents(edit tx: Tx, id: Int, shot: Shot) {
   for layer in shot.layer_names() { _ = tx.insert_all(WorkRow.rows(), work_of(id, shot, layer)) }
 }
 
+// The row's state, its render and its number in that render are those of this footage.
+spec fn WorkRow.shows(self, footage: Footage) -> Bool {
+  @state == (if footage.is_finished { WorkState.finished } else { WorkState.rendering })
+    and @render_id == some(footage.render_id)
+    and @render_frame is some(number)
+    and number == @place.first_frame + footage.offset
+}
+
 fn work_of(id: Int, shot: Shot, layer: Name) -> List<WorkRow> {
+  claim every work in result { work.place.shot_id == id and work.layer == layer }
+  claim every frame: Int {
+    result.count(work => work.place.first_frame <= frame <= work.place.last_frame)
+      == if schedule.is_needed(shot, layer, frame) { 1 } else { 0 }
+  }
+
+  claim every work in result {
+    every frame in work.place.first_frame..=work.place.last_frame {
+      schedule.has_cost(shot, layer, frame, work.seconds_per_frame)
+        and (work.state is :finished) == schedule.is_rendered(shot, layer, frame)
+        and (work.state is :queued) == not schedule.is_started(shot, layer, frame)
+    }
+  }
+
+  // Nobody is pointed to the files of another picture, or of other versions.
+  claim every work in result {
+    every frame in work.place.first_frame..=work.place.last_frame {
+      (work.state is :queued and work.render_id is none) or any placed in shot.placements {
+        schedule.is_usable(shot, placed, layer, frame) and work.shows(placed.footage)
+      }
+    }
+  }
+
   schedule.of_layer(shot, layer).map(clip => {
     footage = clip.value.footage
     WorkRow {

@@ -14,7 +14,7 @@ pub spec fn is_needed(shot: Shot, layer: Name, frame: Int) -> Bool {
   }
 }
 
-spec fn has_cost(shot: Shot, name: Name, frame: Int, seconds_per_frame: Seconds) -> Bool {
+pub spec fn has_cost(shot: Shot, name: Name, frame: Int, seconds_per_frame: Seconds) -> Bool {
   tracks.is_on(shot.layers, Layer { name, seconds_per_frame }, frame)
 }
 
