@@ -133,5 +133,43 @@ pub Migrations is db.Schema {
           from work where work.shot_id = shot.id group by work.layer order by work.layer)
         """,
     ),
+
+    // Work has its render's layer and state, and is never canceled. A render ends before its work
+    // is rescheduled, so the key is checked at the commit.
+    db.step(
+      "index_render_state",
+      "create unique index concurrently if not exists render_state on render (id, layer, state)",
+    ),
+    db.step(
+      "tie_work_to_render",
+      """
+        alter table work
+          add constraint work_state_check
+            check (state in ('queued', 'rendering', 'finished')) not valid,
+          drop constraint work_render_id_fkey,
+          add constraint work_render_id_fkey foreign key (render_id, layer, state)
+            references render (id, layer, state) deferrable initially deferred not valid
+        """,
+    ),
+    db.step(
+      "validate_work",
+      """
+        alter table work
+          validate constraint work_state_check, validate constraint work_render_id_fkey
+        """,
+    ),
+
+    // A machine has been told what to draw, so that can't be changed to fit a shot.
+    db_rules.on_update(
+      "a_render_only_ends",
+      "render",
+      """
+        old.state = 'rendering'
+        and new.sequence_id = old.sequence_id and new.layer = old.layer
+        and new.first_frame = old.first_frame and new.last_frame = old.last_frame
+        and new.recipe_id = old.recipe_id
+        """,
+    ),
+    db_rules.on_update("a_recipe_is_final", "recipe", "false"),
   ]
 }

@@ -1,6 +1,7 @@
 // These tests run the real server beside an empty database, on a simulated network and clock.
 import json
 import keys { FakeKeys }
+import sql
 import tasks
 import server/access_test { Customer }
 import server/db { Schema }
@@ -398,7 +399,7 @@ test "the server agrees with a strip of pictures after every step" (seed: u64) {
   })
 }
 
-// ## Races, failures and roles
+// ## What the database checks
 
 test "the database refuses a schedule that drops, repeats or invents a frame" {
   with_chase(() => {
@@ -416,6 +417,58 @@ test "the database refuses a schedule that drops, repeats or invents a frame" {
     expect listed("/jobs") == ["010 beauty 1-100 queued", "010 dust 41-60 queued"]
   })
 }
+
+// Render 1 has finished beauty 1-40, render 2 was canceled, and render 3 is on beauty 41-60.
+fn with_renders(scene: fn()) {
+  with_chase(() => {
+    _ = finish_render(start_render().int_at("id"))
+    _ = admin().post("/renders/{start_render().int_at("id")}/cancel", "")
+    _ = start_render()
+    scene()
+  })
+}
+
+// Sends statements that no route would, in one transaction, and expects `check` to refuse it.
+fn expect_refused(check: Str, statements: [sql.Statement]) {
+  with db.Pool = db.new_pool(), db.Db = test_db.of_scene() {
+    db.transaction(tx => for statement in statements { tx.execute(statement) }) catch e {
+      expect "{e.detail()}".contains(check)
+      return
+    }
+  }
+
+  panic("the database accepted it")
+}
+
+test "the database refuses work by a render of another layer, or in another state" {
+  with_renders(() => {
+    key = "work_render_id_fkey"
+    expect_refused(key, ["update work set state = 'finished' where render_id = 3"])
+    expect_refused(key, ["update work set state = 'rendering' where render_id = 1"])
+    expect_refused(key, ["update work set render_id = 2 where render_id = 3"])
+    expect_refused(key, ["update work set render_id = 2, state = 'finished' where render_id = 3"])
+    expect_refused(key, ["update render set state = 'canceled' where id = 3"])
+    expect_refused(key, [
+      "update work set render_id = 3, render_frame = 41, state = 'rendering' where layer = 'dust'",
+    ])
+    expect_refused("work_state_check", [
+      "update work set render_id = 2, state = 'canceled' where render_id = 3",
+    ])
+  })
+}
+
+test "the database refuses to change what a machine was told to draw, or how it ended" {
+  with_renders(() => {
+    rule = "a_render_only_ends"
+    expect_refused(rule, ["update render set recipe_id = 1 where id = 3"])
+    expect_refused(rule, ["update render set last_frame = 61 where id = 3"])
+    expect_refused(rule, ["update render set state = 'rendering' where id = 2"])
+    expect_refused(rule, ["update render set output = 'elsewhere' where id = 1"])
+    expect_refused("a_recipe_is_final", ["update recipe set ingredients = 'null'"])
+  })
+}
+
+// ## Races, failures and roles
 
 test "machines that ask at once get different frames, even from the next sequence" {
   with_chase(() => {
