@@ -1,9 +1,12 @@
 // The tables.
+import sql
 import server/db
 import server/db_rules
 import server/idempotency_sql
 
 pub type Migrations {}
+
+const check_footage: Sql = embed "check_footage.sql"
 
 // At startup the server runs any of these that it hasn't run before. To change a table, add a step
 // at the end, and never edit one that has run.
@@ -171,5 +174,7 @@ pub Migrations is db.Schema {
         """,
     ),
     db_rules.on_update("a_recipe_is_final", "recipe", "false"),
+    db.step("check_footage", check_footage),
+    db.step("check_stored_footage", "select check_later(id, null, null) from shot"),
   ]
 }

@@ -468,6 +468,53 @@ test "the database refuses to change what a machine was told to draw, or how it 
   })
 }
 
+test "the database refuses footage of another camera or another cast" {
+  with_renders(() => {
+    camera = "footage_has_the_camera"
+    expect_refused(camera, ["update shot set camera_version = 2"])
+    expect_refused(camera, ["update shot set camera_name = 'Wide'"])
+
+    cast = "footage_has_the_characters"
+    expect_refused(cast, ["update appearance set version = 4 where name = 'fox'"])
+    expect_refused(cast, ["update appearance set name = 'hawk' where name = 'owl'"])
+    expect_refused(cast, ["update appearance set first_frame = 40 where name = 'owl'"])
+    expect_refused(cast, ["update appearance set first_frame = 61 where name = 'owl'"])
+    expect_refused(cast, ["update appearance set last_frame = 59 where name = 'fox'"])
+    expect_refused(cast, ["delete from appearance where name = 'owl'"])
+    expect_refused(cast, ["insert into appearance values (1, 'cat', 20, 20, 1)"])
+  })
+}
+
+test "the database refuses to count footage that's only remembered" {
+  with_renders(() => {
+    _ = admin().post("/shots/1/trim", `{"revision":1,"keep":{"first":1,"last":40}}`)
+    _ = admin().post("/shots/1/versions", `{"revision":2,"versions":{"characters":{"fox":4}}}`)
+    cast = "footage_has_the_characters"
+    expect_refused(cast, ["update work set state = 'finished', render_id = 1, render_frame = 1"])
+    expect_refused(cast, [
+      "delete from work",
+      "insert into work values (1, 'beauty', 1, 40, 360, 'finished', 1, 1)",
+    ])
+  })
+}
+
+test "the database refuses footage on other pictures than it drew" {
+  with_renders(() => {
+    placed = "footage_is_on_its_own_pictures"
+    expect_refused(placed, ["update work set render_frame = 2 where render_id = 1"])
+    expect_refused(placed, ["update work set render_frame = null where render_id = 1"])
+    expect_refused(placed, ["update placement set last_frame = 39 where render_id = 1"])
+    expect_refused(placed, ["delete from placement where render_id = 3"])
+
+    bounds = "footage_is_in_bounds"
+    expect_refused(bounds, ["insert into placement values (1, 101, 101, 1, 40)"])
+    expect_refused(bounds, ["insert into placement values (1, 70, 71, 1, 40)"])
+    expect_refused(bounds, ["insert into placement values (1, 70, 71, 3, 40)"])
+    _ = admin().post("/sequences", `{"name":"feast"}`)
+    expect_refused(bounds, ["update shot set sequence_id = 2"])
+  })
+}
+
 // ## Races, failures and roles
 
 test "machines that ask at once get different frames, even from the next sequence" {
