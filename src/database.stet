@@ -7,6 +7,7 @@ import server/idempotency_sql
 pub type Migrations {}
 
 const check_footage: Sql = embed "check_footage.sql"
+const check_pins: Sql = embed "check_pins.sql"
 
 // At startup the server runs any of these that it hasn't run before. To change a table, add a step
 // at the end, and never edit one that has run.
@@ -176,5 +177,21 @@ pub Migrations is db.Schema {
     db_rules.on_update("a_recipe_is_final", "recipe", "false"),
     db.step("check_footage", check_footage),
     db.step("check_stored_footage", "select check_later(id, null, null) from shot"),
+
+    // A range that's left past a shot's end would be on no picture.
+    db_rules.always(
+      "ranges_are_in_their_shot",
+      "shot",
+      """
+        not exists (select 1 from pin where pin.shot_id = shot.id
+          and (pin.first_frame not between 1 and pin.last_frame
+            or pin.last_frame > shot.frame_count))
+        and not exists (select 1 from layer where layer.shot_id = shot.id
+          and layer.last_frame > shot.frame_count)
+        and not exists (select 1 from appearance where appearance.shot_id = shot.id
+          and appearance.last_frame > shot.frame_count)
+        """,
+    ),
+    db.step("check_pins", check_pins),
   ]
 }

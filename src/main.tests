@@ -515,6 +515,35 @@ test "the database refuses footage on other pictures than it drew" {
   })
 }
 
+test "the database refuses a note, a layer or a character outside its shot" {
+  with_chase(() => {
+    _ = admin().post("/shots/1/notes", wing_note)
+    rule = "ranges_are_in_their_shot"
+    expect_refused(rule, ["update pin set first_frame = 91, last_frame = 101"])
+    expect_refused(rule, ["update pin set first_frame = 0, last_frame = 10"])
+    expect_refused(rule, ["update pin set last_frame = 44"])
+    expect_refused(rule, ["update appearance set last_frame = 101 where name = 'owl'"])
+    expect_refused(rule, ["delete from appearance", "update shot set frame_count = 99"])
+  })
+}
+
+test "the database refuses a note on more frames than it was written on, or in another sequence" {
+  with_chase(() => {
+    _ = admin().post("/shots/1/notes", wing_note)
+    _ = admin().post("/shots/1/split", split_in_half)
+    rule = "a_note_never_spreads"
+    expect_refused(rule, ["update pin set last_frame = 6 where shot_id = 2"])
+    expect_refused(rule, ["insert into pin values (1, 1, 1, 1)"])
+    expect_refused(rule, [
+      "update pin set shot_id = 1, first_frame = 41, last_frame = 45 where shot_id = 2",
+    ])
+
+    _ = admin().post("/sequences", `{"name":"feast"}`)
+    _ = admin().post("/sequences/2/shots", chase)
+    expect_refused(rule, ["update pin set shot_id = 3 where shot_id = 2"])
+  })
+}
+
 // ## Races, failures and roles
 
 test "machines that ask at once get different frames, even from the next sequence" {
