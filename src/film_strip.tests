@@ -1,155 +1,289 @@
 // A model of the service, written from the spec. It has no ranges and renumbers nothing: a shot is
 // a strip of pictures, and each picture carries its own notes and drawings. Each step is taken both
 // here and on the server.
-import json
+import json { Json }
 import random
 import server/scenarios { Reply, TestClient }
 
-data Drawing { render_id: Int, layer: Text, number: Int, camera: Int, fox: Int? }
+data Camera is Json { name: Text, version: Int }
+
+// The version of each character.
+type Cast = Map<Text, Int>
+
+data Drawing { render_id: Int, layer: Text, number: Int, camera: Camera, cast: Cast }
 
 data Picture {
-  fox: Int?,                // The fox's version, if it's on screen.
-  seconds: Map<Text, Int>,  // The cost of each layer that's needed.
+  cast: Cast = Map(),
+  seconds: Map<Text, Int> = Map(),  // The cost of each layer that's needed.
   notes: List<Int> = [],
   drawings: List<Drawing> = [],
 }
 
-data Strip { id: Int, revision: Int = 1, camera: Int, pictures: List<Picture> }
+data Strip {
+  id: Int,
+  sequence_id: Int,
+  name: Text,
+  revision: Int = 1,
+  camera: Camera,
+  pictures: List<Picture>,
+}
+
+data Range is Json { first: Int, last: Int }
+data Versions is Json { camera: Camera? = none, characters: Cast = Map() }
 
 pub type Model {
   server: TestClient,
   dice: random.Rng,
-  strips: List<Strip> = [],
+  strips: List<Strip> = [],         // By sequence, and then in the order of the cut.
   renders: Map<Int, Text> = Map(),  // The state of each.
   steps: Int = 0,
+  pub readonly outcomes: Set<Text> = Set(),  // Each action, with the answers that it has had.
 }
 
 const layers: List<Text> = ["beauty", "dust"]
+const characters: List<Text> = ["fox", "owl"]
 
+// The later sequence has the earliest shot, so the order of ids isn't that of the cut.
 pub fn Model.new(server: TestClient, seed: u64) -> Model {
   var model = Model { server, dice: random.new(seed) }
-  _ = model.post("/sequences", "<'name':'forest'>")
-  for _ in 0..3 { model.add_shot() }
+  for name in ["forest", "feast"] { _ = model.post("/sequences", "<'name':'{name}'>") }
+  for sequence_id in [2, 1, 1, 1] { model.add_shot(sequence_id) }
   model
 }
 
 pub fn Model.step(edit self) {
   at = @dice.below(@strips.size)
-  match @dice.below(14) {
-    0 => @trim(at)
-    1 | 2 => @split(at)
-    3 | 4 => @join(at)
-    5 => @revise(at)
-    6 => @add_note(at)
-    7..=10 => @start_render(at)
+  match @dice.below(20) {
+    0 | 1 => @trim(at)
+    2..=4 => @split(at)
+    5..=8 => @join(at)
+    9 | 10 => @revise(at)
+    11 | 12 => @add_note(at)
+    13..=16 => @start_render(at)
     else => @end_render()
   }
 }
 
-// ## Steps
+// ## Requests
 
 // The body is JSON with <> for braces and ' for quotes, which would otherwise need escapes.
-fn Model.post(edit self, path: Str, body: Str) -> Reply {
+// `faults` has each reason to refuse it. If there's one, the server has to give one of them, and
+// this returns none.
+fn Model.post(edit self, path: Str, body: Str, faults: [Text] = []) -> Reply? {
   @steps += 1
   reply = @server.post(path, body.replace("<", `{`).replace(">", `}`).replace("'", `"`))
-  expect reply.status() is 200 | 201
+  action = path.cut_last('/').1 else path
+  if faults.is_empty() {
+    expect reply.status() is 200 | 201
+    @outcomes.add(action)
+    return reply
+  }
+
+  expect reply.status() >= 400
+  refusal = "{reply.status()} {reply.text_at("code")}"
+  expect faults.has(refusal)
+  @outcomes.add("{action} {refusal}")
+  none
+}
+
+fn Model.post_to_shot(
+  edit self,
+  at: Int,
+  action: Str,
+  fields: Str,
+  take faults: List<Text>,
+) -> Reply? {
+  revision = @some_revision(at, edit faults)
+  @post("/shots/{@strips[at].id}/{action}", "<'revision':{revision},{fields}>", faults)
+}
+
+// Puts `edited` in the place of the strip at `at`, unless the edit is refused.
+fn Model.edit_shot(
+  edit self,
+  at: Int,
+  action: Str,
+  fields: Str,
+  faults: List<Text>,
+  edited: Strip,
+) -> Reply? {
+  reply = try @post_to_shot(at, action, fields, faults)
+  @strips[at] = Strip { ..edited, revision: edited.revision + 1 }
   reply
 }
 
-fn Model.change(edit self, at: Int, action: Str, fields: Str) -> Reply {
-  (id, revision) = (@strips[at].id, @strips[at].revision)
-  @strips[at].revision += 1
-  @post("/shots/{id}/{action}", "<'revision':{revision},{fields}>")
+fn Model.one_in(edit self, odds: Int) -> Bool { @dice.below(odds) == 0 }
+
+fn Model.some_revision(edit self, at: Int, edit faults: List<Text>) -> Int {
+  if not @one_in(15) { return @strips[at].revision }
+  faults.push("409 stale_revision")
+  @strips[at].revision + if @one_in(2) { 1 } else { -1 }
 }
 
-// Returns the indexes that a range of pictures starts at and stops before, and the range as it's
-// sent.
-fn Model.some_range(edit self, count: Int) -> (Int, Int, Text) {
-  start = @dice.below(count / 2 + 1)
-  stop = start + 1 + @dice.below(count - start)
-  (start, stop, "<'first':{start + 1},'last':{stop}>")
+fn Model.some_range(edit self, count: Int) -> Range {
+  first = 1 + @dice.below(count / 2 + 1)
+  Range { first, last: first + @dice.below(count - first + 1) }
 }
 
-fn Model.add_shot(edit self) {
-  (camera, fox, cost) = (@dice.below(2), @dice.below(2), 100 + @dice.below(2))
-  (fox_start, fox_stop, fox_frames) = @some_range(10)
-  (dust_start, dust_stop, dust_frames) = @some_range(10)
+fn Model.some_frames(edit self, at: Int, edit faults: List<Text>) -> Range {
+  count = @strips[at].pictures.size
+  range = @some_range(count)
+  if not @one_in(8) { return range }
+  faults.push("422 outside_shot")
+  Range { ..range, last: count + 1 }
+}
+
+// Most versions agree, so that many joins succeed and much footage comes back into use.
+fn Model.some_version(edit self) -> Int {
+  if @one_in(4) { 1 } else { 0 }
+}
+
+fn Model.some_camera(edit self) -> Camera {
+  Camera { name: if @one_in(5) { "close" } else { "wide" }, version: @some_version() }
+}
+
+// Gives the strip some new versions, or none, and returns them.
+fn Model.choose_versions(edit self, edit strip: Strip, edit faults: List<Text>) -> Versions {
+  var versions = Versions {}
+  if @one_in(2) { versions.camera = @some_camera() }
+  strip.camera = versions.camera else strip.camera
+  for name in characters {
+    is_in_cast = strip.pictures.any(picture => picture.cast.has(name))
+    if not @one_in(if is_in_cast { 2 } else { 5 }) { continue }
+    if not is_in_cast { faults.push("422 not_in_cast") }
+
+    version = @dice.below(2)
+    versions.characters[name] = version
+    for edit picture in strip.pictures {
+      if picture.cast.has(name) { picture.cast[name] = version }
+    }
+  }
+
+  versions
+}
+
+fn Versions.field(self) -> Text {
+  if self == Versions {} { "" } else { ",'versions':{json.encode(self)}" }
+}
+
+// ## Steps
+
+fn Model.add_shot(edit self, sequence_id: Int) {
+  (name, camera, cost) = ("s{@steps}", @some_camera(), 100 + 50 * @dice.below(2))
+  var pictures = List.filled(10, Picture { seconds: Map.of_pairs([("beauty", cost)]) })
+  dust = @some_range(10)
+  for edit picture in pictures[dust.first - 1..dust.last] { picture.seconds["dust"] = 50 }
+
+  var cast = List<Text>()
+  for character in characters {
+    if @one_in(5) { continue }
+    (version, range) = (@some_version(), @some_range(10))
+    for edit picture in pictures[range.first - 1..range.last] { picture.cast[character] = version }
+    cast.push("<'name':'{character}','version':{version},'frames':{json.encode(range)}>")
+  }
+
   reply = @post(
-    "/sequences/1/shots",
+    "/sequences/{sequence_id}/shots",
     """
-      <'name':'s{@steps}','frame_count':10,'camera':<'name':'wide','version':{camera}>,
-      'characters':[<'name':'fox','version':{fox},'frames':{fox_frames}>],
+      <'name':'{name}','frame_count':10,'camera':{json.encode(camera)},
+      'characters':[{cast.join(",")}],
       'layers':[<'name':'beauty','seconds_per_frame':{cost}>,
-        <'name':'dust','seconds_per_frame':50,'frames':{dust_frames}>]>
+        <'name':'dust','seconds_per_frame':50,'frames':{json.encode(dust)}>]>
       """,
-  )
+  ) else return
 
-  var pictures = List.filled(10, Picture { fox: none, seconds: Map.of_pairs([("beauty", cost)]) })
-  for edit picture in pictures[fox_start..fox_stop] { picture.fox = fox }
-  for edit picture in pictures[dust_start..dust_stop] { picture.seconds["dust"] = 50 }
-  @strips.push(Strip { id: reply.int_at("id"), camera, pictures })
+  @strips.push(Strip { id: reply.int_at("id"), sequence_id, name, camera, pictures })
+  @strips.sort_by(strip => strip.sequence_id)
 }
 
 fn Model.trim(edit self, at: Int) {
-  (start, stop, kept) = @some_range(@strips[at].pictures.size)
-  _ = @change(at, "trim", "'keep':{kept}")
-  @strips[at].pictures = copy @strips[at].pictures[start..stop]
+  var faults = List<Text>(), trimmed = copy @strips[at]
+  kept = @some_frames(at, edit faults)
+  trimmed.pictures.truncate(kept.last)
+  trimmed.pictures.remove_range(0, kept.first - 1)
+  _ = @edit_shot(at, "trim", "'keep':{json.encode(kept)}", faults, trimmed)
 }
 
 fn Model.split(edit self, at: Int) {
-  if @strips[at].pictures.size == 1 { return }
-  cut = 1 + @dice.below(@strips[at].pictures.size - 1)
-  id = @change(at, "split", "'at':{cut + 1},'name':'s{@steps}'").int_at("tail.id")
-  pictures = @strips[at].pictures.split_off(cut)
-  @strips.insert(at + 1, Strip { id, camera: @strips[at].camera, pictures })
+  var faults = List<Text>(), head = copy @strips[at]
+  cut = @dice.below(head.pictures.size + 1)
+  if cut == 0 or cut == head.pictures.size { faults.push("422 empty_half") }
+
+  name = if @one_in(6) { copy @strips[@dice.below(@strips.size)].name } else { "s{@steps}" }
+  if @strips.any(strip => strip.name == name and strip.sequence_id == head.sequence_id) {
+    faults.push("409 name_taken")
+  }
+
+  pictures = head.pictures.split_off(cut)
+  var tail = Strip { ..copy head, name, revision: 1, pictures }
+  versions = if @one_in(2) { @choose_versions(edit tail, edit faults) } else { Versions {} }
+  fields = "'at':{cut + 1},'name':'{name}'{versions.field()}"
+  reply = @edit_shot(at, "split", fields, faults, head) else return
+  @strips.insert(at + 1, Strip { ..tail, id: reply.int_at("tail.id") })
+  if versions != Versions {} { @outcomes.add("split with versions") }
 }
 
 fn Model.join(edit self, at: Int) {
-  if at + 1 == @strips.size { return }
-  next = @strips.remove(at + 1)
-  @strips[at].pictures.extend(next.pictures)
-  versions = @choose_versions(at)
-  _ = @change(at, "join", "'next':<'id':{next.id},'revision':{next.revision}>,{versions}")
+  var faults = List<Text>(), joined = copy @strips[at]
+  next_at = if @one_in(10) { @dice.below(@strips.size) } else { (at + 1) % @strips.size }
+  next = copy @strips[next_at]
+  if next_at != at + 1 or next.sequence_id != joined.sequence_id { faults.push("409 not_next") }
+
+  joined.pictures.extend(next.pictures)
+  versions = if @one_in(3) { Versions {} } else { @choose_versions(edit joined, edit faults) }
+  if versions.camera is none and next.camera != joined.camera { faults.push("422 camera_conflict") }
+  for name in characters {
+    if Set.of(joined.pictures.filter_map(picture => picture.cast.get(name))).size > 1 {
+      faults.push("422 version_conflict")
+    }
+  }
+
+  revision = @some_revision(next_at, edit faults)
+  fields = "'next':<'id':{next.id},'revision':{revision}>{versions.field()}"
+  _ = @edit_shot(at, "join", fields, faults, joined) else return
+  _ = @strips.remove(next_at)
+  @outcomes.add(
+    if versions == Versions {} { "join without versions" } else { "join with versions" }
+  )
 }
 
 fn Model.revise(edit self, at: Int) {
-  versions = @choose_versions(at)
-  _ = @change(at, "versions", versions)
-}
-
-fn Model.choose_versions(edit self, at: Int) -> Text {
-  (camera, fox) = (@dice.below(2), @dice.below(2))
-  @strips[at].camera = camera
-  var characters = ""
-  for edit picture in @strips[at].pictures {
-    if picture.fox is none { continue }
-    picture.fox = fox
-    characters = "'fox':{fox}"
-  }
-
-  "'versions':<'camera':<'name':'wide','version':{camera}>,'characters':<{characters}>>"
+  var faults = List<Text>(), revised = copy @strips[at]
+  versions = @choose_versions(edit revised, edit faults)
+  _ = @edit_shot(at, "versions", "'versions':{json.encode(versions)}", faults, revised)
 }
 
 fn Model.add_note(edit self, at: Int) {
-  (start, stop, frames) = @some_range(@strips[at].pictures.size)
-  body = "<'revision':{@strips[at].revision},'frames':{frames},'text':'Too dark.'>"
-  id = @post("/shots/{@strips[at].id}/notes", body).int_at("id")
-  for edit picture in @strips[at].pictures[start..stop] { picture.notes.push(id) }
+  var faults = List<Text>()
+  frames = @some_frames(at, edit faults)
+  fields = "'frames':{json.encode(frames)},'text':'Too dark.'"
+  id = (@post_to_shot(at, "notes", fields, faults) else return).int_at("id")
+  for edit picture in @strips[at].pictures[frames.first - 1..frames.last] { picture.notes.push(id) }
 }
 
-fn Model.start_render(edit self, at: Int) {
-  (strip, layer, most) = (@strips[at], layers[@dice.below(2)], 1 + @dice.below(8))
-  start = strip.pictures.find_where(picture => @is_queued(strip, picture, layer)) else return
-  fox = strip.pictures[start].fox
-  reply = @post("/renders", "<'shot_id':{strip.id},'layer':'{layer}','max_frames':{most}>")
-  render_id = reply.int_at("id")
+data Wanted is Json { shot_id: Int?, layer: Text?, max_frames: Int }
 
+fn Model.start_render(edit self, near: Int) {
+  wanted = Wanted {
+    shot_id: if @one_in(4) { none } else { @strips[near].id },
+    layer: if @one_in(3) { none } else { copy layers[@dice.below(2)] },
+    max_frames: 1 + @dice.below(8),
+  }
+
+  (at, layer, start) = @first_queued(wanted) else {
+    _ = @post("/renders", json.encode(wanted), ["404 no_job"])
+    return
+  }
+
+  reply = @post("/renders", json.encode(wanted)) else return
+  render_id = reply.int_at("id")
+  strip = copy @strips[at]
+  cast = strip.pictures[start].cast
   var number = start
-  for picture in strip.pictures[start..].first_items(most) {
-    if picture.fox != fox or not @is_queued(strip, picture, layer) { break }
+  for picture in strip.pictures[start..].first_items(wanted.max_frames) {
+    if picture.cast != cast or not @is_queued(strip, picture, layer) { break }
     if picture.seconds.get(layer) != strip.pictures[start].seconds.get(layer) { break }
     number += 1
-    drawing = Drawing { render_id, layer, number, camera: strip.camera, fox }
+    drawing = Drawing { render_id, layer, number, camera: strip.camera, cast }
     @strips[at].pictures[number - 1].drawings.push(drawing)
   }
 
@@ -157,16 +291,30 @@ fn Model.start_render(edit self, at: Int) {
   expect (reply.int_at("frames.first"), reply.int_at("frames.last")) == (start + 1, number)
 }
 
-fn Model.end_render(edit self) {
-  running = @renders.keys().filter(id => @renders.get(id) == "rendering")
-  id = @dice.choice(running) else return
-  (action, state) = if @dice.below(4) == 0 {
-    ("cancel", "canceled")
-  } else {
-    ("finish", "finished")
+// Returns the index of the strip, the layer and the index of the picture.
+fn Model.first_queued(self, wanted: Wanted) -> (Int, Text, Int)? {
+  for at, strip in @strips {
+    for layer in layers {
+      if (wanted.shot_id else strip.id) != strip.id or (wanted.layer else layer) != layer {
+        continue
+      }
+
+      start = strip.pictures.find_where(picture => @is_queued(strip, picture, layer)) else continue
+      return (at, layer, start)
+    }
   }
 
-  _ = @post("/renders/{id}/{action}", "<'output':'r{id}'>")
+  none
+}
+
+fn Model.end_render(edit self) {
+  may_have_ended = @one_in(4)
+  ids = @renders.keys().filter(id => may_have_ended or @renders.get(id) == "rendering")
+  id = @dice.choice(ids) else return
+  before = @renders.get(id) else panic("it's one of the keys")
+  faults: List<Text> = if before == "rendering" { [] } else { ["409 already_{before}"] }
+  (action, state) = if @one_in(3) { ("cancel", "canceled") } else { ("finish", "finished") }
+  _ = @post("/renders/{id}/{action}", "<'output':'r{id}'>", faults) else return
   @renders[id] = state
 }
 
@@ -175,7 +323,8 @@ fn Model.end_render(edit self) {
 fn Model.usable(self, strip: Strip, picture: Picture, layer: Str) -> List<Drawing> {
   picture.drawings.filter(drawing => {
     drawing.layer == layer
-      and (drawing.camera, drawing.fox) == (strip.camera, picture.fox)
+      and drawing.camera == strip.camera
+      and drawing.cast == picture.cast
       and @renders.get(drawing.render_id) != "canceled"
   })
 }
@@ -185,11 +334,16 @@ fn Model.is_queued(self, strip: Strip, picture: Picture, layer: Str) -> Bool {
 }
 
 pub fn Model.compare(self) {
-  order = @server.get("/sequences/1/shots")
-  expect order.int_at("items.size") == @strips.size
+  for id in [1, 2] { @compare_sequence(id) }
+}
+
+fn Model.compare_sequence(self, id: Int) {
+  strips = @strips.filter(strip => strip.sequence_id == id)
+  order = @server.get("/sequences/{id}/shots")
+  expect order.int_at("items.size") == strips.size
 
   var missing = List<Int>()
-  for at, strip in @strips {
+  for at, strip in strips {
     expect order.int_at("items.{at}.id") == strip.id
     var facts = List<Text>()
     for index, picture in strip.pictures {
@@ -210,7 +364,7 @@ pub fn Model.compare(self) {
     expect (@shown_work(strip.id) + @shown_notes(strip.id)).sorted() == facts.sorted()
   }
 
-  sequence = @server.get("/sequences/1")
+  sequence = @server.get("/sequences/{id}")
   hundredths = (missing.sum() * 100).ceil_div(3600)
   expect sequence.int_at("missing_frames") == missing.size
   expect sequence.json_at("machine_hours") == "{hundredths / 100}.{(hundredths % 100).zero_pad(2)}"

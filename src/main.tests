@@ -388,15 +388,66 @@ test "a sequence holds 10,000 notes" {
 
 // ## Everything together
 
+const model_steps = 40
+
 test "the server agrees with a strip of pictures after every step" (seed: u64) {
   set_time_limit(5m)
   with_server(() => {
     var model = film_strip.Model(admin(), seed)
-    for _ in 0..30 {
+    for _ in 0..model_steps {
       model.step()
       model.compare()
     }
   })
+}
+
+// A change to the model's odds could otherwise leave it agreeing about very little.
+test "the model's steps reach every kind of edit and refusal" {
+  set_time_limit(5m)
+  var outcomes = Set<Text>()
+  for seed in 0..20 {
+    with_server(() => {
+      var model = film_strip.Model(admin(), u64(seed))
+      for _ in 0..model_steps { model.step() }
+      outcomes.add_all(model.outcomes)
+    })
+  }
+
+  expect outcomes.keys().sorted() == [
+    "cancel",
+    "cancel 409 already_canceled",
+    "cancel 409 already_finished",
+    "finish",
+    "finish 409 already_canceled",
+    "finish 409 already_finished",
+    "join",
+    "join 409 not_next",
+    "join 409 stale_revision",
+    "join 422 camera_conflict",
+    "join 422 not_in_cast",
+    "join 422 version_conflict",
+    "join with versions",
+    "join without versions",
+    "notes",
+    "notes 409 stale_revision",
+    "notes 422 outside_shot",
+    "renders",
+    "renders 404 no_job",
+    "sequences",
+    "shots",
+    "split",
+    "split 409 name_taken",
+    "split 409 stale_revision",
+    "split 422 empty_half",
+    "split 422 not_in_cast",
+    "split with versions",
+    "trim",
+    "trim 409 stale_revision",
+    "trim 422 outside_shot",
+    "versions",
+    "versions 409 stale_revision",
+    "versions 422 not_in_cast",
+  ]
 }
 
 // ## What the database checks
