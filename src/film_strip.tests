@@ -29,13 +29,34 @@ data Strip {
 }
 
 data Range is Json { first: Int, last: Int }
+data Place is Json { shot_id: Int, frames: Range }
+data Character is Json { name: Text, version: Int }
+data Ingredients is Json { camera: Camera, characters: Set<Character> }
+
+// These two have the fields that the server shows. Their places are worked out when they're
+// compared.
+data Render is Json {
+  id: Int,
+  shot: Text,
+  layer: Text,
+  frames: Range,
+  ingredients: Ingredients,
+  state: Text = "rendering",
+  output: Text? = none,
+  used_in: List<Place> = [],
+}
+
+data Origin is Json { shot: Text, frames: Range }
+data Note is Json { id: Int, text: Text, written_on: Origin, now_on: List<Place> = [] }
+
 data Versions is Json { camera: Camera? = none, characters: Cast = Map() }
 
 pub type Model {
   server: TestClient,
   dice: random.Rng,
-  strips: List<Strip> = [],         // By sequence, and then in the order of the cut.
-  renders: Map<Int, Text> = Map(),  // The state of each.
+  strips: List<Strip> = [],  // By sequence, and then in the order of the cut.
+  renders: Map<Int, Render> = Map(),
+  notes: List<(Int, Note)> = [],  // Each is with its sequence's id.
   steps: Int = 0,
   pub readonly outcomes: Set<Text> = Set(),  // Each action, with the answers that it has had.
 }
@@ -200,7 +221,8 @@ fn Model.trim(edit self, at: Int) {
   kept = @some_frames(at, edit faults)
   trimmed.pictures.truncate(kept.last)
   trimmed.pictures.remove_range(0, kept.first - 1)
-  _ = @edit_shot(at, "trim", "'keep':{json.encode(kept)}", faults, trimmed)
+  _ = @edit_shot(at, "trim", "'keep':{json.encode(kept)}", faults, trimmed) else return
+  if @notes.any(entry => @placed(entry.1).now_on.is_empty()) { @outcomes.add("trim off a note") }
 }
 
 fn Model.split(edit self, at: Int) {
@@ -255,9 +277,13 @@ fn Model.revise(edit self, at: Int) {
 fn Model.add_note(edit self, at: Int) {
   var faults = List<Text>()
   frames = @some_frames(at, edit faults)
-  fields = "'frames':{json.encode(frames)},'text':'Too dark.'"
+  (strip, text) = (copy @strips[at], "Note {@steps}")
+  fields = "'frames':{json.encode(frames)},'text':'{text}'"
   id = (@post_to_shot(at, "notes", fields, faults) else return).int_at("id")
   for edit picture in @strips[at].pictures[frames.first - 1..frames.last] { picture.notes.push(id) }
+  @notes.push(
+    (strip.sequence_id, Note { id, text, written_on: Origin { shot: strip.name, frames } })
+  )
 }
 
 data Wanted is Json { shot_id: Int?, layer: Text?, max_frames: Int }
@@ -287,8 +313,18 @@ fn Model.start_render(edit self, near: Int) {
     @strips[at].pictures[number - 1].drawings.push(drawing)
   }
 
-  @renders[render_id] = "rendering"
-  expect (reply.int_at("frames.first"), reply.int_at("frames.last")) == (start + 1, number)
+  on_screen = Set.of(cast.map((name, version) => Character { name, version }))
+  render = Render {
+    id: render_id,
+    shot: strip.name,
+    layer,
+    frames: Range { first: start + 1, last: number },
+    ingredients: Ingredients { camera: strip.camera, characters: on_screen },
+  }
+
+  @renders[render_id] = render
+  expect json.decode<Render>(reply.body)
+    == Render { ..render, used_in: [Place { shot_id: strip.id, frames: render.frames }] }
 }
 
 // Returns the index of the strip, the layer and the index of the picture.
@@ -309,96 +345,198 @@ fn Model.first_queued(self, wanted: Wanted) -> (Int, Text, Int)? {
 
 fn Model.end_render(edit self) {
   may_have_ended = @one_in(4)
-  ids = @renders.keys().filter(id => may_have_ended or @renders.get(id) == "rendering")
-  id = @dice.choice(ids) else return
-  before = @renders.get(id) else panic("it's one of the keys")
-  faults: List<Text> = if before == "rendering" { [] } else { ["409 already_{before}"] }
-  (action, state) = if @one_in(3) { ("cancel", "canceled") } else { ("finish", "finished") }
-  _ = @post("/renders/{id}/{action}", "<'output':'r{id}'>", faults) else return
-  @renders[id] = state
+  choices = @renders.values().filter(render => may_have_ended or render.state == "rendering")
+  Render { id, state, .. } = @dice.choice(choices) else return
+  faults: List<Text> = if state == "rendering" { [] } else { ["409 already_{state}"] }
+  if @one_in(3) {
+    _ = @post("/renders/{id}/cancel", "", faults) else return
+    @renders[id].state = "canceled"
+  } else {
+    output = "out/{@steps}"
+    _ = @post("/renders/{id}/finish", "<'output':'{output}'>", faults) else return
+    @renders[id].state = "finished"
+    @renders[id].output = output
+  }
 }
 
 // ## What the server should show
 
-fn Model.usable(self, strip: Strip, picture: Picture, layer: Str) -> List<Drawing> {
-  picture.drawings.filter(drawing => {
+fn Model.usable(self, strip: Strip, picture: Picture, layer: Str) -> Drawing? {
+  drawings = picture.drawings.filter(drawing => {
     drawing.layer == layer
       and drawing.camera == strip.camera
       and drawing.cast == picture.cast
-      and @renders.get(drawing.render_id) != "canceled"
+      and @renders[drawing.render_id].state != "canceled"
   })
+
+  expect drawings.size <= 1  // Nothing is drawn again while it's still usable.
+  drawings.first()
 }
 
 fn Model.is_queued(self, strip: Strip, picture: Picture, layer: Str) -> Bool {
-  picture.seconds.has(layer) and @usable(strip, picture, layer).is_empty()
+  picture.seconds.has(layer) and @usable(strip, picture, layer) is none
+}
+
+// Returns each run of pictures that have the same value, apart from those that have none.
+fn Strip.runs<T: Copy + Equal>(self, value_of: fn(Picture, Int) -> T?) -> List<(Range, T)> {
+  var runs = List<(Range, T)>()
+  for index, picture in @pictures {
+    value = value_of(picture, index + 1) else continue
+    if runs.last() is some((range, held)) and range.last == index and held == value {
+      runs[runs.size - 1].0.last += 1
+    } else {
+      runs.push((Range { first: index + 1, last: index + 1 }, value))
+    }
+  }
+
+  runs
+}
+
+type Hours = Decimal(2)
+
+fn hours(seconds: Int) -> Hours { Hours.units((seconds * 100).ceil_div(3600)) }
+
+data Work is Json {
+  shot_id: Int,
+  shot: Text,
+  layer: Text,
+  frames: Range,
+  state: Text,
+  machine_hours: Hours?,
+  render_id: Int?,
+  render_frames: Range?,
+  output: Text?,
+}
+
+fn Model.work(self, strip: Strip) -> List<Work> {
+  var listed = List<Work>()
+  for layer in layers {
+    runs = strip.runs((picture, frame) => {
+      drawn = @usable(strip, picture, layer)
+      (try picture.seconds.get(layer), drawn?.render_id, drawn.map(found => found.number - frame))
+    })
+
+    for (frames, (seconds, render_id, shift)) in runs {
+      render = render_id.map(id => copy @renders[id])
+      state = render?.state else "queued"
+      count = frames.last - frames.first + 1
+      listed.push(Work {
+        shot_id: strip.id,
+        shot: strip.name,
+        layer,
+        frames,
+        state,
+        machine_hours: if state == "finished" { none } else { hours(count * seconds) },
+        render_id,
+        render_frames: shift.map(by => Range { first: frames.first + by, last: frames.last + by }),
+        output: render?.output,
+      })
+    }
+  }
+
+  listed
+}
+
+data Totals is Json { id: Int, needed_frames: Int, missing_frames: Int, machine_hours: Hours }
+
+fn Model.totals(self, id: Int, strips: [Strip]) -> Totals {
+  var needed_frames = 0, missing = List<Int>()
+  for strip in strips {
+    for picture in strip.pictures {
+      for layer, seconds in picture.seconds {
+        needed_frames += 1
+        drawn = @usable(strip, picture, layer)
+        if not (drawn is some(found) and @renders[found.render_id].state == "finished") {
+          missing.push(seconds)
+        }
+      }
+    }
+  }
+
+  Totals { id, needed_frames, missing_frames: missing.size, machine_hours: hours(missing.sum()) }
+}
+
+fn Model.placed(self, note: Note) -> Note {
+  now_on = @strips.flat_map(strip => {
+    runs = strip.runs((picture, _) => if picture.notes.has(note.id) { some(note.id) } else { none })
+    runs.map(run => Place { shot_id: strip.id, frames: run.0 })
+  })
+
+  Note { ..note, now_on }
+}
+
+data CharacterRange is Json { name: Text, version: Int, frames: Range }
+data LayerRange is Json { name: Text, seconds_per_frame: Int, frames: Range }
+
+data Outline is Json {
+  name: Text,
+  revision: Int,
+  frame_count: Int,
+  camera: Camera,
+  characters: List<CharacterRange>,
+  layers: List<LayerRange>,
+}
+
+fn Strip.outline(self) -> Outline {
+  Outline {
+    name: @name,
+    revision: @revision,
+    frame_count: @pictures.size,
+    camera: @camera,
+    characters: characters.flat_map(name => {
+      @runs((picture, _) => picture.cast.get(name))
+        .map(((frames, version)) => CharacterRange { name, version, frames })
+    }),
+    layers: layers.flat_map(name => {
+      @runs((picture, _) => picture.seconds.get(name))
+        .map(((frames, seconds_per_frame)) => LayerRange { name, seconds_per_frame, frames })
+    }),
+  }
+}
+
+// ## Comparing
+
+// The pages are short, so that most lists of work take several.
+fn Model.list<T: Json + Owned>(self, path: Str) -> List<T> {
+  var items = List<T>(), after = ""
+  loop {
+    page = json.parse(@server.get("{path}?limit=12&after={after}").body)
+    items.append(page.at("items").decode<List<T>>())
+    after = page.at("next").opt_text() else return items
+  }
 }
 
 pub fn Model.compare(self) {
+  work = @strips.flat_map(strip => @work(strip))
+  expect @list<Work>("/jobs") == work.filter(range => range.state == "queued")
+  expect @list<Totals>("/sequences") == [1, 2].map(id => @totals(id, @strips_of(id)))
   for id in [1, 2] { @compare_sequence(id) }
+
+  for id, render in @renders {
+    used_in = work
+      .filter(range => range.render_id == id)
+      .map(range => Place { shot_id: range.shot_id, frames: range.frames })
+    expect json.decode<Render>(@server.get("/renders/{id}").body) == Render { ..render, used_in }
+  }
+}
+
+fn Model.strips_of(self, sequence_id: Int) -> List<Strip> {
+  @strips.filter(strip => strip.sequence_id == sequence_id)
 }
 
 fn Model.compare_sequence(self, id: Int) {
-  strips = @strips.filter(strip => strip.sequence_id == id)
-  order = @server.get("/sequences/{id}/shots")
-  expect order.int_at("items.size") == strips.size
+  (path, strips) = ("/sequences/{id}", @strips_of(id))
+  missing = strips.flat_map(strip => @work(strip)).filter(range => range.state != "finished")
+  notes = @notes.filter(entry => entry.0 == id).map(entry => @placed(entry.1))
+  expect json.decode<Totals>(@server.get(path).body) == @totals(id, strips)
+  expect @list<Totals>("{path}/shots") == strips.map(strip => @totals(strip.id, [strip]))
+  expect @list<Work>("{path}/missing") == missing
+  expect @list<Note>("{path}/notes") == notes
 
-  var missing = List<Int>()
-  for at, strip in strips {
-    expect order.int_at("items.{at}.id") == strip.id
-    var facts = List<Text>()
-    for index, picture in strip.pictures {
-      for note in picture.notes { facts.push("{index + 1} note {note}") }
-      for layer, seconds in picture.seconds {
-        var is_finished = false
-        if @is_queued(strip, picture, layer) { facts.push("{index + 1} {layer} queued") }
-        for drawing in @usable(strip, picture, layer) {
-          state = @renders.get(drawing.render_id) else panic("every drawing has a render")
-          facts.push("{index + 1} {layer} {state} #{drawing.render_id}@{drawing.number}")
-          is_finished = state == "finished"
-        }
-
-        if not is_finished { missing.push(seconds) }
-      }
-    }
-
-    expect (@shown_work(strip.id) + @shown_notes(strip.id)).sorted() == facts.sorted()
+  for strip in strips {
+    expect json.decode<Outline>(@server.get("/shots/{strip.id}").body) == strip.outline()
+    expect @list<Work>("/shots/{strip.id}/frames") == @work(strip)
+    expect @list<Note>("/shots/{strip.id}/notes")
+      == notes.filter(note => note.now_on.any(place => place.shot_id == strip.id))
   }
-
-  sequence = @server.get("/sequences/{id}")
-  hundredths = (missing.sum() * 100).ceil_div(3600)
-  expect sequence.int_at("missing_frames") == missing.size
-  expect sequence.json_at("machine_hours") == "{hundredths / 100}.{(hundredths % 100).zero_pad(2)}"
-}
-
-fn Model.shown_work(self, id: Int) -> List<Text> {
-  var facts = List<Text>()
-  page = json.parse(@server.get("/shots/{id}/frames").body)
-  for work in page.at("items").items() {
-    first = work.at("frames").at("first").int()
-    for frame in first..=work.at("frames").at("last").int() {
-      var fact = "{frame} {work.at("layer").text()} {work.at("state").text()}"
-      if work.at("render_id").opt_int() is some(render_id) {
-        fact.add(" #{render_id}@{work.at("render_frames").at("first").int() + frame - first}")
-      }
-
-      facts.push(fact)
-    }
-  }
-
-  facts
-}
-
-fn Model.shown_notes(self, id: Int) -> List<Text> {
-  var facts = List<Text>()
-  page = json.parse(@server.get("/shots/{id}/notes").body)
-  for note in page.at("items").items() {
-    for place in note.at("now_on").items() {
-      if place.at("shot_id").int() != id { continue }
-      for frame in place.at("frames").at("first").int()..=place.at("frames").at("last").int() {
-        facts.push("{frame} note {note.at("id").int()}")
-      }
-    }
-  }
-
-  facts
 }

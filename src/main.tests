@@ -444,6 +444,7 @@ test "the model's steps reach every kind of edit and refusal" {
     "trim",
     "trim 409 stale_revision",
     "trim 422 outside_shot",
+    "trim off a note",
     "versions",
     "versions 409 stale_revision",
     "versions 422 not_in_cast",
