@@ -630,6 +630,78 @@ test "a render that finishes while its shot is being joined isn't lost" {
   })
 }
 
+// Sends two requests at once, with each of them in turn setting off first.
+fn race(one: (Str, Str), other: (Str, Str)) -> (Reply, Reply) {
+  is_swapped = each(false, true)
+  requests = if is_swapped { [other, one] } else { [one, other] }
+  replies = tasks.map_index(2, at => admin().post(requests[at].0, requests[at].1))
+  if is_swapped { (replies[1], replies[0]) } else { (replies[0], replies[1]) }
+}
+
+test "a note that's written during a trim is on its own pictures, or is refused" {
+  with_chase(() => {
+    trim = `{"revision":1,"keep":{"first":41,"last":100}}`
+    (noted, trimmed) = race(("/shots/1/notes", wing_note), ("/shots/1/trim", trim))
+    expect trimmed.status() == 200
+    if noted.status() == 201 {
+      expect places_of_note() == ["shot 1 5-15"]
+    } else {
+      expect refusal(noted) == "409 stale_revision"
+      expect admin().get("/sequences/1/notes").int_at("items.size") == 0
+    }
+  })
+}
+
+test "a render that's finished and canceled at once ends one way, and its frames follow" {
+  with_chase(() => {
+    _ = start_render()
+    (finished, canceled) = race(("/renders/1/finish", `{"output":"r1"}`), ("/renders/1/cancel", ""))
+    if finished.status() == 200 {
+      expect refusal(canceled) == "409 already_finished"
+      expect listed("/shots/1/frames")[0] == "010 beauty 1-40 finished"
+    } else {
+      expect (refusal(finished), canceled.status()) == ("409 already_canceled", 200)
+      expect listed("/shots/1/frames")[0] == "010 beauty 1-100 queued"
+    }
+  })
+}
+
+test "a render that starts during a change of version counts only if it has the new one" {
+  with_chase(() => {
+    newer_fox = `{"revision":1,"versions":{"characters":{"fox":4}}}`
+    (render, revised) = race(("/renders", `{}`), ("/shots/1/versions", newer_fox))
+    expect (render.status(), revised.status()) == (201, 200)
+    is_new = render.int_at("ingredients.characters.0.version") == 4
+    expect listed("/shots/1/frames")[0]
+      == if is_new { "010 beauty 1-40 rendering" } else { "010 beauty 1-100 queued" }
+  })
+}
+
+test "whatever fails, a retried join and finish each happen once, and lose nothing" {
+  set_time_limit(5m)
+  with_chase(() => {
+    _ = admin().post("/shots/1/notes", wing_note)
+    _ = admin().post("/shots/1/split", split_in_half)
+    _ = start_render(`{"shot_id":2}`)
+    editor = admin().with_header("idempotency-key", "join")
+    farm = admin().with_header("idempotency-key", "finish")
+    simulate(() => {
+      _ = editor.post("/shots/1/join", join_halves)
+      _ = farm.post("/renders/1/finish", `{"output":"r1"}`)
+    })
+
+    expect editor.post("/shots/1/join", join_halves).int_at("revision") == 3
+    expect farm.post("/renders/1/finish", `{"output":"r1"}`).status() == 200
+    expect places_of_note() == ["shot 1 45-55"]
+    expect listed("/shots/1/frames") == [
+      "010 beauty 1-50 queued",
+      "010 beauty 51-60 finished",
+      "010 beauty 61-100 queued",
+      "010 dust 41-60 queued",
+    ]
+  })
+}
+
 test "whatever fails, a retried start and split each happen once" {
   set_time_limit(5m)
   with_chase(() => {
