@@ -386,6 +386,72 @@ test "a sequence holds 10,000 notes" {
   })
 }
 
+// ## Limits
+
+test "a name, a note, an output, an estimate and a request stop just at their limits" {
+  with_chase(() => {
+    _ = start_render()
+    for (path, body, most) in [
+      ("/sequences", `{"name":"*"}`, 100),
+      ("/shots/1/notes", wing_note.replace("The wing pops.", "*")[..], 10_000),
+      ("/renders/1/finish", `{"output":"*"}`, 1000),
+    ] {
+      longest = "é".repeat(most / 2)
+      expect admin().post(path, body.replace("*", "")).status() == 400
+      expect admin().post(path, body.replace("*", "{longest}x")).status() == 400
+      expect admin().post(path, body.replace("*", longest)).status() is 200 | 201
+    }
+
+    for (seconds, status) in [(0, 400), (2_592_001, 400), (2_592_000, 201)] {
+      body = chase.replace("010", "020").replace("360", "{seconds}")
+      expect admin().post("/sequences/1/shots", body).status() == status
+    }
+
+    expect admin().post("/sequences", `{"name":"a"}`.pad_end(256 * 1024 + 1)).status() == 413
+    expect admin().post("/sequences", `{"name":"a"}`.pad_end(256 * 1024)).status() == 201
+  })
+}
+
+// Each extra is on screen for the whole shot.
+fn crowd(name: Str, first_extra: Int, count: Int) -> Text {
+  extras = List.filled_by(count, at => "\{\"name\":\"{first_extra + at}\",\"version\":1}")
+  `{"name":"NAME","frame_count":1,"camera":{"name":"wide","version":1},"characters":[*],"layers":[]}`
+    .replace("NAME", name)
+    .replace("*", extras.join(","))
+}
+
+test "a shot has up to 200 ranges of characters, counted after a join has healed them" {
+  with_server(() => {
+    _ = admin().post("/sequences", `{"name":"forest"}`)
+    expect refusal(admin().post("/sequences/1/shots", crowd("010", 0, 201))) == "422 over_quota"
+    for body in [crowd("010", 0, 200), crowd("020", 0, 200), crowd("030", 200, 1)] {
+      expect admin().post("/sequences/1/shots", body).status() == 201
+    }
+
+    joined = admin().post("/shots/1/join", `{"revision":1,"next":{"id":2,"revision":1}}`)
+    expect joined.int_at("characters.size") == 200
+    expect refusal(admin().post("/shots/1/join", `{"revision":2,"next":{"id":3,"revision":1}}`))
+      == "422 over_quota"
+  })
+}
+
+test "names that differ by case are different, and odd ones survive the database's checks" {
+  with_server(() => {
+    _ = admin().post("/sequences", `{"name":"forest"}`)
+    odd = each("Fox", "fox ", "1 fox", `\"f\\ox'`, "狐")
+    body = chase.replace("owl", odd).replace("wide", odd).replace("dust", odd)
+    expect admin().post("/sequences/1/shots", body).status() == 201
+    for _ in 0..4 { _ = finish_render(start_render().int_at("id")) }
+    expect admin().post("/shots/1/split", split_in_half).status() == 200
+    expect admin().get("/sequences/1").int_at("missing_frames") == 0
+
+    expect admin()
+        .post("/sequences/1/shots", chase.replace("owl", `\u0000`).replace("010", "020"))
+        .status()
+      == 400
+  })
+}
+
 // ## Everything together
 
 const model_steps = 40
