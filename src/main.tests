@@ -363,6 +363,18 @@ test "a note follows its pictures through a split, a trim and a join, and outliv
   })
 }
 
+test "a note's places and a render's are in the order of the cut, not of the shots' ids" {
+  with_chase(() => {
+    _ = admin().post("/shots/1/notes", wing_note)
+    _ = start_render(`{"layer":"dust"}`)
+    _ = admin().post("/shots/1/split", split_in_half)
+    _ = admin().post("/shots/1/split", `{"revision":2,"at":48,"name":"012"}`)
+    expect places_of_note() == ["shot 1 45-47", "shot 3 1-3", "shot 2 1-5"]
+    render = admin().get("/renders/1")
+    expect [0, 1, 2].map(at => render.int_at("used_in.{at}.shot_id")) == [1, 3, 2]
+  })
+}
+
 test "a note is refused if its frame numbers are from an earlier cut, or past the end" {
   with_chase(() => {
     _ = admin().post("/shots/1/trim", `{"revision":1,"keep":{"first":47,"last":100}}`)
