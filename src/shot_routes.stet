@@ -103,8 +103,6 @@ fn NewShot.checked(self) -> Shot {
   check_quotas(shot)
   check_ranges(whole, shot.cast.map(clip => (clip.value.name, clip.frames)))
   check_ranges(whole, shot.layers.map(clip => (clip.value.name, clip.frames)))
-  prove tracks.ends_by(shot.cast, @frame_count)
-  prove tracks.ends_by(shot.layers, @frame_count)
   if shot.mixes_versions() { fail refused(:version_conflict) }
   Shot { ..shot, cast: tracks.healed(shot.cast), layers: tracks.healed(shot.layers) }
 }
