@@ -70,30 +70,56 @@ A list is `{"items", "next"}`, and takes `?limit=` (up to 200) and `?after=NEXT`
 
 ## What's proved
 
-These hold for every shot in memory, by the claims in src/core:
+These hold for every shot in memory, by the claims in src/core and on `shot_store.work_of`:
 
 - A layer's schedule has each needed frame exactly once, as finished, rendering or queued, at the
   layer's cost for that frame. It has no other frame.
 - A rendered frame is used only if its camera is the shot's, and its characters and their versions
   are just those on screen there. No frame is queued if it has such a render.
-- A trim, a split or a join leaves each surviving picture with just the notes, layers and rendered
-  frames that it had, and the same characters. Only the versions that the editor chose change.
-- A picture whose versions don't change is finished after a recut exactly if it was before.
+- Both are true of the rows that are made from a schedule too, and each row has the right frame
+  numbers for its render's files.
+- A trim, a split, a join or a change of versions leaves each surviving picture with just the notes,
+  layers and rendered frames that it had, and the same characters. Its versions are those that the
+  editor chose, and any others stay as they were.
+- After any of those four, a picture whose versions don't change is finished, rendering or queued,
+  just as it was before.
+- A trim, a split or a join leaves no note, layer, character or footage past a shot's last frame,
+  and a change of versions puts none there.
+- Those four are refused only for frames outside the shot, an empty half, too many frames, a
+  character who isn't in the shot, or a camera or a version that a join leaves unsettled.
 - A render is started with ingredients that match all of its frames.
 
 Machine seconds are also proved to round up to the next hundredth of an hour.
 
-**Checked as it runs:** at each commit, Postgres checks that the saved schedule has each needed frame
-exactly once. Every new or joined shot is checked for a character in two versions.
+The proofs cover calls that return, and stop at the database. They don't say that a route loads the
+right shot, passes on what was asked for or saves the result. A route also refuses a stale revision,
+a name that's taken, a shot that isn't next and one that's over a quota, which is only tested.
 
-**Only tested:** loading and saving shots, finding a render's shots when it ends, adding up frames
-and hours, locking, retries and roles. The tests compare the server with a model that has a picture
-for each frame, inject crashes and lost replies, and race a farm against an editor on two real
-servers.
+**Checked as it runs.** Every new or joined shot is checked for a character in two versions, and a
+new one for a range past its end. Postgres refuses a transaction, from any program, unless:
+
+- Each layer's saved schedule has each needed frame exactly once.
+- A frame that's finished or rendering has a render of its own layer, in that same state. That
+  render has the shot's camera, and just the characters and versions on screen there. The frame's
+  number in it agrees with where that render's pictures are recorded to be.
+- Notes, layers, characters and footage are inside their shots.
+- A note is pinned to no more frames than it was written on, to none twice, and in its own sequence.
+- A render ends once, and its layer, frames and ingredients never change.
+
+Postgres can't tell one picture from another, so it wouldn't notice a note or a render's pictures
+that were dropped, or moved within those bounds. Nor does it check a frame's cost, or that a queued
+frame has no usable render.
+
+**Only tested:** loading shots and saving them on the same pictures, finding a render's shots when it
+ends, the order of jobs, adding up frames and hours, what each reply shows, limits, locking, retries
+and roles. The tests send good and bad requests to the server and to a model that has a picture for
+each frame, and compare the shots, work, notes, renders and totals after each. They also try to
+break each of Postgres's checks, inject crashes and lost replies, race notes and renders against
+recuts, and race a farm against an editor on two real servers.
 
 ## Size
 
 A recut rewrites a row for each render in the shot, and other writes to its sequence wait for it. On
-four cores that took 0.08 s for 2,000 renders, 0.9 s for 20,000 and 15 s for 400,000. A request has
-30 s, so a shot with more frames than that, over all of its layers, should be rendered several
-frames at a time.
+four cores that took about 0.1 s for 2,000 renders, 1 s for 20,000 and 16 to 24 s for 400,000, of which
+about a tenth is the check of its footage. 10,000 notes add half a second. A request has 30 s, so a
+shot with more frames than that, over all of its layers, should be rendered several frames at a time.
