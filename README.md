@@ -96,7 +96,7 @@ right shot, passes on what was asked for or saves the result. A route also refus
 a name that's taken, a shot that isn't next and one that's over a quota, which is only tested.
 
 **Checked as it runs.** Every new or joined shot is checked for a character in two versions, and a
-new one for a range past its end. Postgres refuses a transaction, from any program, unless:
+new one for a range past its end. Postgres refuses to save a shot, a render or a note unless:
 
 - Each layer's saved schedule has each needed frame exactly once.
 - A frame that's finished or rendering has a render of its own layer, in that same state. That
@@ -107,8 +107,8 @@ new one for a range past its end. Postgres refuses a transaction, from any progr
 - A render ends once, and its layer, frames and ingredients never change.
 
 Postgres can't tell one picture from another, so it wouldn't notice a note or a render's pictures
-that were dropped, or moved within those bounds. Nor does it check a frame's cost, or that a queued
-frame has no usable render.
+that were dropped, or moved within those bounds. Nor does it check a frame's cost, that a queued
+frame has no usable render, or a hand edit of the frames that a note was written on.
 
 **Only tested:** loading shots and saving them on the same pictures, finding a render's shots when it
 ends, the order of jobs, adding up frames and hours, what each reply shows, limits, locking, retries
