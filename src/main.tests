@@ -220,6 +220,18 @@ test "shots of different sequences can't be joined" {
   })
 }
 
+test "a join between two pages of a list doesn't hide a later shot's frames" {
+  with_chase(() => {
+    _ = admin().post("/shots/1/split", split_in_half)
+    _ = admin().post("/sequences/1/shots", chase.replace("010", "020"))
+    (path, limit) = each(("/jobs", 5), ("/sequences/1/missing", 5), ("/shots/3/frames", 1))
+    next = admin().get("{path}?limit={limit}").text_at("next")
+
+    expect admin().post("/shots/1/join", join_halves).status() == 200
+    expect listed("{path}?after={next}") == ["020 dust 41-60 queued"]
+  })
+}
+
 test "when two editors cut one shot at once, only one does" {
   with_chase(() => {
     statuses = tasks.map_index(2, at => {
