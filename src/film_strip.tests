@@ -497,8 +497,8 @@ fn Strip.outline(self) -> Outline {
 // ## Comparing
 
 // The pages are short, so that most lists of work take several.
-fn Model.list<T: Json + Owned>(self, path: Str) -> List<T> {
-  var items = List<T>(), after = ""
+fn Model.list<T: Json + Owned>(self, path: Str, from: Str = "") -> List<T> {
+  var items = List<T>(), after: Text = from
   loop {
     page = json.parse(@server.get("{path}?limit=12&after={after}").body)
     items.append(page.at("items").decode<List<T>>())
@@ -538,5 +538,44 @@ fn Model.compare_sequence(self, id: Int) {
     expect @list<Work>("/shots/{strip.id}/frames") == @work(strip)
     expect @list<Note>("/shots/{strip.id}/notes")
       == notes.filter(note => note.now_on.any(place => place.shot_id == strip.id))
+  }
+}
+
+// ## Paging
+
+// A reader who has had the first page of a list. `listed` is all that the list had then.
+data Reader { path: Text, listed: List<json.Tree>, seen: List<json.Tree>, next: Text }
+
+// Returns none if the first page is the only one.
+fn Model.start_reading(edit self, path: Str) -> Reader? {
+  listed = @list<json.Tree>(path)
+  if listed.size < 2 { return none }
+  page = json.parse(@server.get("{path}?limit={1 + @dice.below(listed.size - 1)}").body)
+  seen = page.at("items").decode<List<json.Tree>>()
+  Reader { path, listed, seen, next: page.at("next").text() }
+}
+
+fn Model.paths_of_lists(self) -> List<Text> {
+  var paths: List<Text> = ["/jobs", "/sequences"]
+  for name in ["shots", "missing", "notes"] { paths.push("/sequences/1/{name}") }
+  for strip in @strips {
+    paths.extend(["/shots/{strip.id}/frames", "/shots/{strip.id}/notes"])
+  }
+
+  paths
+}
+
+// Takes a step while each list is half read. Whatever the step leaves alone has to be read once.
+pub fn Model.step_between_pages(edit self) {
+  var readers = List<Reader>()
+  for path in @paths_of_lists() { readers.push(@start_reading(path) else continue) }
+
+  @step()
+  for reader in readers {
+    if not @paths_of_lists().has(reader.path) { continue }  // Its shot has been joined to another.
+    listed = @list<json.Tree>(reader.path)
+    seen = reader.seen + @list<json.Tree>(reader.path, from: reader.next)
+    expect seen.filter(item => reader.listed.has(item) and listed.has(item))
+      == reader.listed.filter(item => listed.has(item))
   }
 }

@@ -491,6 +491,14 @@ test "the server agrees with a strip of pictures after every step" (seed: u64) {
   })
 }
 
+test "a list's pages have each item once, unless it changes between them" (seed: u64) {
+  set_time_limit(5m)
+  with_server(() => {
+    var model = film_strip.Model(admin(), seed)
+    for _ in 0..20 { model.step_between_pages() }
+  })
+}
+
 // A change to the model's odds could otherwise leave it agreeing about very little.
 test "the model's steps reach every kind of edit and refusal" {
   set_time_limit(5m)
