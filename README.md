@@ -13,7 +13,7 @@ Build it with `stet build`. It needs Postgres 14 or later, and creates its own t
 
 That serves http://127.0.0.1:8080 from a development database. For a real one, set `DATABASE_URL`
 and run the program directly. `HOST` and `PORT` say where it listens, and `HOSTS` lists the names
-that it answers to. Several copies can share a database.
+that it answers to. Several copies can share a database. Stop the old ones before you upgrade.
 
     api() { curl -s -H "Authorization: Bearer $ADMIN_TOKEN" "127.0.0.1:8080$1" ${2:+--json "$2"}; echo; }
 
@@ -65,8 +65,9 @@ whatever it leaves out stays as it is. A supervisor, as `ADMIN_TOKEN` is, may us
 | `/shots/:id/notes`, `/sequences/:id/notes` | Notes, with the frames that they were `written_on` and are `now_on` |
 | `/renders/:id` | A render, and the frames that it's `used_in`. If there are none, its machine may as well stop |
 
-A list is `{"items", "next"}`, and takes `?limit=` (up to 200) and `?after=NEXT`. A refusal is
-`{"error"}`, usually with a `code`. NOTES.md has the limits and the open questions.
+A list is `{"items", "next"}`, and takes `?limit=` (up to 200) and `?after=NEXT`. Its pages have each
+item once, unless that item changes between them. A refusal is `{"error"}`, usually with a `code`.
+NOTES.md has the limits and the open questions.
 
 ## What's proved
 
@@ -105,6 +106,7 @@ new one for a range past its end. Postgres refuses to save a shot, a render or a
 - Notes, layers, characters and footage are inside their shots.
 - A note is pinned to no more frames than it was written on, to none twice, and in its own sequence.
 - A render ends once, and its layer, frames and ingredients never change.
+- A shot keeps its place in the order of the cut.
 
 Postgres can't tell one picture from another, so it wouldn't notice a note or a render's pictures
 that were dropped, or moved within those bounds. Nor does it check a frame's cost, that a queued

@@ -193,5 +193,24 @@ pub Migrations is db.Schema {
         """,
     ),
     db.step("check_pins", check_pins),
+
+    // Gives a shot a position for each frame. An older build expects them to run 1, 2, 3.
+    db.step(
+      "space_out_shots",
+      """
+        lock table shot;
+        update shot set position = spaced.position
+        from (
+          select id,
+            1 + sum(frame_count) over (partition by sequence_id order by position) - frame_count
+              as position
+          from shot) spaced
+        where spaced.id = shot.id;
+        alter table shot add constraint shots_never_overlap exclude using gist (
+          int8range(sequence_id, sequence_id, '[]') with &&,
+          int8range(position, position + frame_count) with &&)
+        """,
+    ).block_rollback(),
+    db_rules.on_update("a_shot_keeps_its_position", "shot", "new.position = old.position"),
   ]
 }

@@ -694,6 +694,34 @@ test "the database refuses a note on more frames than it was written on, or in a
   })
 }
 
+test "the database refuses to move a shot, or to let it take up the next one's positions" {
+  with_chase(() => {
+    _ = admin().post("/shots/1/split", split_in_half)
+    expect_refused("a_shot_keeps_its_position", ["update shot set position = 52 where id = 2"])
+    expect_refused("shots_never_overlap", ["update shot set frame_count = 51 where id = 1"])
+  })
+}
+
+const numbered_shots: Sql = """
+  insert into sequence (name) values ('forest'), ('feast');
+  insert into shot (sequence_id, position, name, frame_count, camera_name, camera_version) values
+    (1, 3, 'c', 5, 'wide', 1), (1, 1, 'a', 2, 'wide', 1), (1, 2, 'b', 1, 'wide', 1),
+    (2, 1, 'a', 9, 'wide', 1)
+  """
+
+test "shots that were numbered 1, 2, 3 keep their order in an upgrade, and can be recut" {
+  test_db.run(main, database.Migrations.steps[..17], inserts: [numbered_shots], () => {
+    expect admin().post("/shots/2/split", `{"revision":1,"at":2,"name":"a2"}`).status() == 200
+    expect admin().post("/sequences/1/shots", chase).status() == 201
+    expect admin().post("/shots/3/join", `{"revision":1,"next":{"id":1,"revision":1}}`).status()
+      == 200
+
+    shots = admin().get("/sequences/1/shots")
+    expect List.filled_by(shots.int_at("items.size"), at => shots.text_at("items.{at}.name"))
+      == ["a", "a2", "b", "010"]
+  })
+}
+
 // ## Races, failures and roles
 
 test "machines that ask at once get different frames, even from the next sequence" {

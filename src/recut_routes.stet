@@ -37,8 +37,7 @@ fn split(_: Editor, edit tx: Tx, id: Int, asked: Split) -> Halves {
   shot = shot_store.load(edit tx, locked.row)
   (head, tail) = recut.split(shot, asked.at, asked.versions) catch refusal { fail refused(refusal) }
 
-  saved_head = shot_store.replace(edit tx, locked, head)
-  saved_tail = shot_store.insert_after(edit tx, locked, asked.name, tail)
+  (saved_head, saved_tail) = shot_store.split(edit tx, locked, head, tail, asked.name)
   Halves { head: view(edit tx, saved_head), tail: view(edit tx, saved_tail) }
 }
 

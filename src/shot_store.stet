@@ -20,6 +20,9 @@ import ./sequences { LockedSequence }
 // ## Tables
 
 // `revision` goes up whenever the shot's frame numbers or versions may have changed.
+//
+// `position` orders a sequence's shots, and never changes, since a page's `next` holds it. A shot
+// takes up one position for each frame, which leaves room for any split.
 pub data ShotRow is Row {
   id: Int,
   sequence_id: Int,
@@ -33,7 +36,7 @@ pub data ShotRow is Row {
 
 ShotRow is tables.Shared {
   name = "shot"
-  fixed = ["sequence_id"]
+  fixed = ["sequence_id", "position"]
 }
 
 pub ShotRow is row_ids.Table {
@@ -154,7 +157,13 @@ pub fn lock_revision(edit tx: Tx, id: Int, revision: Int) -> LockedShot {
 
 pub fn lock_next(edit tx: Tx, locked: LockedShot, id: Int) -> LockedShot {
   next = find(edit tx, id)
-  if next.sequence_id != locked.row.sequence_id or next.position != locked.row.position + 1 {
+  following_id = tx.one<Int>("""
+    select id from {ShotRow.rows()}
+    where sequence_id = {locked.row.sequence_id} and position > {locked.row.position}
+    order by position limit 1
+    """)
+
+  if following_id != next.id {
     fail error.conflict("That isn't the next shot in the sequence.", code: "not_next")
   }
 
@@ -170,15 +179,24 @@ pub fn LockedShot.check_revision(self, revision: Int) {
 // ## Writing
 
 pub fn append(edit tx: Tx, sequence: LockedSequence, name: Name, shot: Shot) -> ShotRow {
-  count = row.required(
-    tx.one<Int>("select count(*) from {ShotRow.rows()} where sequence_id = {sequence.id}")
-  )
-  insert(edit tx, sequence.id, count + 1, name, shot)
+  position = row.required(tx.one<Int>("""
+    select coalesce(max(position + frame_count), 1) from {ShotRow.rows()}
+    where sequence_id = {sequence.id}
+    """))
+
+  insert(edit tx, sequence.id, position, name, shot)
 }
 
-pub fn insert_after(edit tx: Tx, locked: LockedShot, name: Name, shot: Shot) -> ShotRow {
-  shift_later_shots(edit tx, locked.row, 1)
-  insert(edit tx, locked.row.sequence_id, locked.row.position + 1, name, shot)
+// Saves the two halves of the locked shot. `name` is the second's.
+pub fn split(
+  edit tx: Tx,
+  locked: LockedShot,
+  head: Shot,
+  tail: Shot,
+  name: Name,
+) -> (ShotRow, ShotRow) {
+  saved = replace(edit tx, locked, head)
+  (saved, insert(edit tx, saved.sequence_id, saved.position + saved.frame_count, name, tail))
 }
 
 pub fn replace(edit tx: Tx, locked: LockedShot, shot: Shot) -> ShotRow {
@@ -199,7 +217,6 @@ pub fn replace(edit tx: Tx, locked: LockedShot, shot: Shot) -> ShotRow {
 pub fn remove(edit tx: Tx, locked: LockedShot) {
   delete_contents(edit tx, locked.row.id)
   tx.delete(ShotRow.rows(), locked.row)
-  shift_later_shots(edit tx, locked.row, -1)
 }
 
 pub fn pin_note(edit tx: Tx, locked: LockedShot, note_id: Int, span: Span) {
@@ -242,14 +259,6 @@ fn reschedule(edit tx: Tx, stored: ShotRow, layer: Name) {
   outdated = before.difference(after).map(work => Int(work.place.first_frame))
   tx.execute("delete from {of_layer} where first_frame = any({outdated})")
   _ = tx.insert_all(WorkRow.rows(), after.difference(before).into_list())
-}
-
-// A sequence's positions run from 1, with no gaps.
-fn shift_later_shots(edit tx: Tx, after: ShotRow, by: Int) {
-  tx.execute("""
-    update {ShotRow.rows()} set position = position + {by}
-    where sequence_id = {after.sequence_id} and position > {after.position}
-    """)
 }
 
 fn delete_contents(edit tx: Tx, id: Int) {
