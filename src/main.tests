@@ -43,6 +43,14 @@ test "only a supervisor hands out tokens, and a new token ends the last one" {
   })
 }
 
+test "the admin's token is a setting, so a request to replace it is refused" {
+  with_server(() => {
+    reply = each(admin(), add_account("supervisor")).post("/accounts/1/token", "")
+    expect reply.status() == 409
+    expect reply.text_at("code") == "token_is_a_setting"
+  })
+}
+
 test "a sequence needs a token and a name of its own" {
   with_server(() => {
     expect anonymous().post("/sequences", `{"name":"chase"}`).status() == 401
