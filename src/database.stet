@@ -212,5 +212,15 @@ pub Migrations is db.Schema {
         """,
     ).block_rollback(),
     db_rules.on_update("a_shot_keeps_its_position", "shot", "new.position = old.position"),
+
+    // A stored token would outlast a change of ADMIN_TOKEN.
+    db.step(
+      "admin_has_no_stored_token",
+      """
+        update account set token_hash = null where id = 1;
+        alter table account add constraint admin_has_no_stored_token
+          check (id <> 1 or token_hash is null)
+        """,
+    ),
   ]
 }

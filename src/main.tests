@@ -730,6 +730,22 @@ test "shots that were numbered 1, 2, 3 keep their order in an upgrade, and can b
   })
 }
 
+const stored_tokens: Sql = """
+  update account set token_hash = sha256('second');
+  insert into account (name, role, token_hash) values ('ann', 'editor', sha256('ann'))
+  """
+
+test "an upgrade ends a token that was stored for the admin, and no other can be stored" {
+  test_db.run(main, database.Migrations.steps[..17], inserts: [stored_tokens], () => {
+    expect with_token("second", "second").get("/jobs").status() == 401
+    expect with_token("ann", "ann").get("/jobs").status() == 200
+    expect admin().get("/jobs").status() == 200
+    expect_refused("admin_has_no_stored_token", [
+      "update account set token_hash = 'x' where id = 1",
+    ])
+  })
+}
+
 // ## Races, failures and roles
 
 test "machines that ask at once get different frames, even from the next sequence" {
