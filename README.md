@@ -48,7 +48,7 @@ note names the shot's `revision`, and gets 409 if the shot has been recut or giv
 | `/renders/:id/finish` | `output` | farm | Records where the pictures are |
 | `/renders/:id/cancel` | | farm | Puts its frames back in the queue |
 | `/accounts` | `name`, `role` | supervisor | Adds a `reviewer`, `farm`, `editor` or `supervisor` |
-| `/accounts/:id/token` | | supervisor | Replaces the account's bearer token |
+| `/accounts/:id/token` | | supervisor | Replaces the account's bearer token. Account 1 is refused, since its token is `ADMIN_TOKEN` |
 
 `versions` looks like `{"camera": {"name": "wide", "version": 2}, "characters": {"fox": 4}}`, and
 whatever it leaves out stays as it is. A supervisor, as `ADMIN_TOKEN` is, may use every route. Send an

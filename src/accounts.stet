@@ -1,4 +1,5 @@
 // Who is calling. Supervisors add accounts, and hand out their tokens.
+import error
 import json { Json }
 import keys
 import sql { Row }
@@ -26,7 +27,7 @@ Accounts is tables.OfMember {
 }
 
 // The migration that creates the table adds this account.
-const admin_id: Str = "1"
+const admin_id = 1
 
 data TokenOwner is Row { id: Int, role: Role }
 
@@ -37,7 +38,7 @@ pub fn sign_in(request: http.SignInRequest, admin_token: keys.Key) -> auth.SignI
   }
 
   if proof is not none {
-    return auth.by_proof_lookup(proof, _ => :found(copy admin_id, Int(Role.supervisor)))
+    return auth.by_proof_lookup(proof, _ => :found("{admin_id}", Int(Role.supervisor)))
   }
 
   auth.by_hash(request.bearer(), hash => {
@@ -58,6 +59,13 @@ fn add_account(staff: Staff<Text>, edit tx: Tx, new: NewAccount) -> Created<Adde
 
 // The account's last token stops working.
 fn replace_token(staff: Staff<Text>, edit tx: Tx, id: Int) -> http.Response {
+  if id == admin_id {
+    fail error.conflict(
+      "To replace the admin's token, change ADMIN_TOKEN.",
+      code: "token_is_a_setting",
+    )
+  }
+
   token = auth.new_token()
   tx.must_change(
     "update {Accounts.whole().for_staff(staff)} set token_hash = {token.hash} where id = {id}"
