@@ -827,6 +827,47 @@ test "a render that starts during a change of version counts only if it has the 
   })
 }
 
+// Runs `f` while sequence 1 is locked, as it is all through a long recut.
+fn with_sequence_locked(f: fn()) {
+  var patient = test_db.of_scene()
+  patient.idle_transaction_timeout = none
+  with db.Pool = db.new_pool(), db.Db = patient {
+    db.transaction_no_retry(tx => {
+      expect tx.execute_one<Int>("select id from sequence where id = 1 for update") == 1
+      f()
+    })
+  }
+}
+
+// The machines send a request that has to wait for a recut, and `meanwhile` mustn't wait with them.
+// Returns the statuses that the machines get in the end.
+fn while_machines_wait(count: Int, path: Str, body: Str, meanwhile: fn()) -> List<Int> {
+  (_, statuses) = tasks.all(
+    () => with_sequence_locked(() => {
+      _ = tasks.sleep(2s)
+      began = Clock.monotonic()
+      meanwhile()
+      expect Clock.monotonic() - began < 1s
+    }),
+    () => {
+      _ = tasks.sleep(1s)
+      tasks.map_index(count, _ => admin().post(path, body).status())
+    },
+  )
+
+  statuses
+}
+
+test "a supervisor sees the totals while machines wait for a recut" {
+  with_chase(() => {
+    statuses = while_machines_wait(20, "/renders", `{"max_frames":1}`, () => {
+      expect admin().get("/sequences/1").int_at("missing_frames") == 120
+    })
+
+    expect statuses == List.filled(20, 201)
+  })
+}
+
 test "whatever fails, a retried join and finish each happen once, and lose nothing" {
   set_time_limit(5m)
   with_chase(() => {
