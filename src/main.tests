@@ -748,6 +748,11 @@ test "an upgrade ends a token that was stored for the admin, and no other can be
 
 // ## Races, failures and roles
 
+const readable_paths: List<Text> = [
+  "/jobs", "/sequences", "/sequences/1", "/sequences/1/shots", "/sequences/1/missing",
+  "/sequences/1/notes", "/shots/1", "/shots/1/frames", "/shots/1/notes", "/renders/1",
+]
+
 test "machines that ask at once get different frames, even from the next sequence" {
   with_chase(() => {
     _ = admin().post("/sequences", `{"name":"feast"}`)
@@ -868,6 +873,31 @@ test "a supervisor sees the totals while machines wait for a recut" {
   })
 }
 
+// The larger farm is more than the requests that a server runs at once.
+test "however many machines wait, people can read anything and change other sequences" {
+  set_time_limit(5m)
+  with_chase(() => {
+    _ = admin().post("/sequences", `{"name":"feast"}`)
+    _ = admin().post("/sequences/2/shots", chase)
+    _ = start_render()
+    count = each(20, 600)
+    (path, body, successes, refused) = each(
+      ("/renders", `{"shot_id":1}`, 3, 404),
+      ("/renders/1/finish", `{"output":"r1"}`, 1, 409),
+      ("/renders/1/cancel", "", 1, 409),
+    )
+
+    statuses = while_machines_wait(count, path, body, () => {
+      for readable in readable_paths { expect admin().get(readable).status() == 200 }
+      expect admin().post("/shots/2/notes", wing_note).status() == 201
+      expect admin().post("/shots/2/split", split_in_half).status() == 200
+    })
+
+    expect statuses.count(status => status is 200 | 201) == successes
+    expect statuses.count(status => status == refused) == count - successes
+  })
+}
+
 test "whatever fails, a retried join and finish each happen once, and lose nothing" {
   set_time_limit(5m)
   with_chase(() => {
@@ -939,10 +969,7 @@ test "each role may use just its own routes" {
     }
 
     _ = start_render()
-    for path in [
-      "/jobs", "/sequences", "/sequences/1", "/sequences/1/shots", "/sequences/1/missing",
-      "/sequences/1/notes", "/shots/1", "/shots/1/frames", "/shots/1/notes", "/renders/1",
-    ] {
+    for path in readable_paths {
       expect anonymous().get(path).status() == 401
       for (_, client) in clients { expect client.get(path).status() == 200 }
     }
