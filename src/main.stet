@@ -24,13 +24,16 @@ fn add_routes(edit router: http.Router<Text>) {
   progress.add_routes(edit router)
   work_routes.add_routes(edit router)
   notes.add_routes(edit router)
+  renders.add_routes(edit router)
   router.health("/healthz", () => true)
 
   // These schedule a shot, which may have a render for every frame of every layer.
   router.with(http.Options { cpu: 10s, memory: 1 << 30 }, group => {
     shot_routes.add_routes(edit group)
     recut_routes.add_routes(edit group)
-    renders.add_routes(edit group)
+
+    // A time limit of their own makes these the long calls, which main limits.
+    group.with(http.Options { time_limit: 30s }, farm => renders.add_farm_routes(edit farm))
   })
 }
 
@@ -43,7 +46,14 @@ fn main() {
     fail config.invalid("ADMIN_TOKEN", "it's under 16 bytes, so it could be guessed")
   }
 
-  http_config = http.Config { max_body: 256 * 1024, staff_role: Int(Role.supervisor) }
+  // A transaction holds its connection while it waits for a sequence, and a whole farm may be
+  // waiting. So the farm may use half of them, after the two that the pool keeps for itself.
+  connections = (settings.int("SQL_POOL", 1) else 16) - 2
+  http_config = http.Config {
+    max_body: 256 * 1024,
+    staff_role: Int(Role.supervisor),
+    max_long_running: max(connections / 2, 1),
+  }
 
   // Check the settings first, since a migration can't be undone.
   http_config.validate(host)

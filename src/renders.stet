@@ -18,9 +18,10 @@ import ./sequences
 import ./places { Place, PlaceView }
 import ./shot_store
 
-pub fn add_routes(edit router: http.Router<Text>) {
+pub fn add_routes(edit router: http.Router<Text>) { router.query("GET /renders/:id", show) }
+
+pub fn add_farm_routes(edit router: http.Router<Text>) {
   router.change("POST /renders", start)
-  router.query("GET /renders/:id", show)
   router.change("POST /renders/:id/finish", finish)
   router.change("POST /renders/:id/cancel", cancel)
 }
