@@ -12,7 +12,8 @@ TOKEN = secrets.token_hex(16)
 
 
 class Service:
-    def __init__(self, port):
+    def __init__(self, port, process):
+        self.process = process
         self.url = f"http://127.0.0.1:{port}"
 
     def send(self, path, body=None):
@@ -54,7 +55,7 @@ def running(copy=0):
     settings = {**os.environ, "PORT": str(port), "ADMIN_TOKEN": TOKEN}
     process = subprocess.Popen([os.environ["PROGRAM"]], env=settings)
     try:
-        service = Service(port)
+        service = Service(port, process)
         service.wait_until_ready()
         yield service
     finally:

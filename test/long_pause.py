@@ -1,0 +1,64 @@
+#!/usr/bin/env python3
+"""The server sends Postgres nothing while it computes, which a request may do for 10 s. Every kind
+of write has to outlast such a pause. It's made by stopping the server as each one gets its lock."""
+import os
+import shutil
+import signal
+import subprocess
+import sys
+import time
+from concurrent.futures import ThreadPoolExecutor
+from pathlib import Path
+
+from support.service import running
+
+if not shutil.which("psql"):
+    Path(os.environ["SKIP_FILE"]).write_text("psql isn't installed")
+    sys.exit()
+
+PSQL = ["psql", os.environ["DATABASE_URL"], "-qAt"]
+SHOT = {
+    "name": "010",
+    "frame_count": 10,
+    "camera": {"name": "wide", "version": 1},
+    "layers": [{"name": "beauty", "seconds_per_frame": 60}],
+}
+
+# Each is in a sequence of its own.
+WRITES = [
+    ("/sequences/1/shots", {**SHOT, "name": "020"}),
+    ("/shots/2/split", {"revision": 1, "at": 5, "name": "015"}),
+    ("/shots/3/notes", {"revision": 1, "frames": {"first": 1, "last": 1}, "text": "Too dark."}),
+    ("/renders", {"shot_id": 4}),
+    ("/renders/1/finish", {"output": "r1"}),
+]
+
+
+def wait_until_all_are_blocked():
+    query = "select count(*) from pg_stat_activity where datname = current_database() and wait_event_type = 'Lock'"
+    for _ in range(100):
+        if int(subprocess.check_output(PSQL + ["-c", query])) == len(WRITES):
+            return
+        time.sleep(0.1)
+    raise TimeoutError("the writes didn't wait for their sequences")
+
+
+with running() as service, ThreadPoolExecutor(len(WRITES)) as pool:
+    for number in range(1, len(WRITES) + 1):
+        service.call("/sequences", {"name": str(number)})
+        service.call(f"/sequences/{number}/shots", SHOT)
+    service.call("/renders", {"shot_id": 5})
+
+    with subprocess.Popen(PSQL, stdin=subprocess.PIPE, stdout=subprocess.PIPE, text=True) as holder:
+        print("begin; select count(*) from (select from sequence for update) locked;", file=holder.stdin, flush=True)
+        assert int(holder.stdout.readline()) == len(WRITES)
+        replies = [pool.submit(service.call, path, body) for path, body in WRITES]
+        wait_until_all_are_blocked()
+        service.process.send_signal(signal.SIGSTOP)
+
+    try:
+        time.sleep(10)
+    finally:
+        service.process.send_signal(signal.SIGCONT)
+    for reply in replies:
+        reply.result()
