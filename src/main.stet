@@ -18,6 +18,8 @@ import ./sequences
 import ./shot_routes
 import ./work_routes
 
+const time_limit = 30s
+
 fn add_routes(edit router: http.Router<Text>) {
   sequences.add_routes(edit router)
   accounts.add_routes(edit router)
@@ -33,7 +35,7 @@ fn add_routes(edit router: http.Router<Text>) {
     recut_routes.add_routes(edit group)
 
     // A time limit of their own makes these the long calls, which main limits.
-    group.with(http.Options { time_limit: 30s }, farm => renders.add_farm_routes(edit farm))
+    group.with(http.Options { time_limit }, farm => renders.add_farm_routes(edit farm))
   })
 }
 
@@ -51,6 +53,7 @@ fn main() {
   connections = (settings.int("SQL_POOL", 1) else 16) - 2
   http_config = http.Config {
     max_body: 256 * 1024,
+    time_limit,
     staff_role: Int(Role.supervisor),
     max_long_running: max(connections / 2, 1),
   }
@@ -59,6 +62,7 @@ fn main() {
   http_config.validate(host)
 
   var opened = db.open_from_settings(db.all_read_committed())
+  opened.idle_transaction_timeout = time_limit  // Scheduling a large shot looks idle to Postgres.
   opened.migrate<database.Migrations>()
 
   cores.each(config.core_count(port), _ => {
