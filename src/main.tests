@@ -987,9 +987,19 @@ fn set_up_studio(name: Str) -> Customer {
   Customer { people: [supervisor] }
 }
 
+// The search finds an id in a request by its value, so a shot's mustn't look like a revision.
+fn with_long_shot_ids(scene: fn()) {
+  test_db.run(
+    main,
+    database.Migrations.steps,
+    inserts: ["select setval('shot_id_seq', 70000)"],
+    scene,
+  )
+}
+
 test "no generated request panics or breaks one of the database's rules" (
   seed: request_search.Seed,
 ) {
   set_time_limit(5m)
-  request_search.run(with_server, seed, set_up_studio, requests: 150)
+  request_search.run(with_long_shot_ids, seed, set_up_studio, requests: 150)
 }
