@@ -71,8 +71,11 @@ NOTES.md has the limits and the open questions.
 
 ## What's proved
 
-These hold for every shot in memory, by the claims in src/core and on `shot_store.work_of`:
+These hold for every shot in memory, by the claims in src/core, on `NewShot.checked` and on
+`shot_store.work_of`:
 
+- A new shot, if it's accepted, has just the camera, characters and layers that were listed for
+  each of its frames.
 - A layer's schedule has each needed frame exactly once, as finished, rendering or queued, at the
   layer's cost for that frame. It has no other frame.
 - A rendered frame is used only if its camera is the shot's, and its characters and their versions

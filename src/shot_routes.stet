@@ -82,7 +82,38 @@ fn add_shot(_: Editor, edit tx: Tx, id: Int, new: NewShot) -> Created<ShotView> 
   Created(view(edit tx, added))
 }
 
+spec fn covers(listed: Span?, frame_count: Frame, frame: Int) -> Bool {
+  if listed is some(span) { span.first <= frame <= span.last } else { 1 <= frame <= frame_count }
+}
+
 fn NewShot.checked(self) -> Shot {
+  // Each frame has just the camera, the characters and the layers that the editor listed for it.
+  claim if succeeds {
+    result.frame_count == @frame_count and result.camera == @camera
+  }
+
+  claim if succeeds {
+    every character: Asset {
+      every frame: Int {
+        tracks.is_on(result.cast, character, frame) == any range in @characters {
+          character == Asset { name: range.name, version: range.version }
+            and covers(range.frames, @frame_count, frame)
+        }
+      }
+    }
+  }
+
+  claim if succeeds {
+    every layer: Layer {
+      every frame: Int {
+        tracks.is_on(result.layers, layer, frame) == any range in @layers {
+          layer == Layer { name: range.name, seconds_per_frame: range.seconds_per_frame }
+            and covers(range.frames, @frame_count, frame)
+        }
+      }
+    }
+  }
+
   claim if succeeds { shots.is_in_bounds(result) }
   claim if succeeds { shots.has_one_version_each(result) }
 
