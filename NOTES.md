@@ -11,6 +11,13 @@
   frame. It's never moved to a neighbor.
 - **When is a silent machine given up on?** Never by the clock, since a render may take days. Its
   frames count as queued until the farm or a supervisor cancels the render.
+- **How does a machine find the pictures to draw?** It's told the shot's name and frame numbers as
+  they were when it started, and the shot's id in `used_in`. It isn't told the sequence or the
+  revision, so it has to open the scene before the next recut. A render could carry both.
+- **Can a bad render be done again?** Not once it's finished, even if its files are lost or
+  overwritten, except by changing a version. A supervisor could be allowed to withdraw one.
+- **Is old footage ever forgotten?** No, so a shot can gather more renders than it can be split
+  with (see Size in README.md). Forgetting old versions would lose their machine hours.
 
 ## Rules that must always hold
 1. A finished frame is reused only if its camera and character versions match the new shot's.

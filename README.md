@@ -106,7 +106,7 @@ new one for a range past its end. Postgres refuses to save a shot, a render or a
 - A frame that's finished or rendering has a render of its own layer, in that same state. That
   render has the shot's camera, and just the characters and versions on screen there. The frame's
   number in it agrees with where that render's pictures are recorded to be.
-- Notes, layers, characters and footage are inside their shots.
+- Notes and footage are inside their shots, and no layer or character goes past a shot's end.
 - A note is pinned to no more frames than it was written on, to none twice, and in its own sequence.
 - A render ends once, and its layer, frames and ingredients never change.
 - A shot keeps its place in the order of the cut.
@@ -116,15 +116,24 @@ that were dropped, or moved within those bounds. Nor does it check a frame's cos
 frame has no usable render, or a hand edit of the frames that a note was written on.
 
 **Only tested:** loading shots and saving them on the same pictures, finding a render's shots when it
-ends, the order of jobs, adding up frames and hours, what each reply shows, limits, locking, retries
-and roles. The tests send good and bad requests to the server and to a model that has a picture for
-each frame, and compare the shots, work, notes, renders and totals after each. They also try to
-break each of Postgres's checks, inject crashes and lost replies, race notes and renders against
-recuts, and race a farm against an editor on two real servers.
+ends, the order of jobs, how many frames a render takes, adding up frames and hours, what each reply
+shows, paging, limits, locking, retries and roles. The tests send good and bad requests to the server
+and to a model that has a picture for each frame, and compare the shots, work, notes, renders and
+totals after each. They also try to break each of Postgres's checks, inject crashes and lost replies,
+race notes and renders against recuts, and race a farm against an editor on two real servers.
 
 ## Size
 
-A recut rewrites a row for each render in the shot, and other writes to its sequence wait for it. On
-four cores that took about 0.1 s for 2,000 renders, 1 s for 20,000 and 16 to 24 s for 400,000, of which
-about a tenth is the check of its footage. 10,000 notes add half a second. A request has 30 s, so a
-shot with more frames than that, over all of its layers, should be rendered several frames at a time.
+A recut rewrites a row for each render in the shot, including those of old versions. On four cores
+that took about 0.1 s for 2,000 renders, 1 s for 20,000 and 16 to 24 s for 400,000. 10,000 notes add
+half a second. A request has 30 s, and a recut that takes longer gets 503 and changes nothing. So a
+shot that will have more renders than that, over all of its layers and versions, should be rendered
+several frames at a time.
+
+Starting or ending a render reads all of its layer's renders. That took 0.03 s with 2,000, 0.25 s
+with 20,000, and 3 s with 300,000 of a crowd of 200.
+
+Writes to one sequence take turns, and each holds one of the `SQL_POOL` connections (16) while it
+waits. The farm gets only half of them, so that people can go on working however many machines wait.
+But those machines can hold up others that are working on another sequence. A request that waits too
+long gets 503, and should be sent again.
