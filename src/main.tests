@@ -945,6 +945,21 @@ test "whatever fails, a retried start and split each happen once" {
   })
 }
 
+// Postgres never hears of the crash, and ends the split's transaction only because it's idle.
+test "a retry outwaits the locks of a server that crashed behind a stalled connection" {
+  with_chase(() => {
+    farm = admin().with_header("idempotency-key", "start")
+    editor = admin().with_header("idempotency-key", "split")
+    simulate(replay: "stalled(sql_request, 39), crash(Net.connect, 3)", () => {
+      _ = farm.post("/renders", `{}`)
+      _ = editor.post("/shots/1/split", split_in_half)
+    })
+
+    expect farm.post("/renders", `{}`).status() == 201
+    expect editor.post("/shots/1/split", split_in_half).status() == 200
+  })
+}
+
 test "each role may use just its own routes" {
   with_chase(() => {
     clients = ["reviewer", "farm", "editor", "supervisor"].map(role => (role, add_account(role)))
