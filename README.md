@@ -136,4 +136,4 @@ with 20,000, and 3 s with 300,000 of a crowd of 200.
 Writes to one sequence take turns, and each holds one of the `SQL_POOL` connections (16) while it
 waits. The farm gets only half of them, so that people can go on working however many machines wait.
 But those machines can hold up others that are working on another sequence. A request that waits too
-long gets 503, and should be sent again.
+long gets 503, and should be sent again. A copy that crashes may keep a sequence locked for 15 s.

@@ -18,7 +18,8 @@ import ./sequences
 import ./shot_routes
 import ./work_routes
 
-const time_limit = 30s
+// How long a request may compute between two statements.
+const cpu_limit = 10s
 
 fn add_routes(edit router: http.Router<Text>) {
   sequences.add_routes(edit router)
@@ -30,12 +31,12 @@ fn add_routes(edit router: http.Router<Text>) {
   router.health("/healthz", () => true)
 
   // These schedule a shot, which may have a render for every frame of every layer.
-  router.with(http.Options { cpu: 10s, memory: 1 << 30 }, group => {
+  router.with(http.Options { cpu: cpu_limit, memory: 1 << 30 }, group => {
     shot_routes.add_routes(edit group)
     recut_routes.add_routes(edit group)
 
     // A time limit of their own makes these the long calls, which main limits.
-    group.with(http.Options { time_limit }, farm => renders.add_farm_routes(edit farm))
+    group.with(http.Options { time_limit: 30s }, farm => renders.add_farm_routes(edit farm))
   })
 }
 
@@ -53,7 +54,6 @@ fn main() {
   connections = (settings.int("SQL_POOL", 1) else 16) - 2
   http_config = http.Config {
     max_body: 256 * 1024,
-    time_limit,
     staff_role: Int(Role.supervisor),
     max_long_running: max(connections / 2, 1),
   }
@@ -62,7 +62,10 @@ fn main() {
   http_config.validate(host)
 
   var opened = db.open_from_settings(db.all_read_committed())
-  opened.idle_transaction_timeout = time_limit  // Scheduling a large shot looks idle to Postgres.
+
+  // Scheduling a large shot looks idle to Postgres. But so does a server that has crashed, whose
+  // locks last this long, so the limit is little more than it has to be.
+  opened.idle_transaction_timeout = cpu_limit + 5s
   opened.migrate<database.Migrations>()
 
   cores.each(config.core_count(port), _ => {
