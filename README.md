@@ -65,6 +65,10 @@ whatever it leaves out stays as it is. A supervisor, as `ADMIN_TOKEN` is, may us
 | `/shots/:id/notes`, `/sequences/:id/notes` | Notes, with the frames that they were `written_on` and are `now_on` |
 | `/renders/:id` | A render, and the frames that it's `used_in`. If there are none, its machine may as well stop |
 
+A render's `sequence_id`, `shot_id`, `revision` and `frames` are those of the cut that it was started
+on, even if that shot has since been joined away. One that an older build saved has no `shot_id` or
+`revision`.
+
 A list is `{"items", "next"}`, and takes `?limit=` (up to 200) and `?after=NEXT`. Its pages have each
 item once, unless that item changes between them. A refusal is `{"error"}`, usually with a `code`.
 NOTES.md has the limits and the open questions.
@@ -108,7 +112,7 @@ new one for a range past its end. Postgres refuses to save a shot, a render or a
   number in it agrees with where that render's pictures are recorded to be.
 - Notes and footage are inside their shots, and no layer or character goes past a shot's end.
 - A note is pinned to no more frames than it was written on, to none twice, and in its own sequence.
-- A render ends once, and its layer, frames and ingredients never change.
+- A render ends once, and its sequence, shot, revision, layer, frames and ingredients never change.
 - A shot keeps its place in the order of the cut.
 
 Postgres can't tell one picture from another, so it wouldn't notice a note or a render's pictures

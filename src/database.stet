@@ -222,5 +222,19 @@ pub Migrations is db.Schema {
           check (id <> 1 or token_hash is null)
         """,
     ),
+
+    // Both are null in older renders. `shot_id` has no foreign key, since a join deletes a shot.
+    db.step(
+      "add_render_cut",
+      "alter table render add column shot_id bigint, add column revision bigint",
+    ),
+    db_rules.on_update(
+      "a_render_keeps_its_cut",
+      "render",
+      """
+        new.shot_name = old.shot_name and new.shot_id is not distinct from old.shot_id
+        and new.revision is not distinct from old.revision
+        """,
+    ),
   ]
 }

@@ -37,6 +37,9 @@ data Ingredients is Json { camera: Camera, characters: Set<Character> }
 // compared.
 data Render is Json {
   id: Int,
+  sequence_id: Int,
+  shot_id: Int,
+  revision: Int,
   shot: Text,
   layer: Text,
   frames: Range,
@@ -316,6 +319,9 @@ fn Model.start_render(edit self, near: Int) {
   on_screen = Set.of(cast.map((name, version) => Character { name, version }))
   render = Render {
     id: render_id,
+    sequence_id: strip.sequence_id,
+    shot_id: strip.id,
+    revision: strip.revision,
     shot: strip.name,
     layer,
     frames: Range { first: start + 1, last: number },

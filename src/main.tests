@@ -345,6 +345,28 @@ test "a canceled render's frames rejoin their job, and a render ends once" {
   })
 }
 
+fn cut_of(render: Reply) -> Text {
+  (sequence, shot) = (render.int_at("sequence_id"), render.int_at("shot_id"))
+  "sequence {sequence} shot {shot} revision {render.int_at("revision")} {range_at(render, "frames")}"
+}
+
+test "a render shows the cut that it was started on, even once its shot is joined away" {
+  with_chase(() => {
+    _ = admin().post("/shots/1/split", split_in_half)
+    _ = admin().post("/shots/2/trim", `{"revision":1,"keep":{"first":3,"last":50}}`)
+    _ = admin().post("/shots/2/trim", `{"revision":2,"keep":{"first":3,"last":48}}`)
+    farm = admin().with_header("idempotency-key", "start")
+    started_on = "sequence 1 shot 2 revision 3 1-6"
+    expect cut_of(farm.post("/renders", `{"shot_id":2}`)) == started_on
+
+    expect admin().post("/shots/1/join", `{"revision":2,"next":{"id":2,"revision":3}}`).status()
+      == 200
+    expect cut_of(farm.post("/renders", `{"shot_id":2}`)) == started_on
+    expect cut_of(finish_render(1)) == started_on
+    expect cut_of(admin().get("/renders/1")) == started_on
+  })
+}
+
 test "renders from the same ingredients share one copy of them" {
   with_chase(() => {
     for _ in 0..3 { _ = start_render(`{"max_frames":20}`) }
@@ -622,6 +644,10 @@ test "the database refuses to change what a machine was told to draw, or how it 
     expect_refused(rule, ["update render set last_frame = 61 where id = 3"])
     expect_refused(rule, ["update render set state = 'rendering' where id = 2"])
     expect_refused(rule, ["update render set output = 'elsewhere' where id = 1"])
+    cut = "a_render_keeps_its_cut"
+    expect_refused(cut, ["update render set shot_id = null where id = 3"])
+    expect_refused(cut, ["update render set revision = 2 where id = 3"])
+    expect_refused(cut, ["update render set shot_name = '015' where id = 3"])
     expect_refused("a_recipe_is_final", ["update recipe set ingredients = 'null'"])
   })
 }
@@ -746,6 +772,34 @@ test "an upgrade ends a token that was stored for the admin, and no other can be
   })
 }
 
+// Render 1 is still working on all of shot 1.
+const earlier_work: Sql = """
+  insert into sequence (name) values ('forest');
+  insert into shot (sequence_id, position, name, frame_count, camera_name, camera_version)
+    values (1, 1, '010', 10, 'wide', 1);
+  insert into recipe (ingredients)
+    values ('\{"camera":\{"name":"wide","version":1},"characters":[]}');
+  insert into render (sequence_id, shot_name, layer, first_frame, last_frame, recipe_id, state)
+    values (1, '010', 'beauty', 1, 10, 1, 'rendering');
+  insert into placement values (1, 1, 10, 1, 1);
+  with needed as (insert into layer values (1, 'beauty', 1, 10, 360))
+    insert into work values (1, 'beauty', 1, 10, 360, 'rendering', 1, 1)
+  """
+
+// The server starts on a database from before renders recorded their shots.
+fn with_earlier_work(scene: fn()) {
+  test_db.run(main, database.Migrations.steps[..20], inserts: [earlier_work], scene)
+}
+
+test "a render from before an upgrade shows its sequence, and no shot's id or revision" {
+  with_earlier_work(() => {
+    for render in [admin().get("/renders/1"), finish_render(1)] {
+      expect render.body.starts_with(`{"id":1,"sequence_id":1,"shot":"010",`)
+      expect not render.contains("revision")
+    }
+  })
+}
+
 // ## Races, failures and roles
 
 const readable_paths: List<Text> = [
@@ -829,6 +883,17 @@ test "a render that starts during a change of version counts only if it has the 
     is_new = render.int_at("ingredients.characters.0.version") == 4
     expect listed("/shots/1/frames")[0]
       == if is_new { "010 beauty 1-40 rendering" } else { "010 beauty 1-100 queued" }
+  })
+}
+
+test "a render that starts during a trim shows the revision that its frames are numbered in" {
+  with_chase(() => {
+    trim = `{"revision":1,"keep":{"first":11,"last":100}}`
+    (render, trimmed) = race(("/renders", `{}`), ("/shots/1/trim", trim))
+    expect trimmed.status() == 200
+    expect cut_of(render) is "sequence 1 shot 1 revision 1 1-40"
+      | "sequence 1 shot 1 revision 2 1-30"
+    expect listed("/shots/1/frames")[0] == "010 beauty 1-30 rendering"
   })
 }
 

@@ -30,9 +30,12 @@ pub type RenderState = rendering | finished | canceled
 pub RenderState is Json
 pub RenderState is Row
 
+// `shot_id` and `revision` are none if the render was saved before they were recorded.
 pub data RenderRow is Row {
   id: Int,
   sequence_id: Int,
+  shot_id: Int?,
+  revision: Int?,
   shot_name: Name,
   layer: Name,
   first_frame: Frame,
@@ -45,7 +48,7 @@ pub data RenderRow is Row {
 
 RenderRow is tables.Shared {
   name = "render"
-  fixed = ["sequence_id", "layer", "first_frame", "last_frame", "recipe_id"]
+  fixed = ["sequence_id", "shot_id", "revision", "layer", "first_frame", "last_frame", "recipe_id"]
 }
 
 pub RenderRow is row_ids.Table {
@@ -70,9 +73,9 @@ fn start(_: Farm, edit tx: Tx, wanted: Wanted) -> Created<RenderView> {
 
   render = row.required(tx.execute_one<RenderRow>("""
     insert into {RenderRow.rows()}
-      (sequence_id, shot_name, layer, first_frame, last_frame, recipe_id, state)
-    values ({job.sequence_id}, {locked.row.name}, {job.layer}, {span.first}, {span.last},
-      {recipe_id}, {RenderState.rendering})
+      (sequence_id, shot_id, revision, shot_name, layer, first_frame, last_frame, recipe_id, state)
+    values ({job.sequence_id}, {locked.row.id}, {locked.row.revision}, {locked.row.name},
+      {job.layer}, {span.first}, {span.last}, {recipe_id}, {RenderState.rendering})
     returning *
     """))
 
@@ -131,9 +134,13 @@ fn end(edit tx: Tx, id: Int, state: RenderState, output: Str?) -> RenderView {
 
 // ## Showing
 
-// `shot` and `frames` are as they were at the start. `used_in` is where its frames count today.
+// The shot, its revision and the frames are as they were at the start, and that shot may since have
+// been joined away. `used_in` is where its frames count today.
 data RenderView is Json {
   id: Id<RenderRow>,
+  sequence_id: Int,
+  shot_id: Int?,
+  revision: Int?,
   shot: Name,
   layer: Name,
   frames: Span,
@@ -157,6 +164,9 @@ fn RenderRow.view(self, edit tx: Tx) -> RenderView {
 
   RenderView {
     id: Id(@id),
+    sequence_id: @sequence_id,
+    shot_id: @shot_id,
+    revision: @revision,
     shot: @shot_name,
     layer: @layer,
     frames: Span { first: @first_frame, last: @last_frame },
