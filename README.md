@@ -62,7 +62,7 @@ whatever it leaves out stays as it is. A supervisor, as `ADMIN_TOKEN` is, may us
 | `/jobs` | The ranges that are waiting for a machine, in the order that they're handed out |
 | `/shots/:id` | The revision, camera, characters and layers |
 | `/shots/:id/frames` | Every needed range. A finished one has its `output`, and its `render_frames`, which number its files |
-| `/shots/:id/notes`, `/sequences/:id/notes` | Notes, with the frames that they were `written_on` and are `now_on` |
+| `/shots/:id/notes`, `/sequences/:id/notes` | Notes, with their `author`'s name, and the frames that they were `written_on` and are `now_on` |
 | `/renders/:id` | A render, and the frames that it's `used_in`. If there are none, its machine may as well stop |
 
 A render's `sequence_id`, `shot_id`, `revision` and `frames` are those of the cut that it was started

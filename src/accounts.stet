@@ -47,6 +47,14 @@ pub fn sign_in(request: http.SignInRequest, admin_token: keys.Key) -> auth.SignI
   })
 }
 
+data Named is Row { id: Int, name: Name }
+
+// Every role may see who wrote a note, so this gives their names and nothing else.
+pub fn author_names(edit tx: Tx, author_ids: [Int]) -> Map<Int, Name> {
+  authors = Accounts.whole().any_owner_read<Named>("id = any({author_ids})")
+  Map.of(tx.all<Named>("select * from {authors}"), author => (author.id, author.name))
+}
+
 data NewAccount is Json { name: Name, role: Role }
 data Added is Json, Row { id: Int }
 

@@ -50,7 +50,14 @@ data Render is Json {
 }
 
 data Origin is Json { shot: Text, frames: Range }
-data Note is Json { id: Int, text: Text, written_on: Origin, now_on: List<Place> = [] }
+
+data Note is Json {
+  id: Int,
+  author: Text,
+  text: Text,
+  written_on: Origin,
+  now_on: List<Place> = [],
+}
 
 data Versions is Json { camera: Camera? = none, characters: Cast = Map() }
 
@@ -285,7 +292,10 @@ fn Model.add_note(edit self, at: Int) {
   id = (@post_to_shot(at, "notes", fields, faults) else return).int_at("id")
   for edit picture in @strips[at].pictures[frames.first - 1..frames.last] { picture.notes.push(id) }
   @notes.push(
-    (strip.sequence_id, Note { id, text, written_on: Origin { shot: strip.name, frames } })
+    (
+      strip.sequence_id,
+      Note { id, author: "admin", text, written_on: Origin { shot: strip.name, frames } },
+    )
   )
 }
 

@@ -26,10 +26,12 @@ fn with_token(name: Str, token: Str) -> TestClient {
 
 fn admin() -> TestClient { with_token("admin", admin_token) }
 
-fn add_account(role: Str) -> TestClient {
-  body = json.object().put("name", role).put("role", role).finish()
+fn add_account(role: Str) -> TestClient { add_person(role, role) }
+
+fn add_person(name: Str, role: Str) -> TestClient {
+  body = json.object().put("name", name).put("role", role).finish()
   id = admin().post("/accounts", body).int_at("id")
-  with_token(role, admin().post("/accounts/{id}/token", "").text_at("token"))
+  with_token(name, admin().post("/accounts/{id}/token", "").text_at("token"))
 }
 
 test "only a supervisor hands out tokens, and a new token ends the last one" {
@@ -405,6 +407,25 @@ test "a note follows its pictures through a split, a trim and a join, and outliv
   })
 }
 
+fn author_at(reply: Reply, path: Str) -> Text {
+  "{reply.int_at("{path}author_id")} {reply.text_at("{path}author")}"
+}
+
+test "a note shows its own author's name, to any role" {
+  with_chase(() => {
+    (ann, bob) = (add_person("ann", "reviewer"), add_person("bob", "editor"))
+    authors: List<Text> = ["3 bob", "2 ann", "1 admin", "2 ann"]
+    expect [bob, ann, admin(), ann].map(who => author_at(who.post("/shots/1/notes", wing_note), ""))
+      == authors
+
+    farm = add_account("farm")
+    for path in ["/shots/1/notes", "/sequences/1/notes"] {
+      notes = farm.get(path)
+      expect [0, 1, 2, 3].map(at => author_at(notes, "items.{at}.")) == authors
+    }
+  })
+}
+
 test "a note's places and a render's are in the order of the cut, not of the shots' ids" {
   with_chase(() => {
     _ = admin().post("/shots/1/notes", wing_note)
@@ -772,7 +793,7 @@ test "an upgrade ends a token that was stored for the admin, and no other can be
   })
 }
 
-// Render 1 is still working on all of shot 1.
+// Render 1 is still working on all of shot 1, and Ann has written a note.
 const earlier_work: Sql = """
   insert into sequence (name) values ('forest');
   insert into shot (sequence_id, position, name, frame_count, camera_name, camera_version)
@@ -783,7 +804,10 @@ const earlier_work: Sql = """
     values (1, '010', 'beauty', 1, 10, 1, 'rendering');
   insert into placement values (1, 1, 10, 1, 1);
   with needed as (insert into layer values (1, 'beauty', 1, 10, 360))
-    insert into work values (1, 'beauty', 1, 10, 360, 'rendering', 1, 1)
+    insert into work values (1, 'beauty', 1, 10, 360, 'rendering', 1, 1);
+  insert into account (name, role) values ('ann', 'reviewer');
+  insert into note (sequence_id, author_id, text, shot_name, first_frame, last_frame)
+    values (1, 2, 'Too dark.', '010', 1, 1)
   """
 
 // The server starts on a database from before renders recorded their shots.
@@ -797,6 +821,12 @@ test "a render from before an upgrade shows its sequence, and no shot's id or re
       expect render.body.starts_with(`{"id":1,"sequence_id":1,"shot":"010",`)
       expect not render.contains("revision")
     }
+  })
+}
+
+test "a note from before an upgrade shows its author" {
+  with_earlier_work(() => {
+    expect author_at(admin().get("/sequences/1/notes"), "items.0.") == "2 ann"
   })
 }
 

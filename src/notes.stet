@@ -9,6 +9,7 @@ import server/row_ids { Id }
 import server/tables
 import server/verbs { Verbs }
 import ./access { Reviewer }
+import ./accounts
 import ./core/frames { Frame, Span }
 import ./names { Name }
 import ./paging { Paging }
@@ -46,6 +47,7 @@ data Origin { shot: Name, frames: Span }
 data NoteView is Json {
   id: Id<NoteRow>,
   author_id: Int,
+  author: Name,
   text: Text,
   written_on: Origin,
   now_on: List<PlaceView>,
@@ -53,10 +55,11 @@ data NoteView is Json {
 
 NoteView is row_ids.Searchable { skip written_on }
 
-fn NoteRow.view(self, pins: [PinRow]) -> NoteView {
+fn NoteRow.view(self, pins: [PinRow], authors: Map<Int, Name>) -> NoteView {
   NoteView {
     id: Id(@id),
     author_id: @author_id,
+    author: authors.get(@author_id) else panic("every note's author has an account"),
     text: @text,
     written_on: Origin {
       shot: @shot_name,
@@ -96,7 +99,8 @@ fn add_note(reviewer: Reviewer, edit tx: Tx, id: Int, new: NewNote) -> Created<N
     """))
 
   shot_store.pin_note(edit tx, locked, note.id, new.frames)
-  Created(note.view(pins_of(edit tx, [note.id])))
+  pins = pins_of(edit tx, [note.id])
+  Created(note.view(pins, accounts.author_names(edit tx, [note.author_id])))
 }
 
 fn list_for_shot(_: SignedIn<Text>, edit tx: Tx, id: Int, wanted: Paging) -> Page<NoteView> {
@@ -114,5 +118,6 @@ fn list_for_sequence(_: SignedIn<Text>, edit tx: Tx, id: Int, wanted: Paging) ->
 fn page_of(edit tx: Tx, rows: sql.Rows<NoteRow>, wanted: Paging) -> Page<NoteView> {
   page = tx.page<NoteRow>(rows, "id", wanted.page())
   pins = pins_of(edit tx, page.items.map(note => note.id))
-  paging.map(page, note => note.view(pins))
+  authors = accounts.author_names(edit tx, page.items.map(note => note.author_id))
+  paging.map(page, note => note.view(pins, authors))
 }
