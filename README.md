@@ -65,6 +65,8 @@ whatever it leaves out stays as it is. A supervisor, as `ADMIN_TOKEN` is, may us
 | `/shots/:id/notes`, `/sequences/:id/notes` | Notes, with their `author`'s name, and the frames that they were `written_on` and are `now_on` |
 | `/renders/:id` | A render, and the frames that it's `used_in`. If there are none, its machine may as well stop |
 
+Only supervisors may `GET /accounts`, which lists each account's `id`, `name` and `role`, by id.
+
 A render's `sequence_id`, `shot_id`, `revision` and `frames` are those of the cut that it was started
 on, even if that shot has since been joined away. One that an older build saved has no `shot_id` or
 `revision`.

@@ -1,4 +1,5 @@
 // What each role may do. Everyone works on the same production, so every role may read all of it.
+// Only the list of accounts is kept for supervisors.
 import error
 import json { Json }
 import sql { Row }

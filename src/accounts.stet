@@ -4,15 +4,17 @@ import json { Json }
 import keys
 import sql { Row }
 import server/auth
-import server/db { Tx }
+import server/db { Page, Tx }
 import server/http { Created, Staff }
 import server/row
 import server/tables
 import server/verbs { Verbs }
 import ./access { Role }
 import ./names { Name }
+import ./paging { Paging }
 
 pub fn add_routes(edit router: http.Router<Text>) {
+  router.query("GET /accounts", list_accounts)
   router.change("POST /accounts", add_account)
 
   // A token is never stored, so a retry can't be sent the same one. It gets a new one.
@@ -53,6 +55,12 @@ data Named is Row { id: Int, name: Name }
 pub fn author_names(edit tx: Tx, author_ids: [Int]) -> Map<Int, Name> {
   authors = Accounts.whole().any_owner_read<Named>("id = any({author_ids})")
   Map.of(tx.all<Named>("select * from {authors}"), author => (author.id, author.name))
+}
+
+data Account is Json, Row { id: Int, name: Name, role: Role }
+
+fn list_accounts(staff: Staff<Text>, edit tx: Tx, wanted: Paging) -> Page<Account> {
+  tx.page<Account>(Accounts.whole().for_staff(staff), "id", wanted.page())
 }
 
 data NewAccount is Json { name: Name, role: Role }

@@ -53,6 +53,20 @@ test "the admin's token is a setting, so a request to replace it is refused" {
   })
 }
 
+test "a supervisor pages through each account's id, name and role, and sees nothing else" {
+  with_server(() => {
+    _ = add_person("zoe", "farm")
+    supervisor = add_person("ann", "supervisor")
+    expect admin().post("/accounts/2/token", "").status() == 201  // This rewrites Zoe's row.
+
+    first = supervisor.get("/accounts?limit=2")
+    expect first.json_at("items")
+      == `[{"id":1,"name":"admin","role":"supervisor"},{"id":2,"name":"zoe","role":"farm"}]`
+    expect supervisor.get("/accounts?after={first.text_at("next")}").body
+      == `{"items":[{"id":3,"name":"ann","role":"supervisor"}]}`
+  })
+}
+
 test "a sequence needs a token and a name of its own" {
   with_server(() => {
     expect anonymous().post("/sequences", `{"name":"chase"}`).status() == 401
@@ -1076,6 +1090,11 @@ test "each role may use just its own routes" {
       for (role, client) in clients {
         expect (client.post(path, `{}`).status() != 403) == allowed.contains(role)
       }
+    }
+
+    expect anonymous().get("/accounts").status() == 401
+    for (role, client) in clients {
+      expect client.get("/accounts").status() == if role == "supervisor" { 200 } else { 403 }
     }
 
     _ = start_render()
