@@ -47,6 +47,7 @@ note names the shot's `revision`, and gets 409 if the shot has been recut or giv
 | `/renders` | `shot_id`?, `layer`?, `max_frames`? | farm | Starts on the first job that fits, and says what to draw. It's 404 `no_job` if there's none |
 | `/renders/:id/finish` | `output` | farm | Records where the pictures are |
 | `/renders/:id/cancel` | | farm | Puts its frames back in the queue |
+| `/renders/:id/withdraw` | `frames`? | supervisor | Stops using those frames of a finished render, or all of them, and queues their pictures again |
 | `/accounts` | `name`, `role` | supervisor | Adds a `reviewer`, `farm`, `editor` or `supervisor` |
 | `/accounts/:id/token` | | supervisor | Replaces the account's bearer token. Account 1 is refused, since its token is `ADMIN_TOKEN` |
 
@@ -70,6 +71,10 @@ Only supervisors may `GET /accounts`, which lists each account's `id`, `name` an
 A render's `sequence_id`, `shot_id`, `revision` and `frames` are those of the cut that it was started
 on, even if that shot has since been joined away. One that an older build saved has no `shot_id` or
 `revision`.
+
+A withdrawal is final. Its `frames` are in the render's own numbers, which are those of its files, and
+so are the ranges that the render shows as `withdrawn`. It gets 409 if the render is running or was
+canceled, and 422 if the range goes outside the render.
 
 A list is `{"items", "next"}`, and takes `?limit=` (up to 200) and `?after=NEXT`. Its pages have each
 item once, unless that item changes between them. A refusal is `{"error"}`, usually with a `code`.

@@ -236,5 +236,16 @@ pub Migrations is db.Schema {
         and new.revision is not distinct from old.revision
         """,
     ),
+
+    // All of a render's withdrawn frames, in its own numbers. A multirange keeps them in order, and
+    // merges those that overlap or meet.
+    db.step(
+      "create_withdrawal",
+      """
+        create table withdrawal (
+          render_id bigint primary key references render,
+          frames int4multirange not null)
+        """,
+    ),
   ]
 }

@@ -34,6 +34,7 @@ fn add_routes(edit router: http.Router<Text>) {
   router.with(http.Options { cpu: cpu_limit, memory: 1 << 30 }, group => {
     shot_routes.add_routes(edit group)
     recut_routes.add_routes(edit group)
+    renders.add_supervisor_routes(edit group)
 
     // A time limit of their own makes these the long calls, which main limits.
     group.with(http.Options { time_limit: 30s }, farm => renders.add_farm_routes(edit farm))

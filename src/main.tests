@@ -390,6 +390,71 @@ test "renders from the same ingredients share one copy of them" {
   })
 }
 
+// ## Withdrawals
+
+fn frames_body(first: Int, last: Int) -> Text {
+  json.object().object("frames", json.object().put("first", first).put("last", last)).finish()
+}
+
+fn withdraw(id: Int, first: Int, last: Int) -> Reply {
+  admin().post("/renders/{id}/withdraw", frames_body(first, last))
+}
+
+fn withdrawn(render: Reply) -> List<Text> {
+  List.filled_by(render.int_at("withdrawn.size"), at => range_at(render, "withdrawn.{at}"))
+}
+
+test "withdrawn frames are queued again, and shown in order, with those that meet merged" {
+  with_chase(() => {
+    expect withdrawn(start_render()).is_empty()
+    _ = finish_render(1)
+    for (first, last) in [(40, 40), (10, 12), (1, 1), (12, 14), (3, 3), (15, 15), (11, 11)] {
+      expect withdraw(1, first, last).status() == 200
+    }
+
+    expect withdrawn(admin().get("/renders/1")) == ["1-1", "3-3", "10-15", "40-40"]
+    expect listed("/jobs") == [
+      "010 beauty 1-1 queued",
+      "010 beauty 3-3 queued",
+      "010 beauty 10-15 queued",
+      "010 beauty 40-100 queued",
+      "010 dust 41-60 queued",
+    ]
+
+    expect withdrawn(admin().post("/renders/1/withdraw", `{}`)) == ["1-40"]
+    expect listed("/jobs") == ["010 beauty 1-100 queued", "010 dust 41-60 queued"]
+  })
+}
+
+test "a refused withdrawal changes nothing" {
+  with_chase(() => {
+    _ = finish_render(start_render(`{"layer":"dust"}`).int_at("id"))
+    _ = admin().post("/renders/{start_render().int_at("id")}/cancel", "")
+    _ = start_render()
+    before = admin().get("/shots/1/frames").body
+
+    for (first, last) in [(40, 41), (60, 61), (1, 20), (0, 50), (50, Int.max_value())] {
+      expect refusal(withdraw(1, first, last)) == "422 outside_render"
+    }
+
+    for id in [2, 3] {
+      expect refusal(withdraw(id, 1, 1)) == "409 not_finished"
+      expect refusal(withdraw(id, 1, 99)) == "409 not_finished"
+    }
+
+    expect withdraw(4, 1, 1).status() == 404
+    expect withdraw(1, 50, 49).status() == 400
+
+    // A slip in the body mustn't be taken for the whole render.
+    for body in [`{"frame":{"first":50,"last":50}}`, `{"first":50,"last":50}`, `{"frames":{}}`] {
+      expect admin().post("/renders/1/withdraw", body).status() == 400
+    }
+
+    expect admin().get("/shots/1/frames").body == before
+    for id in 1..=3 { expect withdrawn(admin().get("/renders/{id}")).is_empty() }
+  })
+}
+
 // ## Notes
 
 const wing_note: Str = `{"revision":1,"frames":{"first":45,"last":55},"text":"The wing pops."}`
@@ -838,6 +903,14 @@ test "a render from before an upgrade shows its sequence, and no shot's id or re
   })
 }
 
+test "a render from before an upgrade can be withdrawn" {
+  with_earlier_work(() => {
+    expect withdrawn(finish_render(1)).is_empty()
+    expect withdrawn(withdraw(1, 4, 5)) == ["4-5"]
+    expect listed("/jobs") == ["010 beauty 4-5 queued"]
+  })
+}
+
 test "a note from before an upgrade shows its author" {
   with_earlier_work(() => {
     expect author_at(admin().get("/sequences/1/notes"), "items.0.") == "2 ann"
@@ -1085,6 +1158,7 @@ test "each role may use just its own routes" {
       ("/renders", "farm supervisor"),
       ("/renders/9/finish", "farm supervisor"),
       ("/renders/9/cancel", "farm supervisor"),
+      ("/renders/9/withdraw", "supervisor"),
     ] {
       expect anonymous().post(path, `{}`).status() == 401
       for (role, client) in clients {
@@ -1110,6 +1184,9 @@ fn set_up_studio(name: Str) -> Customer {
   sequence = supervisor.post("/sequences", json.object().put("name", name).finish()).int_at("id")
   shot = supervisor.post("/sequences/{sequence}/shots", chase).int_at("id")
   _ = supervisor.post("/shots/{shot}/notes", wing_note)
+  render = supervisor.post("/renders", `{"max_frames":5}`).int_at("id")
+  _ = supervisor.post("/renders/{render}/finish", `{"output":"r1"}`)
+  _ = supervisor.post("/renders/{render}/withdraw", frames_body(2, 3))
   _ = supervisor.post("/renders", `{"max_frames":5}`)
   tail = supervisor.post("/shots/{shot}/split", split_in_half).int_at("tail.id")
   _ = supervisor.post("/shots/{shot}/join", join_halves.replace(`"id":2`, "\"id\":{tail}"))

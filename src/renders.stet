@@ -1,10 +1,10 @@
-// The farm's routes. A render is a machine's run over the start of a job. Its layer, frame numbers
-// and ingredients never change, so the machine needn't know of any recut that happens meanwhile.
+// The routes for renders. A render is a machine's run over the start of a job. Its layer, frame
+// numbers and ingredients never change, so the machine needn't know of any recut meanwhile.
 import error
 import json { Json }
 import sql { Row }
 import server/db { Tx }
-import server/http { Created, SignedIn }
+import server/http { Created, SignedIn, Staff }
 import server/row
 import server/row_ids { Id }
 import server/tables
@@ -14,7 +14,7 @@ import ./core/frames { Frame, Span }
 import ./core/shots { Ingredients }
 import ./names { Name }
 import ./recipes
-import ./sequences
+import ./sequences { LockedSequence }
 import ./places { Place, PlaceView }
 import ./shot_store
 
@@ -24,6 +24,10 @@ pub fn add_farm_routes(edit router: http.Router<Text>) {
   router.change("POST /renders", start)
   router.change("POST /renders/:id/finish", finish)
   router.change("POST /renders/:id/cancel", cancel)
+}
+
+pub fn add_supervisor_routes(edit router: http.Router<Text>) {
+  router.change("POST /renders/:id/withdraw", withdraw)
 }
 
 pub type RenderState = rendering | finished | canceled
@@ -119,9 +123,7 @@ fn finish(_: Farm, edit tx: Tx, id: Int, finished: Finished) -> RenderView {
 fn cancel(_: Farm, edit tx: Tx, id: Int) -> RenderView { end(edit tx, id, :canceled, none) }
 
 fn end(edit tx: Tx, id: Int, state: RenderState, output: Str?) -> RenderView {
-  sequence_id = find(edit tx, id).sequence_id
-  sequence = sequences.lock(edit tx, sequence_id)
-  render = find(edit tx, id)
+  (sequence, render) = lock(edit tx, id)
   if render.state != :rendering {
     fail error.conflict("That render has already ended.", code: "already_{render.state}")
   }
@@ -130,6 +132,60 @@ fn end(edit tx: Tx, id: Int, state: RenderState, output: Str?) -> RenderView {
   tx.save(RenderRow.rows(), render, ended)
   shot_store.settle_render(edit tx, sequence, ended)
   ended.view(edit tx)
+}
+
+// Locks a render's sequence, and returns the render as it then is.
+fn lock(edit tx: Tx, id: Int) -> (LockedSequence, RenderRow) {
+  sequence_id = find(edit tx, id).sequence_id
+  sequence = sequences.lock(edit tx, sequence_id)
+  (sequence, find(edit tx, id))
+}
+
+// ## Withdrawing
+
+type Withdrawals {}
+Withdrawals is tables.Shared { name = "withdrawal" }
+
+// This isn't a Span, so that a range that no render could have gets 422 too.
+data BadFrames { first: Int, last: Int } where first <= last, "can't end before it begins"
+data Withdrawal is Json { frames: BadFrames? }
+
+fn withdraw(_: Staff<Text>, edit tx: Tx, id: Int, asked: Withdrawal) -> RenderView {
+  (sequence, render) = lock(edit tx, id)
+  bad = render.frames_to_withdraw(asked.frames)
+  tx.execute("""
+    insert into {Withdrawals.rows()} (render_id, frames)
+    values ({id}, int4multirange(int4range({bad.first}::int, {bad.last}::int, '[]')))
+    on conflict (render_id) do update set frames = withdrawal.frames + excluded.frames
+    """)
+
+  shot_store.withdraw(edit tx, sequence, render, bad)
+  render.view(edit tx)
+}
+
+fn RenderRow.frames_to_withdraw(self, asked: BadFrames?) -> Span {
+  if @state != :finished {
+    fail error.conflict("Only a finished render can be withdrawn.", code: "not_finished")
+  }
+
+  BadFrames { first, last } = asked else return Span { first: @first_frame, last: @last_frame }
+  if first < @first_frame or last > @last_frame {
+    fail error.new(422, "Those frames aren't all in the render.", code: "outside_render")
+  }
+
+  Span { first, last }
+}
+
+data WithdrawnRange is Row { first_frame: Frame, last_frame: Frame }
+
+fn withdrawn_frames(edit tx: Tx, id: Int) -> List<Span> {
+  found = tx.all<WithdrawnRange>("""
+    select lower(range) as first_frame, upper(range) - 1 as last_frame
+    from {Withdrawals.rows()}, unnest(withdrawal.frames) range
+    where withdrawal.render_id = {id} order by first_frame
+    """)
+
+  found.map(range => Span { first: range.first_frame, last: range.last_frame })
 }
 
 // ## Showing
@@ -148,6 +204,7 @@ data RenderView is Json {
   started_at: Moment,
   state: RenderState,
   output: Text?,
+  withdrawn: List<Span>,
   used_in: List<PlaceView>,
 }
 
@@ -174,6 +231,7 @@ fn RenderRow.view(self, edit tx: Tx) -> RenderView {
     started_at: @started_at,
     state: @state,
     output: @output,
+    withdrawn: withdrawn_frames(edit tx, @id),
     used_in: used_in.map(place => place.view()),
   }
 }

@@ -11,6 +11,7 @@ import ./core/frames { Frame, Span }
 import ./core/schedule
 import ./core/shots { Asset, Footage, Ingredients, Layer, Placement, Seconds, Shot, Version }
 import ./core/tracks { Clip }
+import ./core/withdrawal
 import ./names { Name }
 import ./places { Place }
 import ./recipes
@@ -111,6 +112,13 @@ pub fn load(edit tx: Tx, stored: ShotRow) -> Shot {
   pins = tx.all<PinRow>("select * from {PinRow.rows()} where shot_id = {stored.id}")
   shot.notes = pins.map(pin => Clip { frames: pin.place.span(), value: pin.note_id })
   shot.placements = load_placements(edit tx, stored.id, renders.rows())
+  shot
+}
+
+// Loads a shot without its notes, and with the footage of just one layer.
+fn load_layer(edit tx: Tx, stored: ShotRow, layer: Name) -> Shot {
+  var shot = load_outline(edit tx, stored)
+  shot.placements = load_placements(edit tx, stored.id, renders.rows().where("layer = {layer}"))
   shot
 }
 
@@ -247,14 +255,35 @@ pub fn settle_render(edit tx: Tx, sequence: LockedSequence, render: RenderRow) {
   for stored in holders { reschedule(edit tx, stored, render.layer) }
 }
 
+// Takes the `bad` frames of a render out of each shot that has any of them, in use or not.
+pub fn withdraw(edit tx: Tx, sequence: LockedSequence, render: RenderRow, bad: Span) {
+  of_render = PlacementRow.rows().where("render_id = {render.id}")
+  holders = tx.all<ShotRow>("""
+    select * from {ShotRow.rows()} where sequence_id = {sequence.id} and id in (
+      select placement.shot_id from {of_render}
+      where placement.render_frame <= {bad.last}
+        and placement.render_frame + placement.last_frame - placement.first_frame >= {bad.first})
+    """)
+
+  for stored in holders {
+    shot = withdrawal.withdraw(load_layer(edit tx, stored, render.layer), render.id, bad)
+    remaining = shot.placements.filter(placed => placed.footage.render_id == render.id)
+    tx.execute("delete from {of_render} where shot_id = {stored.id}")
+    insert_placements(edit tx, stored.id, remaining)
+    save_schedule(edit tx, stored.id, shot, render.layer)
+  }
+}
+
 // This runs twice for every render, so it reads one layer, and writes only the rows that differ.
 fn reschedule(edit tx: Tx, stored: ShotRow, layer: Name) {
-  var shot = load_outline(edit tx, stored)
-  shot.placements = load_placements(edit tx, stored.id, renders.rows().where("layer = {layer}"))
+  shot = load_layer(edit tx, stored, layer)
+  save_schedule(edit tx, stored.id, shot, layer)
+}
 
-  of_layer = WorkRow.rows().where("shot_id = {stored.id} and layer = {layer}")
+fn save_schedule(edit tx: Tx, id: Int, shot: Shot, layer: Name) {
+  of_layer = WorkRow.rows().where("shot_id = {id} and layer = {layer}")
   before = Set.of(tx.all<WorkRow>("select * from {of_layer}"))
-  after = Set.of(work_of(stored.id, shot, layer))
+  after = Set.of(work_of(id, shot, layer))
 
   outdated = before.difference(after).map(work => Int(work.place.first_frame))
   tx.execute("delete from {of_layer} where first_frame = any({outdated})")
@@ -304,16 +333,20 @@ fn insert_contents(edit tx: Tx, id: Int, shot: Shot) {
     PinRow.rows(),
     shot.notes.map(clip => PinRow { place: Place(id, clip.frames), note_id: clip.value }),
   )
+
+  insert_placements(edit tx, id, shot.placements)
+  for layer in shot.layer_names() { _ = tx.insert_all(WorkRow.rows(), work_of(id, shot, layer)) }
+}
+
+fn insert_placements(edit tx: Tx, id: Int, placements: [Placement]) {
   _ = tx.insert_all(
     PlacementRow.rows(),
-    shot.placements.map(placed => PlacementRow {
+    placements.map(placed => PlacementRow {
       place: Place(id, placed.frames),
       render_id: placed.footage.render_id,
       render_frame: placed.frames.first + placed.footage.offset,
     }),
   )
-
-  for layer in shot.layer_names() { _ = tx.insert_all(WorkRow.rows(), work_of(id, shot, layer)) }
 }
 
 // The row's state, its render and its number in that render are those of this footage.
