@@ -1128,11 +1128,13 @@ test "whatever fails, a retried start and split each happen once" {
 }
 
 // Postgres never hears of the crash, and ends the split's transaction only because it's idle.
+// Several statements are tried, since a change to either route renumbers them.
 test "a retry outwaits the locks of a server that crashed behind a stalled connection" {
   with_chase(() => {
     farm = admin().with_header("idempotency-key", "start")
     editor = admin().with_header("idempotency-key", "split")
-    simulate(replay: "stalled(sql_request, 39), crash(Net.connect, 3)", () => {
+    statement = each(39..48)
+    simulate(replay: "stalled(sql_request, {statement}), crash(Net.connect, 3)", () => {
       _ = farm.post("/renders", `{}`)
       _ = editor.post("/shots/1/split", split_in_half)
     })
