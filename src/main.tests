@@ -455,16 +455,121 @@ test "a refused withdrawal changes nothing" {
   })
 }
 
+// The withdrawal ticket's shot.
+const lone_fox: Str = `
+  {"name":"010","frame_count":100,"camera":{"name":"wide","version":1},
+  "characters":[{"name":"fox","version":3}],"layers":[{"name":"beauty","seconds_per_frame":360}]}
+  `
+
+fn used_in(render: Reply) -> List<Text> { places_at(render, "used_in") }
+
+fn places_at(reply: Reply, path: Str) -> List<Text> {
+  List.filled_by(reply.int_at("{path}.size"), at => {
+    "shot {reply.int_at("{path}.{at}.shot_id")} {range_at(reply, "{path}.{at}.frames")}"
+  })
+}
+
+fn work_left() -> Text {
+  totals = admin().get("/sequences/1")
+  "{totals.int_at("missing_frames")} frames, {totals.json_at("machine_hours")} hours"
+}
+
+// Returns the second range of a shot's work, with the files that it comes from.
+fn second_range(shot_id: Int) -> Text {
+  work = admin().get("/shots/{shot_id}/frames")
+  "{range_at(work, "items.1.frames")} from {work.text_at("items.1.output")}"
+}
+
+test "the withdrawal ticket's cases, in order" {
+  with_server(() => {
+    _ = admin().post("/sequences", `{"name":"forest"}`)
+    _ = admin().post("/sequences/1/shots", lone_fox)
+    expect range_at(start_render(), "frames") == "1-100"
+    _ = admin().post("/renders/1/finish", `{"output":"a"}`)
+
+    // 1. Two bad frames are queued again.
+    var render = withdraw(1, 57, 58)
+    expect (render.status(), render.text_at("state"), render.text_at("output"))
+      == (200, "finished", "a")
+    expect withdrawn(render) == ["57-58"]
+    expect used_in(render) == ["shot 1 1-56", "shot 1 59-100"]
+    expect listed("/jobs") == ["010 beauty 57-58 queued"]
+    expect work_left() == "2 frames, 0.20 hours"
+    expect admin().get("/shots/1").int_at("revision") == 1
+
+    // 2. Withdrawing them again leaves their replacements alone.
+    expect range_at(start_render(), "frames") == "57-58"
+    _ = admin().post("/renders/2/finish", `{"output":"b"}`)
+    expect withdraw(1, 57, 58).body == render.body
+    expect work_left() == "0 frames, 0.00 hours"
+    expect second_range(1) == "57-58 from b"
+
+    // 3. A withdrawal finds its pictures after a trim and a split.
+    _ = admin().post("/shots/1/trim", `{"revision":1,"keep":{"first":11,"last":100}}`)
+    _ = admin().post("/shots/1/split", `{"revision":2,"at":41,"name":"015"}`)
+    render = withdraw(1, 49, 56)
+    expect listed("/jobs") == ["010 beauty 39-40 queued", "015 beauty 1-6 queued"]
+    expect work_left() == "8 frames, 0.80 hours"
+    expect withdrawn(render) == ["49-58"]
+    expect cut_of(render) == "sequence 1 shot 1 revision 1 1-100"
+
+    // 4. Frames of an old version, and those that were trimmed away, can be withdrawn too.
+    _ = admin().post("/shots/2/versions", `{"revision":1,"versions":{"characters":{"fox":4}}}`)
+    expect (withdraw(1, 100, 100).status(), withdraw(1, 1, 10).status()) == (200, 200)
+    _ = admin().post("/shots/2/versions", `{"revision":2,"versions":{"characters":{"fox":3}}}`)
+    expect listed("/jobs")[1..] == ["015 beauty 1-6 queued", "015 beauty 50-50 queued"]
+    expect second_range(2) == "7-8 from b"
+    expect work_left() == "9 frames, 0.90 hours"
+    expect withdrawn(admin().get("/renders/1")) == ["1-10", "49-58", "100-100"]
+
+    // 5. Refusals change nothing.
+    expect cut_of(start_render()) == "sequence 1 shot 1 revision 3 39-40"
+    expect admin().post("/renders/3/withdraw", `{}`).status() == 409
+    _ = admin().post("/renders/3/cancel", "")
+    expect admin().post("/renders/3/withdraw", `{}`).status() == 409
+    expect withdraw(1, 99, 101).status() == 422
+    for role in ["editor", "reviewer", "farm"] {
+      expect add_account(role).post("/renders/1/withdraw", `{}`).status() == 403
+    }
+
+    expect work_left() == "9 frames, 0.90 hours"
+
+    // 6. With no range, the whole render is withdrawn.
+    render = admin().post("/renders/2/withdraw", `{}`)
+    expect withdrawn(render) == ["57-58"]
+    expect used_in(render).is_empty()
+    expect listed("/jobs")[1..] == ["015 beauty 1-8 queued", "015 beauty 50-50 queued"]
+    expect work_left() == "11 frames, 1.10 hours"
+
+    // 7. A render remembers a shot that's joined away.
+    expect cut_of(start_render(`{"shot_id":2}`)) == "sequence 1 shot 2 revision 3 1-8"
+    _ = admin().post("/shots/1/join", `{"revision":3,"next":{"id":2,"revision":3}}`)
+    render = admin().get("/renders/4")
+    expect cut_of(render) == "sequence 1 shot 2 revision 3 1-8"
+    expect used_in(render) == ["shot 1 41-48"]
+
+    // 8. People have names.
+    ann = add_person("ann", "reviewer")
+    note = ann.post("/shots/1/notes", wing_note.replace(`"revision":1`, `"revision":4`))
+    expect author_at(note, "") == "5 ann"
+    for path in ["/shots/1/notes", "/sequences/1/notes"] {
+      expect author_at(ann.get(path), "items.0.") == "5 ann"
+    }
+
+    accounts = admin().get("/accounts")
+    expect accounts.int_at("items.size") == 5
+    expect accounts.json_at("items.0") == `{"id":1,"name":"admin","role":"supervisor"}`
+    expect accounts.json_at("items.4") == `{"id":5,"name":"ann","role":"reviewer"}`
+    expect ann.get("/accounts").status() == 403
+  })
+}
+
 // ## Notes
 
 const wing_note: Str = `{"revision":1,"frames":{"first":45,"last":55},"text":"The wing pops."}`
 
 fn places_of_note() -> List<Text> {
-  reply = admin().get("/sequences/1/notes")
-  List.filled_by(reply.int_at("items.0.now_on.size"), at => {
-    place = "items.0.now_on.{at}"
-    "shot {reply.int_at("{place}.shot_id")} {range_at(reply, "{place}.frames")}"
-  })
+  places_at(admin().get("/sequences/1/notes"), "items.0.now_on")
 }
 
 test "a note follows its pictures through a split, a trim and a join, and outlives them" {
