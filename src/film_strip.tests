@@ -33,7 +33,7 @@ data Place is Json { shot_id: Int, frames: Range }
 data Character is Json { name: Text, version: Int }
 data Ingredients is Json { camera: Camera, characters: Set<Character> }
 
-// These two have the fields that the server shows. Their places are worked out when they're
+// These two have the fields that the server shows. Their lists are worked out when they're
 // compared.
 data Render is Json {
   id: Int,
@@ -46,6 +46,7 @@ data Render is Json {
   ingredients: Ingredients,
   state: Text = "rendering",
   output: Text? = none,
+  withdrawn: List<Range> = [],
   used_in: List<Place> = [],
 }
 
@@ -66,7 +67,8 @@ pub type Model {
   dice: random.Rng,
   strips: List<Strip> = [],  // By sequence, and then in the order of the cut.
   renders: Map<Int, Render> = Map(),
-  notes: List<(Int, Note)> = [],  // Each is with its sequence's id.
+  withdrawn: Set<(Int, Int)> = Set(),  // Each is a render's id and the number of one of its files.
+  notes: List<(Int, Note)> = [],       // Each is with its sequence's id.
   steps: Int = 0,
   pub readonly outcomes: Set<Text> = Set(),  // Each action, with the answers that it has had.
 }
@@ -84,14 +86,15 @@ pub fn Model.new(server: TestClient, seed: u64) -> Model {
 
 pub fn Model.step(edit self) {
   at = @dice.below(@strips.size)
-  match @dice.below(20) {
+  match @dice.below(23) {
     0 | 1 => @trim(at)
     2..=4 => @split(at)
     5..=8 => @join(at)
     9 | 10 => @revise(at)
     11 | 12 => @add_note(at)
     13..=16 => @start_render(at)
-    else => @end_render()
+    17..=19 => @end_render()
+    else => @withdraw()
   }
 }
 
@@ -375,6 +378,50 @@ fn Model.end_render(edit self) {
   }
 }
 
+data Withdrawal is Json { frames: Range? }
+
+// The drawings stay on their pictures, and are only marked as bad.
+fn Model.withdraw(edit self) {
+  may_be_unfinished = @one_in(5)
+  choices = @renders.values().filter(render => may_be_unfinished or render.state == "finished")
+  Render { id, state, frames, .. } = @dice.choice(choices) else return
+  var faults = List<Text>()
+  if state != "finished" { faults.push("409 not_finished") }
+
+  first = frames.first + @dice.below(frames.last - frames.first + 1)
+  var bad = Range { first, last: first + @dice.below(min(frames.last - first + 1, 3)) }
+  if @one_in(8) {
+    if @one_in(2) { bad.first = frames.first - 1 } else { bad.last = frames.last + 1 }
+    faults.push("422 outside_render")
+  } else if @one_in(6) {
+    bad = frames
+  }
+
+  body = json.encode(Withdrawal { frames: if bad == frames and @one_in(2) { none } else { bad } })
+  reply = @post("/renders/{id}/withdraw", body, faults) else return
+  for number in bad.first..=bad.last {
+    @outcomes.add("withdraw {@fate_of(id, number)} frame")
+    @withdrawn.add((id, number))
+  }
+
+  expect json.decode<Render>(reply.body) == @shown(@renders[id])
+}
+
+// Says what has become of one of a render's frames.
+fn Model.fate_of(self, id: Int, number: Int) -> Text {
+  if @withdrawn.has((id, number)) { return "a withdrawn" }
+  for strip in @strips {
+    for index, picture in strip.pictures {
+      drawing = picture.drawings.first_where(held => held.render_id == id and held.number == number)
+        else continue
+      if @usable(strip, picture, drawing.layer)?.render_id != id { return "an outdated" }
+      return if index + 1 == number { "an unmoved" } else { "a moved" }
+    }
+  }
+
+  "a trimmed"
+}
+
 // ## What the server should show
 
 fn Model.usable(self, strip: Strip, picture: Picture, layer: Str) -> Drawing? {
@@ -383,6 +430,7 @@ fn Model.usable(self, strip: Strip, picture: Picture, layer: Str) -> Drawing? {
       and drawing.camera == strip.camera
       and drawing.cast == picture.cast
       and @renders[drawing.render_id].state != "canceled"
+      and not @withdrawn.has((drawing.render_id, drawing.number))
   })
 
   expect drawings.size <= 1  // Nothing is drawn again while it's still usable.
@@ -481,6 +529,24 @@ fn Model.placed(self, note: Note) -> Note {
   Note { ..note, now_on }
 }
 
+fn Model.shown(self, render: Render) -> Render {
+  var withdrawn = List<Range>()
+  for number in render.frames.first..=render.frames.last {
+    if not @withdrawn.has((render.id, number)) { continue }
+    if @withdrawn.has((render.id, number - 1)) {
+      withdrawn[withdrawn.size - 1].last = number
+    } else {
+      withdrawn.push(Range { first: number, last: number })
+    }
+  }
+
+  used_in = @strips
+    .flat_map(strip => @work(strip))
+    .filter(range => range.render_id == render.id)
+    .map(range => Place { shot_id: range.shot_id, frames: range.frames })
+  Render { ..render, withdrawn, used_in }
+}
+
 data CharacterRange is Json { name: Text, version: Int, frames: Range }
 data LayerRange is Json { name: Text, seconds_per_frame: Int, frames: Range }
 
@@ -529,10 +595,7 @@ pub fn Model.compare(self) {
   for id in [1, 2] { @compare_sequence(id) }
 
   for id, render in @renders {
-    used_in = work
-      .filter(range => range.render_id == id)
-      .map(range => Place { shot_id: range.shot_id, frames: range.frames })
-    expect json.decode<Render>(@server.get("/renders/{id}").body) == Render { ..render, used_in }
+    expect json.decode<Render>(@server.get("/renders/{id}").body) == @shown(render)
   }
 }
 

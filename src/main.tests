@@ -713,7 +713,7 @@ test "names that differ by case are different, and odd ones survive the database
 
 // ## Everything together
 
-const model_steps = 40
+const model_steps = 50
 
 test "the server agrees with a strip of pictures after every step" (seed: u64) {
   set_time_limit(5m)
@@ -730,7 +730,7 @@ test "a list's pages have each item once, unless it changes between them" (seed:
   set_time_limit(5m)
   with_server(() => {
     var model = film_strip.Model(admin(), seed)
-    for _ in 0..20 { model.step_between_pages() }
+    for _ in 0..23 { model.step_between_pages() }
   })
 }
 
@@ -738,7 +738,7 @@ test "a list's pages have each item once, unless it changes between them" (seed:
 test "the model's steps reach every kind of edit and refusal" {
   set_time_limit(5m)
   var outcomes = Set<Text>()
-  for seed in 0..20 {
+  for seed in 0..40 {
     with_server(() => {
       var model = film_strip.Model(admin(), u64(seed))
       for _ in 0..model_steps { model.step() }
@@ -781,6 +781,14 @@ test "the model's steps reach every kind of edit and refusal" {
     "versions",
     "versions 409 stale_revision",
     "versions 422 not_in_cast",
+    "withdraw",
+    "withdraw 409 not_finished",
+    "withdraw 422 outside_render",
+    "withdraw a moved frame",
+    "withdraw a trimmed frame",
+    "withdraw a withdrawn frame",
+    "withdraw an outdated frame",
+    "withdraw an unmoved frame",
   ]
 }
 
