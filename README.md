@@ -120,6 +120,8 @@ new one for a range past its end. Postgres refuses to save a shot, a render or a
 - Notes and footage are inside their shots, and no layer or character goes past a shot's end.
 - A note is pinned to no more frames than it was written on, to none twice, and in its own sequence.
 - A render ends once, and its sequence, shot, revision, layer, frames and ingredients never change.
+- No shot has a withdrawn frame, in use or remembered. Only a finished render's own frames are
+  withdrawn, and they stay so.
 - A shot keeps its place in the order of the cut.
 
 Postgres can't tell one picture from another, so it wouldn't notice a note or a render's pictures

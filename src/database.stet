@@ -8,6 +8,7 @@ pub type Migrations {}
 
 const check_footage: Sql = embed "check_footage.sql"
 const check_pins: Sql = embed "check_pins.sql"
+const check_withdrawals: Sql = embed "check_withdrawals.sql"
 
 // At startup the server runs any of these that it hasn't run before. To change a table, add a step
 // at the end, and never edit one that has run.
@@ -247,5 +248,12 @@ pub Migrations is db.Schema {
           frames int4multirange not null)
         """,
     ),
+    db.step("check_withdrawals", check_withdrawals),
+    db_rules.on_update(
+      "a_withdrawal_only_grows",
+      "withdrawal",
+      "new.render_id = old.render_id and new.frames @> old.frames",
+    ),
+    db_rules.on_delete("a_withdrawal_is_final", "withdrawal", "false"),
   ]
 }

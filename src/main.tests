@@ -912,6 +912,38 @@ test "the database refuses footage on other pictures than it drew" {
   })
 }
 
+test "the database refuses to put a withdrawn frame back, or to withdraw one that a shot still has" {
+  with_renders(() => {
+    rule = "withdrawn_frames_are_in_no_shot"
+    expect_refused(rule, ["insert into withdrawal values (1, int4multirange(int4range(40, 41)))"])
+
+    _ = admin().post("/shots/1/trim", `{"revision":1,"keep":{"first":6,"last":100}}`)
+    expect withdraw(1, 11, 12).status() == 200
+    expect_refused(rule, ["insert into placement values (1, 7, 7, 1, 12)"])
+    expect_refused(rule, ["update placement set last_frame = 6 where render_frame = 6"])
+    expect_refused(rule, ["update withdrawal set frames = int4multirange(int4range(10, 13))"])
+    expect_refused(rule, ["update withdrawal set frames = int4multirange(int4range(11, 14))"])
+    expect_refused("footage_is_on_its_own_pictures", [
+      "update work set state = 'finished', render_id = 1, render_frame = 11 where first_frame = 6",
+    ])
+  })
+}
+
+test "the database refuses to undo a withdrawal, or to record one of frames that weren't made" {
+  with_renders(() => {
+    expect withdraw(1, 39, 40).status() == 200
+    expect_refused("a_withdrawal_is_final", ["delete from withdrawal"])
+    expect_refused("a_withdrawal_only_grows", [
+      "update withdrawal set frames = int4multirange(int4range(40, 41))",
+    ])
+
+    rule = "withdrawn_frames_were_finished"
+    expect_refused(rule, ["update withdrawal set frames = int4multirange(int4range(39, 42))"])
+    expect_refused(rule, ["insert into withdrawal values (2, int4multirange(int4range(41, 42)))"])
+    expect_refused(rule, ["insert into withdrawal values (3, int4multirange(int4range(41, 42)))"])
+  })
+}
+
 test "the database refuses a note, a layer or a character outside its shot" {
   with_chase(() => {
     _ = admin().post("/shots/1/notes", wing_note)

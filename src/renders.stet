@@ -153,13 +153,13 @@ data Withdrawal is Json { frames: BadFrames? }
 fn withdraw(_: Staff<Text>, edit tx: Tx, id: Int, asked: Withdrawal) -> RenderView {
   (sequence, render) = lock(edit tx, id)
   bad = render.frames_to_withdraw(asked.frames)
+  shot_store.withdraw(edit tx, sequence, render, bad)
   tx.execute("""
     insert into {Withdrawals.rows()} (render_id, frames)
     values ({id}, int4multirange(int4range({bad.first}::int, {bad.last}::int, '[]')))
     on conflict (render_id) do update set frames = withdrawal.frames + excluded.frames
     """)
 
-  shot_store.withdraw(edit tx, sequence, render, bad)
   render.view(edit tx)
 }
 
