@@ -1159,6 +1159,78 @@ test "a render that starts during a trim shows the revision that its frames are 
   })
 }
 
+// Render 1 has finished all of the dust, which is 41-50 of shot 1 and 1-10 of shot 2.
+fn with_dust_in_two_shots(scene: fn()) {
+  with_chase(() => {
+    _ = finish_render(start_render(`{"layer":"dust"}`).int_at("id"))
+    _ = admin().post("/shots/1/split", split_in_half)
+    scene()
+  })
+}
+
+fn dust_jobs() -> List<Text> {
+  listed("/jobs").filter(job => job.contains("dust")).map(job => job.replace(" queued", ""))
+}
+
+test "frames that are withdrawn during a recut are queued once, wherever it puts them" {
+  with_dust_in_two_shots(() => {
+    (path, body, jobs, places) = each(
+      ("/shots/1/join", join_halves, "010 dust 49-54", "shot 1 41-48, shot 1 55-60"),
+      (
+        "/shots/2/split",
+        `{"revision":1,"at":3,"name":"017"}`,
+        "010 dust 49-50, 015 dust 1-2, 017 dust 1-2",
+        "shot 1 41-48, shot 3 3-8",
+      ),
+      (
+        "/shots/2/trim",
+        `{"revision":1,"keep":{"first":3,"last":50}}`,
+        "010 dust 49-50, 015 dust 1-2",
+        "shot 1 41-48, shot 2 3-8",
+      ),
+    )
+
+    (bad, recut) = race(("/renders/1/withdraw", frames_body(49, 54)), (path, body))
+    expect (bad.status(), recut.status()) == (200, 200)
+    expect dust_jobs().join(", ") == jobs
+    expect used_in(admin().get("/renders/1")).join(", ") == places
+  })
+}
+
+test "frames that are withdrawn as their shot goes back to their version stay out" {
+  with_dust_in_two_shots(() => {
+    _ = admin().post("/shots/2/versions", `{"revision":1,"versions":{"characters":{"fox":4}}}`)
+    back = `{"revision":2,"versions":{"characters":{"fox":3}}}`
+    (bad, revised) = race(("/renders/1/withdraw", frames_body(53, 54)), ("/shots/2/versions", back))
+    expect (bad.status(), revised.status()) == (200, 200)
+    expect dust_jobs() == ["015 dust 3-4"]
+  })
+}
+
+test "two withdrawals at once both count" {
+  with_dust_in_two_shots(() => {
+    path = "/renders/1/withdraw"
+    (one, other) = race((path, frames_body(45, 51)), (path, frames_body(50, 55)))
+    expect (one.status(), other.status()) == (200, 200)
+    expect withdrawn(admin().get("/renders/1")) == ["45-55"]
+    expect dust_jobs() == ["010 dust 45-50", "015 dust 1-5"]
+  })
+}
+
+test "a render that's withdrawn as it finishes is queued again, unless the withdrawal is refused" {
+  with_chase(() => {
+    _ = start_render()
+    (bad, finished) = race(("/renders/1/withdraw", `{}`), ("/renders/1/finish", `{"output":"r1"}`))
+    expect finished.status() == 200
+    if bad.status() == 200 {
+      expect listed("/shots/1/frames")[0] == "010 beauty 1-100 queued"
+    } else {
+      expect refusal(bad) == "409 not_finished"
+      expect listed("/shots/1/frames")[0] == "010 beauty 1-40 finished"
+    }
+  })
+}
+
 // Runs `f` while sequence 1 is locked, as it is all through a long recut.
 fn with_sequence_locked(f: fn()) {
   var patient = test_db.of_scene()
@@ -1207,6 +1279,7 @@ test "however many machines wait, people can read anything and change other sequ
     _ = admin().post("/sequences", `{"name":"feast"}`)
     _ = admin().post("/sequences/2/shots", chase)
     _ = start_render()
+    _ = finish_render(start_render(`{"shot_id":2}`).int_at("id"))
     count = each(20, 600)
     (path, body, successes, refused) = each(
       ("/renders", `{"shot_id":1}`, 3, 404),
@@ -1218,6 +1291,7 @@ test "however many machines wait, people can read anything and change other sequ
       for readable in readable_paths { expect admin().get(readable).status() == 200 }
       expect admin().post("/shots/2/notes", wing_note).status() == 201
       expect admin().post("/shots/2/split", split_in_half).status() == 200
+      expect withdraw(2, 1, 1).status() == 200
     })
 
     expect statuses.count(status => status is 200 | 201) == successes
@@ -1269,6 +1343,20 @@ test "whatever fails, a retried start and split each happen once" {
       "015 beauty 1-50 queued",
       "015 dust 1-10 queued",
     ]
+  })
+}
+
+test "whatever fails, a withdrawal reaches both of its shots or neither, and can be sent again" {
+  set_time_limit(5m)
+  with_dust_in_two_shots(() => {
+    simulate(() => { _ = withdraw(1, 49, 54) })
+
+    jobs: List<Text> = ["010 dust 49-50", "015 dust 1-4"]
+    was_saved = not withdrawn(admin().get("/renders/1")).is_empty()
+    if was_saved { expect dust_jobs() == jobs } else { expect dust_jobs().is_empty() }
+
+    expect withdrawn(withdraw(1, 49, 54)) == ["49-54"]
+    expect dust_jobs() == jobs
   })
 }
 
