@@ -49,3 +49,7 @@ with running() as service:
     first_camera = {"camera": {"name": "wide", "version": 1}}
     service.call("/shots/1/versions", {"revision": 2, "versions": first_camera})
     assert service.call("/sequences/1")["missing_frames"] == 0
+
+    in_use = service.call("/shots/1/frames")["items"][0]["render_id"]
+    service.call(f"/renders/{in_use}/withdraw", {})
+    assert service.call("/sequences/1")["missing_frames"] == 1

@@ -1,6 +1,7 @@
 #!/usr/bin/env python3
 """Eight machines render through two copies of the server, while an editor splits and joins the
-shot. Every frame has to be drawn once, and end up in its own place."""
+shot, and a supervisor withdraws some of their frames. Every frame has to be drawn once, and again
+for each withdrawal, and end up in its own place."""
 import random
 import time
 from concurrent.futures import ThreadPoolExecutor
@@ -9,6 +10,7 @@ from support.service import running
 
 FRAMES = 240
 LAYERS = ["beauty", "shadow"]
+BAD_FILES = set()
 
 
 def numbers(span):
@@ -16,14 +18,20 @@ def numbers(span):
 
 
 def render_until_done(service):
+    """Returns how many frames were drawn and not withdrawn."""
     drawn = 0
-    for _ in range(FRAMES * len(LAYERS) + 1):
+    for _ in range(2 * FRAMES * len(LAYERS)):
         status, render = service.send("/renders", {"max_frames": 3})
         if status != 201:
             assert render.get("code") == "no_job", render
             return drawn
         service.call(f"/renders/{render['id']}/finish", {"output": f"r{render['id']}"})
         drawn += len(numbers(render["frames"]))
+        if render["id"] % 4 == 0:
+            bad = random.choice(numbers(render["frames"]))
+            service.call(f"/renders/{render['id']}/withdraw", {"frames": {"first": bad, "last": bad}})
+            BAD_FILES.add((render["id"], bad))
+            drawn -= 1
     raise AssertionError("the queue never emptied")
 
 
@@ -59,6 +67,7 @@ with running() as one, running(copy=1) as other:
     finished = []
     for work in other.items("/shots/1/frames"):
         assert work["state"] == "finished", work
+        assert BAD_FILES.isdisjoint((work["render_id"], number) for number in numbers(work["render_frames"])), work
         [extra] = other.call(f"/renders/{work['render_id']}")["ingredients"]["characters"]
         for frame in numbers(work["frames"]):
             assert extra["name"] == f"extra {(frame - 1) // 4}", (work, extra)

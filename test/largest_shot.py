@@ -36,6 +36,10 @@ with running() as service:
     assert len(list(service.items("/shots/1/frames"))) == RANGES
     assert len(list(service.items("/shots/1/notes"))) == RANGES
 
+    service.call("/renders/1/withdraw", {"frames": {"first": 2, "last": FRAMES - 1}})
+    assert service.call("/renders/2/withdraw", {})["withdrawn"] == [WHOLE]
+    assert service.call("/sequences/1")["missing_frames"] == (FRAMES - 2) + (FRAMES - 1)
+
     versions = {"characters": {name: 0 for name in NAMES}}
     service.call("/shots/1/versions", {"revision": 4, "versions": versions})
     assert service.call("/sequences/1")["missing_frames"] == (FRAMES - 1) * RANGES

@@ -31,6 +31,7 @@ WRITES = [
     ("/shots/3/notes", {"revision": 1, "frames": {"first": 1, "last": 1}, "text": "Too dark."}),
     ("/renders", {"shot_id": 4}),
     ("/renders/1/finish", {"output": "r1"}),
+    ("/renders/2/withdraw", {}),
 ]
 
 
@@ -48,6 +49,8 @@ with running() as service, ThreadPoolExecutor(len(WRITES)) as pool:
         service.call("/sequences", {"name": str(number)})
         service.call(f"/sequences/{number}/shots", SHOT)
     service.call("/renders", {"shot_id": 5})
+    service.call("/renders", {"shot_id": 6})
+    service.call("/renders/2/finish", {"output": "r2"})
 
     with subprocess.Popen(PSQL, stdin=subprocess.PIPE, stdout=subprocess.PIPE, text=True) as holder:
         print("begin; select count(*) from (select from sequence for update) locked;", file=holder.stdin, flush=True)
