@@ -1101,11 +1101,15 @@ test "a render that finishes while its shot is being joined isn't lost" {
   })
 }
 
-// Sends two requests at once, with each of them in turn setting off first.
+// Sends two requests at once, with each of them in turn setting off first, and their tasks in many
+// orders.
 fn race(one: (Str, Str), other: (Str, Str)) -> (Reply, Reply) {
   is_swapped = each(false, true)
   requests = if is_swapped { [other, one] } else { [one, other] }
-  replies = tasks.map_index(2, at => admin().post(requests[at].0, requests[at].1))
+  replies = simulate(only: [], () => {
+    tasks.map_index(2, at => admin().post(requests[at].0, requests[at].1))
+  })
+
   if is_swapped { (replies[1], replies[0]) } else { (replies[0], replies[1]) }
 }
 
