@@ -164,6 +164,15 @@ fn withdraw(_: Staff<Text>, edit tx: Tx, id: Int, asked: Withdrawal) -> RenderVi
 }
 
 fn RenderRow.frames_to_withdraw(self, asked: BadFrames?) -> Span {
+  claim succeeds
+    == (@state == :finished
+      and if asked is some(range) { @first_frame <= range.first and range.last <= @last_frame })
+
+  claim if succeeds {
+    result.first == (asked?.first else @first_frame)
+      and result.last == (asked?.last else @last_frame)
+  }
+
   if @state != :finished {
     fail error.conflict("Only a finished render can be withdrawn.", code: "not_finished")
   }

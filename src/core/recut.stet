@@ -46,7 +46,7 @@ pub spec fn is_revised_picture(
     }
 }
 
-spec fn has_same_attachments(after: Shot, frame: Int, before: Shot, source: Int) -> Bool {
+pub spec fn has_same_attachments(after: Shot, frame: Int, before: Shot, source: Int) -> Bool {
   (every note: Int {
     is_on(after.notes, note, frame) == is_on(before.notes, note, source)
   })
