@@ -158,6 +158,7 @@ pub proof fn stays_out_of_join(
   if recut.join(head, tail, choices) returns joined {
     prove every frame: Int { is_free_at(joined, frame, render_id, bad) } by {
       if 1 <= frame <= head.frame_count {
+        // The head's pictures keep their numbers, and the tail's come after them.
         stays_off_picture(joined, frame, head, frame, render_id, bad)
       } else if head.frame_count < frame <= joined.frame_count {
         stays_off_picture(joined, frame, tail, frame - head.frame_count, render_id, bad)
