@@ -40,7 +40,8 @@ And these follow from the program's design:
   the frame. Neighboring queued frames of one layer and cost are one job, which has no id.
 - A render stays within one job, and stops short of any frame where a character enters or leaves.
 - Any farm account may end any render, once. The service trusts its word, and never opens `output`.
-- A withdrawal from a render that isn't finished gets 409, even if its range is wrong too.
+- A withdrawal from a render that isn't finished gets 409, even if its range is outside it too.
+- To withdraw a whole render takes a body of `{}`, or `frames` of null. An empty body gets 400.
 - Two accounts may have the same name, so only `author_id` tells their notes apart.
 - A sequence's name is unique, and so is a shot's within its sequence. Nothing can be renamed,
   reordered or deleted, and a shot's layers and cast are given when it's added.

@@ -2,7 +2,7 @@
 
 An HTTP service on Postgres that splits, joins and trims animation shots, keeps every rendered frame
 that's still usable, and repairs the render queue. Review notes follow their pictures, and
-supervisors see each sequence's missing frames and machine hours.
+supervisors see each sequence's missing frames and machine hours, and can withdraw bad frames.
 
 ## Running it
 
@@ -29,6 +29,7 @@ that it answers to. Several copies can share a database. Stop the old ones befor
     api /shots/2/frames                   # Frames 1 to 10 are the render's 51 to 60.
     api /shots/2/notes                    # The note is now on frame 5.
     api /sequences                        # 40 frames and 4.00 machine hours are left.
+    api /renders/1/withdraw '{"frames": {"first": 57, "last": 58}}'   # Queues 7 to 8 of 015 again.
 
 ## The API
 
@@ -78,12 +79,12 @@ canceled, and 422 if the range goes outside the render.
 
 A list is `{"items", "next"}`, and takes `?limit=` (up to 200) and `?after=NEXT`. Its pages have each
 item once, unless that item changes between them. A refusal is `{"error"}`, usually with a `code`.
-NOTES.md has the limits and the open questions.
+NOTES.md has the limits and the other rules.
 
 ## What's proved
 
-These hold for every shot in memory, by the claims in src/core, on `NewShot.checked` and on
-`shot_store.work_of`:
+These hold for every shot in memory, by the claims in src/core, on `NewShot.checked`, on
+`shot_store.work_of` and on `RenderRow.frames_to_withdraw`:
 
 - A new shot, if it's accepted, has just the camera, characters and layers that were listed for
   each of its frames.
@@ -103,6 +104,14 @@ These hold for every shot in memory, by the claims in src/core, on `NewShot.chec
 - Those four are refused only for frames outside the shot, an empty half, too many frames, a
   character who isn't in the shot, or a camera or a version that a join leaves unsettled.
 - A render is started with ingredients that match all of its frames.
+- A withdrawal's range is accepted just if the render is finished and has all of those frames. With
+  no range, it's the whole render.
+- A withdrawal takes those frames out of a shot, in use or not, and leaves every other rendered
+  frame on its picture. It changes nothing else in the shot. A needed picture with no other usable
+  render is then queued, and one that couldn't use those frames is finished, rendering or queued as
+  before.
+- Once a shot is without those frames, no schedule of it uses them. No trim, split or change of
+  versions brings them back, nor does a join with another shot that's without them.
 
 Machine seconds are also proved to round up to the next hundredth of an hour.
 
@@ -111,7 +120,8 @@ right shot, passes on what was asked for or saves the result. A route also refus
 a name that's taken, a shot that isn't next and one that's over a quota, which is only tested.
 
 **Checked as it runs.** Every new or joined shot is checked for a character in two versions, and a
-new one for a range past its end. Postgres refuses to save a shot, a render or a note unless:
+new one for a range past its end. Postgres refuses to save a shot, a render, a withdrawal or a note
+unless:
 
 - Each layer's saved schedule has each needed frame exactly once.
 - A frame that's finished or rendering has a render of its own layer, in that same state. That
@@ -129,22 +139,26 @@ that were dropped, or moved within those bounds. Nor does it check a frame's cos
 frame has no usable render, or a hand edit of the frames that a note was written on.
 
 **Only tested:** loading shots and saving them on the same pictures, finding a render's shots when it
-ends, the order of jobs, how many frames a render takes, adding up frames and hours, what each reply
-shows, paging, limits, locking, retries and roles. The tests send good and bad requests to the server
-and to a model that has a picture for each frame, and compare the shots, work, notes, renders and
-totals after each. They also try to break each of Postgres's checks, inject crashes and lost replies,
-race notes and renders against recuts, and race a farm against an editor on two real servers.
+ends or is withdrawn, merging withdrawn ranges, that a withdrawal keeps each revision, recording the
+cut that a render starts on, the order of jobs, how many frames a render takes, adding up frames and
+hours, what each reply shows, paging, limits, locking, retries and roles. The tests send good and bad
+requests to the server and to a model that has a picture for each frame, and compare the shots, work,
+notes, renders and totals after each. They also try to break each of Postgres's checks, inject
+crashes and lost replies, race notes, renders and withdrawals against recuts, and race a farm against
+an editor and a supervisor on two real servers.
 
 ## Size
 
-A recut rewrites a row for each render in the shot, including those of old versions. On four cores
-that took about 0.1 s for 2,000 renders, 1 s for 20,000 and 16 to 24 s for 400,000. 10,000 notes add
-half a second. A request has 30 s, and a recut that takes longer gets 503 and changes nothing. So a
-shot that will have more renders than that, over all of its layers and versions, should be rendered
-several frames at a time.
+A recut rewrites a row for each render in the shot, including those of old versions, which are never
+forgotten. On four cores that took about 0.1 s for 2,000 renders, 1 s for 20,000 and 16 to 24 s for
+400,000. 10,000 notes add half a second. A request has 30 s, and a recut that takes longer gets 503
+and changes nothing. So a shot that will have more renders than that, over all of its layers and
+versions, should be rendered several frames at a time. Each gap that's withdrawn from the middle of a
+render counts as one more.
 
 Starting or ending a render reads all of its layer's renders. That took 0.03 s with 2,000, 0.25 s
-with 20,000, and 3 s with 300,000 of a crowd of 200.
+with 20,000, and 3 s with 300,000 of a crowd of 200. A withdrawal does the same in each shot that has
+its frames. That took 0.2 s for a render with 10,000 gaps, and 2 s for one that lay in 2,000 shots.
 
 Writes to one sequence take turns, and each holds one of the `SQL_POOL` connections (16) while it
 waits. The farm gets only half of them, so that people can go on working however many machines wait.
