@@ -3,7 +3,7 @@ import /src/names { Name }
 import ./continuity
 import ./frames { Frame, Span }
 import ./recut { Choices }
-import ./schedule { is_finished, is_needed, is_queued, is_rendering, is_usable, of_layer }
+import ./schedule { is_needed, is_queued, is_usable, of_layer }
 import ./shots { Placement, Shot }
 
 // At `frame` of its shot, the placement has one of the `bad` frames of that render.
