@@ -4,7 +4,8 @@
 None.
 
 ## Rules that must always hold
-1. A finished frame is reused only if its camera and character versions match the new shot's.
+1. A rendered frame is used only if it was made with the shot's camera, and exactly the characters
+   and versions that its layer shows on that picture.
 2. No frame is queued again while a render of it is still usable.
 3. Every needed frame of every layer is either finished or queued, exactly once, and nothing else is.
 4. A review note stays on the same picture despite renumbering.
@@ -13,16 +14,23 @@ None.
 7. A withdrawn frame is never used again, and withdrawing it takes nothing else out of use.
 8. After any withdrawal, even one that races a recut, rule 3 still holds.
 9. A render's sequence, shot, revision and frames are always those of the cut that it was started on.
+10. A character's new version never changes the state of a frame whose layer doesn't show that
+    character there.
+11. No recut changes what a layer shows on any picture.
 
 ## Other rules
 The owner has settled these:
 - A join of shots that disagree about the camera or a version is refused until the editor chooses.
 - A note whose pictures are trimmed away is kept in its sequence, on no frame.
 - No render is given up on by the clock. Its frames count as queued until it's finished or canceled.
-- Old footage is never forgotten, and counts again if its shot goes back to that version, unless it
-  has been withdrawn. README.md gives the size limit that follows.
+- Old footage is never forgotten, and counts again if its shot goes back to those ingredients,
+  unless it has been withdrawn. README.md gives the size limit that follows.
 - A sequence's 10,000 notes aren't shared out among its reviewers.
-- A character's new version spoils every layer on that character's frames, for now.
+- A layer shows everyone unless it has a list, and a character may be in no layer. A join has to
+  settle differing versions even of a character that no layer shows, but not differing lists.
+- A name stays in a layer's list even when that character is no longer in the shot.
+- Changing a list changes no estimate, no note, and no frame's need for the layer. A frame whose
+  ingredients stay the same keeps its state.
 - A supervisor may withdraw any frames of a finished render, even ones that no shot uses now. That
   changes no shot's revision, and moves no note.
 - A render saved before the service recorded shots and revisions shows neither. They aren't guessed.
@@ -35,16 +43,23 @@ And these follow from the program's design:
 - A trim only shortens a shot, and is final. To set frames aside, split them off.
 - Only neighbors in one sequence can be joined. The first keeps its id and name, and the second is
   gone. A split's first shot keeps them too.
-- Layers of one name become one in a join, but each frame keeps its own needs and its own estimate.
+- Layers of one name become one in a join, but each frame keeps its own needs, estimate and list.
 - Jobs are handed out by sequence, oldest first, then by the order of the cut, the layer's name and
-  the frame. Neighboring queued frames of one layer and cost are one job, which has no id.
-- A render stays within one job, and stops short of any frame where a character enters or leaves.
+  the frame. Neighboring queued frames of one layer and cost are one job, whatever they show.
+  A job has no id.
+- A render stays within one job, and stops short of the first frame that has other ingredients.
+- A new list may name any of the shot's characters, even one who isn't on those frames. It can't
+  name one who has left the shot, even if the old list did.
+- A list of all of a shot's characters isn't the same as no list, so their ranges stay apart.
+- A list is shown in the order of its names' bytes, so "Owl" comes before "fox".
+- Setting a list raises the revision even if the list was the same before.
 - Any farm account may end any render, once. The service trusts its word, and never opens `output`.
 - A withdrawal from a render that isn't finished gets 409, even if its range is outside it too.
 - To withdraw a whole render takes a body of `{}`, or `frames` of null. An empty body gets 400.
 - Two accounts may have the same name, so only `author_id` tells their notes apart.
 - A sequence's name is unique, and so is a shot's within its sequence. Nothing can be renamed,
-  reordered or deleted, and a shot's layers and cast are given when it's added.
-- A shot has up to 20,000 frames, 200 ranges of layers and 200 of characters, even after a join. A
-  frame's estimate is from 1 second to 30 days. A sequence has up to 10,000 notes.
+  reordered or deleted, and a shot's layers and cast are given when it's added. Only what a layer
+  shows can be changed later.
+- A shot has up to 20,000 frames, 200 ranges of layers and 200 of characters, even after a join or
+  a new list. A frame's estimate is from 1 second to 30 days. A sequence has up to 10,000 notes.
 - A name has up to 100 bytes, an output 1,000, a note 10,000 and a request 256 KiB.
