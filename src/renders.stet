@@ -72,7 +72,7 @@ fn start(_: Farm, edit tx: Tx, wanted: Wanted) -> Created<RenderView> {
     else fail error.new(404, "No such job is queued.", code: "no_job")
   locked = shot_store.lock(edit tx, job.place.shot_id)
   shot = shot_store.load_outline(edit tx, locked.row)
-  (span, ingredients) = shot.next_render(job.place.span(), wanted.max_frames)
+  (span, ingredients) = shot.next_render(job.layer, job.place.span(), wanted.max_frames)
   recipe_id = recipes.find_or_add(edit tx, ingredients)
 
   render = row.required(tx.execute_one<RenderRow>("""

@@ -28,6 +28,15 @@ pub fn Span.overlap(self, other: Span) -> Span? {
   if first <= last { Span { first, last } } else { none }
 }
 
+// Returns the start of this span, as far as `other` neither begins nor ends.
+pub fn Span.up_to_edge_of(self, other: Span) -> Span {
+  if @first < other.first {
+    return Span { first: @first, last: min(@last, other.first - 1) }
+  }
+
+  if @first <= other.last { Span { first: @first, last: min(@last, other.last) } } else { self }
+}
+
 // Adds `shift` to the number of each frame in `kept`, and drops the other frames.
 pub data Renumbering { kept: Span, shift: Int }
   where 1 - kept.first <= shift <= max_frames - kept.last

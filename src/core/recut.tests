@@ -1,4 +1,4 @@
-import ./samples { asset, chase, render, scheduled, span }
+import ./samples { asset, chase, chase_showing, render, scheduled, span }
 import ./tracks { Clip }
 
 fn half_rendered() -> Shot {
@@ -83,5 +83,18 @@ test "a join that settles a character's version leaves no seam to stop a render"
   (head, tail) = split(chase(), 21)
   newer_fox = Choices { characters: Map.of_pairs([("fox", 4)]) }
   joined = join(head, revise(tail, newer_fox), newer_fox)
-  expect joined.next_render(span(1, 100), 100).0 == span(1, 40)
+  expect joined.next_render("beauty", span(1, 100), 100).0 == span(1, 40)
+}
+
+test "each picture keeps its list through a split and a join, even of someone who has left" {
+  shot = chase_showing([(span(1, 30), []), (span(31, 100), ["fox", "owl"])])
+  (head, tail) = split(shot, each(2..101))
+  expect tail.layers.last()?.value == shot.layers[1].value
+  expect join(head, tail, Choices {}).layers == shot.layers
+}
+
+test "a join has to settle the version of a character that no layer shows" {
+  empty = chase_showing([(span(1, 100), [])])
+  newer_fox = Choices { characters: Map.of_pairs([("fox", 4)]) }
+  expect join(empty, revise(empty, newer_fox), Choices {}) fails :version_conflict
 }

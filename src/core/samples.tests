@@ -25,12 +25,22 @@ pub fn chase() -> Shot {
   }
 }
 
+// The chase with only its beauty layer, which has a list for each of these ranges.
+pub fn chase_showing(lists: [(Span, List<Name>)]) -> Shot {
+  layers = lists.map(((frames, names)) => Clip {
+    frames,
+    value: Layer { name: "beauty", seconds_per_frame: 360, shows: Set.of(names) },
+  })
+
+  Shot { ..chase(), layers }
+}
+
 // Adds a render of the beauty layer, from the ingredients of its first frame.
 pub fn render(edit shot: Shot, render_id: Int, drawn: Span, is_finished: Bool = true) {
   shot.placements.push(Placement {
     frames: drawn,
     layer: "beauty",
-    ingredients: Frozen.of(shot.ingredients_at(drawn.first)),
+    ingredients: Frozen.of(shot.ingredients_at("beauty", drawn.first)),
     footage: Footage { render_id, offset: 0, is_finished },
   })
 }

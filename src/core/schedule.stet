@@ -2,7 +2,7 @@
 // the shot, so no change has to patch a queue, and none can leave it wrong.
 import /src/names { Name }
 import ./frames { Frame }
-import ./shots { Footage, Layer, Placement, Seconds, Shot, matches }
+import ./shots { Footage, Placement, Seconds, Shot, matches }
 import ./tracks { Clip }
 
 // A frame with no footage is waiting for a machine.
@@ -15,13 +15,17 @@ pub spec fn is_needed(shot: Shot, layer: Name, frame: Int) -> Bool {
 }
 
 pub spec fn has_cost(shot: Shot, name: Name, frame: Int, seconds_per_frame: Seconds) -> Bool {
-  tracks.is_on(shot.layers, Layer { name, seconds_per_frame }, frame)
+  any clip in shot.layers {
+    clip.value.name == name
+      and clip.value.seconds_per_frame == seconds_per_frame
+      and clip.frames.first <= frame <= clip.frames.last
+  }
 }
 
 pub spec fn is_usable(shot: Shot, placed: Placement, layer: Name, frame: Int) -> Bool {
   placed.layer == layer
     and placed.frames.first <= frame <= placed.frames.last
-    and matches(shot, placed.ingredients.value, frame)
+    and matches(shot, placed.layer, placed.ingredients.value, frame)
 }
 
 spec fn is_sound(shot: Shot, layer: Name, frame: Int, chosen: Footage?) -> Bool {
@@ -41,7 +45,7 @@ pub fn of_layer(shot: Shot, layer: Name) -> List<Clip<Work>> {
       == if is_needed(shot, layer, frame) { 1 } else { 0 }
   }
 
-  // Footage is only used on its own pictures, and only if its ingredients match the shot's.
+  // Footage is only used on its own pictures, and only if its ingredients match the layer's.
   claim every clip in result {
     every frame in clip.frames.first..=clip.frames.last {
       is_sound(shot, layer, frame, clip.value.footage)
@@ -123,7 +127,7 @@ fn matching_frames(shot: Shot, placed: Placement) -> List<Frame> {
     result.has(frame)
       == (frame <= shot.frame_count
         and placed.frames.has(frame)
-        and matches(shot, placed.ingredients.value, frame))
+        and matches(shot, placed.layer, placed.ingredients.value, frame))
   }
 
   var matching = List<Frame>(), next = Int(placed.frames.first)
@@ -134,11 +138,13 @@ fn matching_frames(shot: Shot, placed: Placement) -> List<Frame> {
       matching.has(frame)
         == (placed.frames.first <= frame < next
           and frame <= last
-          and matches(shot, placed.ingredients.value, frame))
+          and matches(shot, placed.layer, placed.ingredients.value, frame))
     }
 
-    part = shot.steady_part(frames.Span { first: next, last })
-    if shot.is_made_from(placed.ingredients.value, part.first) { matching.append(part.list()) }
+    part = shot.steady_part(placed.layer, frames.Span { first: next, last })
+    if shot.is_made_from(placed.layer, placed.ingredients.value, part.first) {
+      matching.append(part.list())
+    }
 
     next = part.last + 1
   }

@@ -1,4 +1,4 @@
-import ./samples { asset, chase, render, scheduled, span }
+import ./samples { asset, chase, chase_showing, render, scheduled, span }
 
 test "a new shot has a job for the needed frames of each layer" {
   expect scheduled(chase()) == "1-100 queued"
@@ -15,6 +15,24 @@ test "a character's new version spoils only the frames that they're in" {
 
   shot.cast[0].value.version = 4
   expect scheduled(shot) == "1-60 queued, 61-90 #3@61?, 91-100 queued"
+}
+
+test "a character's new version spoils no frame whose layer doesn't show them" {
+  var shot = chase_showing([(span(1, 20), ["fox"]), (span(21, 100), [])])
+  expect scheduled(shot) == "1-100 queued"
+  render(edit shot, 1, span(1, 20))
+  render(edit shot, 2, span(21, 100))
+
+  shot.cast[0].value.version = 4
+  expect scheduled(shot) == "1-20 queued, 21-100 #2@21"
+  shot.camera.version = 2
+  expect scheduled(shot) == "1-100 queued"
+}
+
+test "a frame isn't reused if it has a character that its layer doesn't show" {
+  var shot = chase_showing([(span(1, 10), ["fox"]), (span(11, 20), []), (span(21, 100), ["fox"])])
+  render(edit shot, 1, span(1, 60))
+  expect scheduled(shot) == "1-10 #1@1, 11-20 queued, 21-60 #1@21, 61-100 queued"
 }
 
 test "another camera, or another version of it, spoils every frame" {

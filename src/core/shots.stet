@@ -16,7 +16,12 @@ pub Ingredients is Json
 // The estimated machine time for one frame, which is at most 30 days.
 pub type Seconds = Int where 1 <= it <= 30 * 24 * 3600
 
-pub data Layer { name: Name, seconds_per_frame: Seconds }
+// `shows` has the names of the characters that are drawn in it, or is none if everyone is.
+pub data Layer { name: Name, seconds_per_frame: Seconds, shows: Set<Name>? = none }
+
+fn Layer.would_show(self, character: Asset) -> Bool {
+  if @shows is some(names) { names.has(character.name) } else { true }
+}
 
 // A render keeps the frame numbers that it was started with, since its files are named by them. Add
 // `offset` to a frame's number in the shot to get its number in the render.
@@ -30,7 +35,7 @@ pub data Shot {
   frame_count: Frame,
   camera: Asset,
   cast: List<Clip<Asset>>,      // The frames that each character is on screen for.
-  layers: List<Clip<Layer>>,    // The frames that each layer is needed for.
+  layers: List<Clip<Layer>>,    // The frames that each layer is needed for, and what it shows.
   notes: List<Clip<Int>> = [],  // The frames that each note is about, by its id.
   placements: List<Placement> = [],
 }
@@ -70,55 +75,87 @@ pub fn Shot.mixes_versions(self) -> Bool {
   }))
 }
 
-// The camera is the shot's, and the characters are just those on screen, each in its version.
-pub spec fn matches(shot: Shot, ingredients: Ingredients, frame: Int) -> Bool {
+// The character is on screen at that frame, in that version, and the layer shows them there.
+pub spec fn is_shown(shot: Shot, layer: Name, character: Asset, frame: Int) -> Bool {
+  is_on(shot.cast, character, frame) and any range in shot.layers {
+    range.value.name == layer
+      and range.frames.first <= frame <= range.frames.last
+      and if range.value.shows is some(names) { names.has(character.name) }
+  }
+}
+
+// The camera is the shot's, and the characters are just those that the layer shows at that frame.
+pub spec fn matches(shot: Shot, layer: Name, ingredients: Ingredients, frame: Int) -> Bool {
   ingredients.camera == shot.camera and every character: Asset {
-    ingredients.characters.has(character) == is_on(shot.cast, character, frame)
+    ingredients.characters.has(character) == is_shown(shot, layer, character, frame)
   }
 }
 
-pub fn Shot.ingredients_at(self, frame: Frame) -> Ingredients {
-  claim matches(self, result, frame)
+pub fn Shot.ingredients_at(self, layer: Name, frame: Frame) -> Ingredients {
+  claim matches(self, layer, result, frame)
 
-  on_screen = @cast.filter(clip => clip.frames.has(frame)).map(clip => clip.value)
-  Ingredients { camera: @camera, characters: Set.of(on_screen) }
+  var shown = List<Asset>()
+  for range in @layers {
+    if not range.frames.has(frame) or range.value.name != layer { continue }
+    for clip in @cast {
+      if clip.frames.has(frame) and range.value.would_show(clip.value) { shown.push(clip.value) }
+    }
+  }
+
+  Ingredients { camera: @camera, characters: Set.of(shown) }
 }
 
-pub fn Shot.is_made_from(self, ingredients: Ingredients, frame: Frame) -> Bool {
-  claim result == matches(self, ingredients, frame)
+pub fn Shot.is_made_from(self, layer: Name, ingredients: Ingredients, frame: Frame) -> Bool {
+  claim result == matches(self, layer, ingredients, frame)
 
-  ingredients == @ingredients_at(frame)
+  ingredients == @ingredients_at(layer, frame)
 }
 
-// Returns the start of `span`, as far as nobody enters or leaves the screen.
-pub fn Shot.steady_part(self, span: Span) -> Span {
+// Returns the start of `span`, as far as it's in one range of the layer, and nobody whom that range
+// shows enters or leaves the screen.
+pub fn Shot.steady_part(self, layer: Name, span: Span) -> Span {
   claim result.first == span.first and result.last <= span.last
-  claim every clip in @cast {
+  claim every character: Asset {
     every frame in result.first..=result.last {
-      clip.frames.has(frame) == clip.frames.has(span.first)
+      is_shown(self, layer, character, frame) == is_shown(self, layer, character, span.first)
     }
   }
 
-  var last = span.last
-  for clip in @cast {
-    if span.first < clip.frames.first {
-      last = min(last, clip.frames.first - 1)
-    } else if span.first <= clip.frames.last {
-      last = min(last, clip.frames.last)
+  var part = span
+  for range in @layers {
+    if range.value.name != layer { continue }
+    part = part.up_to_edge_of(range.frames)
+    if not range.frames.has(span.first) { continue }
+    for clip in @cast {
+      shorter = part.up_to_edge_of(clip.frames)
+      if shorter != part and range.value.would_show(clip.value) { part = shorter }
     }
   }
 
-  Span { first: span.first, last }
+  part
 }
 
 // Returns the frames at the start of a job that one render can make, and what it makes them from.
-pub fn Shot.next_render(self, job: Span, max_frames: Frame) -> (Span, Ingredients) {
+pub fn Shot.next_render(self, layer: Name, job: Span, max_frames: Frame) -> (Span, Ingredients) {
   claim result.0.first == job.first and result.0.last <= job.last
   claim result.0.last - result.0.first < max_frames
 
   // No machine is sent to draw a frame that the shot couldn't use.
-  claim every frame in result.0.first..=result.0.last { matches(self, result.1, frame) }
+  claim every frame in result.0.first..=result.0.last { matches(self, layer, result.1, frame) }
+
+  // Nor is a render cut short, unless the next frame has other ingredients.
+  claim result.0.last == job.last
+    or result.0.last - result.0.first + 1 == max_frames
+    or not matches(self, layer, result.1, result.0.last + 1)
 
   wanted = Span { first: job.first, last: min(job.last, job.first + max_frames - 1) }
-  (@steady_part(wanted), @ingredients_at(job.first))
+  ingredients = @ingredients_at(layer, job.first)
+
+  // Two ranges may have different lists, and still show the same characters.
+  var last = @steady_part(layer, wanted).last
+  while last < wanted.last and @is_made_from(layer, ingredients, last + 1) {
+    last = @steady_part(layer, Span { first: last + 1, last: wanted.last }).last
+  }
+
+  (Span { first: job.first, last }, ingredients)
 }
