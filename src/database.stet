@@ -8,6 +8,7 @@ pub type Migrations {}
 
 const check_footage: Sql = embed "check_footage.sql"
 const check_pins: Sql = embed "check_pins.sql"
+const check_shown_characters: Sql = embed "check_shown_characters.sql"
 const check_withdrawals: Sql = embed "check_withdrawals.sql"
 
 // At startup the server runs any of these that it hasn't run before. To change a table, add a step
@@ -255,5 +256,9 @@ pub Migrations is db.Schema {
       "new.render_id = old.render_id and new.frames @> old.frames",
     ),
     db_rules.on_delete("a_withdrawal_is_final", "withdrawal", "false"),
+
+    // Null shows everyone. An older build would drop the lists in a recut.
+    db.step("add_layer_shows", "alter table layer add column shows text[]").block_rollback(),
+    db.step("check_shown_characters", check_shown_characters),
   ]
 }

@@ -564,6 +564,86 @@ test "the withdrawal ticket's cases, in order" {
   })
 }
 
+// ## What a layer shows
+
+// The chase, with a background that shows nobody, the fox's fur, and everyone's shadow.
+const layered: Str = `
+  {"name":"010","frame_count":100,"camera":{"name":"wide","version":1},
+  "characters":[{"name":"fox","version":3,"frames":{"first":1,"last":60}},
+    {"name":"owl","version":1,"frames":{"first":41,"last":100}}],
+  "layers":[{"name":"bg","seconds_per_frame":1800,"shows":[]},
+    {"name":"fur","seconds_per_frame":360,"shows":["fox"]},
+    {"name":"shadow","seconds_per_frame":36}]}
+  `
+
+fn with_layered(scene: fn()) {
+  with_server(() => {
+    expect admin().post("/sequences", `{"name":"forest"}`).status() == 201
+    expect admin().post("/sequences/1/shots", layered).status() == 201
+    scene()
+  })
+}
+
+// Returns a line for each range of a shot's layers, with its list if it has one.
+fn layers_of(shot: Reply) -> List<Text> {
+  List.filled_by(shot.int_at("layers.size"), at => {
+    range = "{shot.text_at("layers.{at}.name")} {range_at(shot, "layers.{at}.frames")}"
+    if not shot.json_at("layers.{at}").contains("shows") { return range }
+    "{range} {shot.json_at("layers.{at}.shows").replace(`"`, "")}"
+  })
+}
+
+// Returns a render's layer, frames and characters.
+fn drawing(render: Reply) -> Text {
+  path = "ingredients.characters"
+  characters = List.filled_by(render.int_at("{path}.size"), at => {
+    "{render.text_at("{path}.{at}.name")} {render.int_at("{path}.{at}.version")}"
+  })
+
+  "{render.text_at("layer")} {range_at(render, "frames")} [{characters.join(", ")}]"
+}
+
+test "a new shot's lists are shown in order, and ranges are one only if their lists are the same" {
+  with_layered(() => {
+    shot = admin().post(
+      "/sequences/1/shots",
+      `
+        {"name":"020","frame_count":5,"camera":{"name":"wide","version":1},
+        "characters":[{"name":"fox","version":3},{"name":"Owl","version":1}],
+        "layers":[
+          {"name":"bg","seconds_per_frame":9,"frames":{"first":1,"last":1},"shows":["fox","Owl"]},
+          {"name":"bg","seconds_per_frame":9,"frames":{"first":2,"last":2},"shows":["Owl","fox","Owl"]},
+          {"name":"bg","seconds_per_frame":9,"frames":{"first":3,"last":3},"shows":null},
+          {"name":"bg","seconds_per_frame":9,"frames":{"first":4,"last":4}},
+          {"name":"bg","seconds_per_frame":9,"frames":{"first":5,"last":5},"shows":[]}]}
+        `,
+    )
+
+    expect layers_of(shot) == ["bg 1-2 [Owl,fox]", "bg 3-4", "bg 5-5 []"]
+    expect admin().get("/shots/2").body == shot.body
+    expect listed("/shots/2/frames") == ["020 bg 1-5 queued"]
+    expect drawing(start_render(`{"shot_id":2}`)) == "bg 1-4 [Owl 1, fox 3]"
+  })
+}
+
+test "a new shot's list may name only its own characters" {
+  with_layered(() => {
+    body = layered.replace("010", "020").replace(`["fox"]`, each(`["Fox"]`, `["fox","wide"]`))
+    expect refusal(admin().post("/sequences/1/shots", body)) == "422 unknown_character"
+    expect admin().get("/sequences/1/shots").int_at("items.size") == 1
+  })
+}
+
+test "odd names in a list survive the database and its checks" {
+  with_layered(() => {
+    odd = each("NULL", "fox ", "a,b", "\{owl}", `\"f\\ox'`, "狐")
+    shot = admin().post("/sequences/1/shots", layered.replace("010", "020").replace("fox", odd))
+    expect shot.json_at("layers.1.shows") == "[\"{odd}\"]"
+    render = start_render(`{"shot_id":2,"layer":"fur"}`)
+    expect render.json_at("ingredients.characters.0.name") == "\"{odd}\""
+  })
+}
+
 // ## Notes
 
 const wing_note: Str = `{"revision":1,"frames":{"first":45,"last":55},"text":"The wing pops."}`
@@ -882,6 +962,28 @@ test "the database refuses footage of another camera or another cast" {
   })
 }
 
+test "the database refuses footage with other characters than its layer shows" {
+  with_layered(() => {
+    for _ in 0..4 { _ = finish_render(start_render().int_at("id")) }
+    cast = "footage_has_the_characters"
+    expect_refused(cast, ["update layer set shows = null where name = 'bg'"])
+    expect_refused(cast, ["update layer set shows = array['owl'] where name = 'bg'"])
+    expect_refused(cast, ["update layer set shows = array['fox', 'owl'] where name = 'fur'"])
+    expect_refused(cast, ["update layer set shows = array['Fox'] where name = 'fur'"])
+    expect_refused(cast, ["update layer set shows = array[]::text[] where name = 'shadow'"])
+    expect_refused(cast, ["update appearance set last_frame = 61 where name = 'fox'"])
+    expect_refused(cast, [
+      "update layer set last_frame = 99 where name = 'bg'",
+      "insert into layer values (1, 'bg', 100, 100, 1800, array['owl'])",
+    ])
+
+    // No layer's footage shows the owl yet.
+    with db.Pool = db.new_pool(), db.Db = test_db.of_scene() {
+      expect db.execute("update appearance set version = 2 where name = 'owl'") == 1
+    }
+  })
+}
+
 test "the database refuses to count footage that's only remembered" {
   with_renders(() => {
     _ = admin().post("/shots/1/trim", `{"revision":1,"keep":{"first":1,"last":40}}`)
@@ -1053,6 +1155,33 @@ test "a render from before an upgrade can be withdrawn" {
     expect withdrawn(finish_render(1)).is_empty()
     expect withdrawn(withdraw(1, 4, 5)) == ["4-5"]
     expect listed("/jobs") == ["010 beauty 4-5 queued"]
+  })
+}
+
+const earlier_fox: Sql = """
+  insert into sequence (name) values ('forest');
+  insert into shot (sequence_id, position, name, frame_count, camera_name, camera_version)
+    values (1, 1, '010', 10, 'wide', 1);
+  insert into appearance values (1, 'fox', 1, 10, 3);
+  insert into recipe (ingredients) values
+    ('\{"camera":\{"name":"wide","version":1},"characters":[\{"name":"fox","version":3}]}');
+  insert into render
+    (sequence_id, shot_name, layer, first_frame, last_frame, recipe_id, state, output)
+    values (1, '010', 'bg', 1, 10, 1, 'finished', 'r1');
+  insert into placement values (1, 1, 10, 1, 1);
+  with needed as (insert into layer values (1, 'bg', 1, 10, 360))
+    insert into work values (1, 'bg', 1, 10, 360, 'finished', 1, 1)
+  """
+
+test "a layer from before an upgrade shows everyone, and keeps its frames" {
+  test_db.run(main, database.Migrations.steps[..26], inserts: [earlier_fox], () => {
+    expect layers_of(admin().get("/shots/1")) == ["bg 1-10"]
+    expect drawing(admin().get("/renders/1")) == "bg 1-10 [fox 3]"
+    expect listed("/jobs").is_empty()
+
+    split = `{"revision":1,"at":6,"name":"015","versions":{"characters":{"fox":4}}}`
+    expect admin().post("/shots/1/split", split).status() == 200
+    expect listed("/jobs") == ["015 bg 1-5 queued"]
   })
 }
 

@@ -19,9 +19,10 @@ pub fn add_routes(edit router: http.Router<Text>) {
   router.query("GET /shots/:id", show_shot)
 }
 
-// In a request, `frames` may be left out to mean the whole shot.
+// In a request, `frames` may be left out to mean the whole shot. With no `shows`, a layer shows
+// everyone.
 pub data CharacterRange { name: Name, version: Version, frames: Span? }
-pub data LayerRange { name: Name, seconds_per_frame: Seconds, frames: Span? }
+pub data LayerRange { name: Name, seconds_per_frame: Seconds, frames: Span?, shows: List<Name>? }
 
 pub data ShotView is Json {
   id: Id<ShotRow>,
@@ -58,6 +59,7 @@ pub fn view(edit tx: Tx, stored: ShotRow) -> ShotView {
       name: clip.value.name,
       seconds_per_frame: clip.value.seconds_per_frame,
       frames: clip.frames,
+      shows: clip.value.shows.map(names => names.keys().sorted()),
     }),
   }
 }
@@ -86,6 +88,15 @@ spec fn covers(listed: Span?, frame_count: Frame, frame: Int) -> Bool {
   if listed is some(span) { span.first <= frame <= span.last } else { 1 <= frame <= frame_count }
 }
 
+spec fn LayerRange.describes(self, layer: Layer) -> Bool {
+  layer.name == @name
+    and layer.seconds_per_frame == @seconds_per_frame
+    and (layer.shows is none) == (@shows is none)
+    and if layer.shows is some(names) and @shows is some(listed) {
+      every name: Name { names.has(name) == listed.has(name) }
+    }
+}
+
 fn NewShot.checked(self) -> Shot {
   // Each frame has just the camera, the characters and the layers that the editor listed for it.
   claim if succeeds {
@@ -107,8 +118,7 @@ fn NewShot.checked(self) -> Shot {
     every layer: Layer {
       every frame: Int {
         tracks.is_on(result.layers, layer, frame) == any range in @layers {
-          layer == Layer { name: range.name, seconds_per_frame: range.seconds_per_frame }
-            and covers(range.frames, @frame_count, frame)
+          range.describes(layer) and covers(range.frames, @frame_count, frame)
         }
       }
     }
@@ -127,7 +137,11 @@ fn NewShot.checked(self) -> Shot {
     }),
     layers: @layers.map(range => Clip {
       frames: range.frames else whole,
-      value: Layer { name: range.name, seconds_per_frame: range.seconds_per_frame },
+      value: Layer {
+        name: range.name,
+        seconds_per_frame: range.seconds_per_frame,
+        shows: range.shows.map(names => Set.of(names)),
+      },
     }),
   }
 
@@ -135,6 +149,10 @@ fn NewShot.checked(self) -> Shot {
   check_ranges(whole, shot.cast.map(clip => (clip.value.name, clip.frames)))
   check_ranges(whole, shot.layers.map(clip => (clip.value.name, clip.frames)))
   if shot.mixes_versions() { fail refused(:version_conflict) }
+  if not shot.layers.all(clip => shot.has_all_named(clip.value.shows)) {
+    fail refused(:unknown_character)
+  }
+
   Shot { ..shot, cast: tracks.healed(shot.cast), layers: tracks.healed(shot.layers) }
 }
 

@@ -48,7 +48,7 @@ pub ShotRow is row_ids.Table {
 data CastRow is Row { place: Place, name: Name, version: Version }
 CastRow is tables.Shared { name = "appearance" }
 
-data LayerRow is Row { place: Place, name: Name, seconds_per_frame: Seconds }
+data LayerRow is Row { place: Place, name: Name, seconds_per_frame: Seconds, shows: Set<Name>? }
 LayerRow is tables.Shared { name = "layer" }
 
 pub data PinRow is Row { place: Place, note_id: Int }
@@ -102,7 +102,11 @@ pub fn load_outline(edit tx: Tx, stored: ShotRow) -> Shot {
     }),
     layers: layers.map(found => Clip {
       frames: found.place.span(),
-      value: Layer { name: found.name, seconds_per_frame: found.seconds_per_frame },
+      value: Layer {
+        name: found.name,
+        seconds_per_frame: found.seconds_per_frame,
+        shows: found.shows,
+      },
     }),
   }
 }
@@ -327,6 +331,7 @@ fn insert_contents(edit tx: Tx, id: Int, shot: Shot) {
       place: Place(id, clip.frames),
       name: clip.value.name,
       seconds_per_frame: clip.value.seconds_per_frame,
+      shows: clip.value.shows,
     }),
   )
   _ = tx.insert_all(

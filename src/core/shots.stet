@@ -75,6 +75,21 @@ pub fn Shot.mixes_versions(self) -> Bool {
   }))
 }
 
+pub spec fn names_only_cast(shot: Shot, shows: Set<Name>?) -> Bool {
+  if shows is some(names) {
+    every name in names {
+      any clip in shot.cast { clip.value.name == name }
+    }
+  }
+}
+
+pub fn Shot.has_all_named(self, shows: Set<Name>?) -> Bool {
+  claim result == names_only_cast(self, shows)
+
+  names = shows else return true
+  names.all(name => @cast.any(clip => clip.value.name == name))
+}
+
 // The character is on screen at that frame, in that version, and the layer shows them there.
 pub spec fn is_shown(shot: Shot, layer: Name, character: Asset, frame: Int) -> Bool {
   is_on(shot.cast, character, frame) and any range in shot.layers {
