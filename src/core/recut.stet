@@ -14,6 +14,7 @@ pub table Refusal   | message: Literal {
   camera_conflict   | "The shots have different cameras, so choose one."
   version_conflict  | "A character would be in the shot in two versions, so choose one."
   unknown_character | "A character that a layer would show isn't in the shot."
+  layer_not_needed  | "None of those frames needs that layer."
 }
 
 // The versions that an editor chooses for a shot. Whatever isn't named stays as it is.
