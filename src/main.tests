@@ -644,6 +644,80 @@ test "odd names in a list survive the database and its checks" {
   })
 }
 
+// `names` is JSON.
+fn shows_body(revision: Int, layer: Str, names: Str, range: (Int, Int)? = none) -> Text {
+  frames = range.map(((first, last)) => ",\"frames\":\{\"first\":{first},\"last\":{last}}") else ""
+  "\{\"revision\":{revision},\"layer\":\"{layer}\",\"shows\":{names}{frames}}"
+}
+
+// Sets a list in shot 1, whatever its revision is.
+fn set_shows(layer: Str, names: Str, range: (Int, Int)? = none) -> Reply {
+  revision = admin().get("/shots/1").int_at("revision")
+  admin().post("/shots/1/shows", shows_body(revision, layer, names, range))
+}
+
+test "a new list leaves notes and estimates alone, and a render that still fits goes on" {
+  with_chase(() => {
+    _ = admin().post("/shots/1/notes", wing_note)
+    _ = start_render()
+    totals = admin().get("/sequences/1").body
+
+    _ = set_shows("beauty", `["fox"]`)
+    shot = set_shows("dust", `["owl"]`, (1, 50))
+    expect shot.int_at("revision") == 3
+    expect layers_of(shot) == ["beauty 1-100 [fox]", "dust 41-50 [owl]", "dust 51-60"]
+    expect listed("/shots/1/frames")
+      == ["010 beauty 1-40 rendering", "010 beauty 41-100 queued", "010 dust 41-60 queued"]
+    expect admin().get("/sequences/1").body == totals
+    expect places_of_note() == ["shot 1 45-55"]
+  })
+}
+
+test "a list keeps the name of someone who's trimmed away, but a new list can't have it" {
+  with_layered(() => {
+    trimmed = admin().post("/shots/1/trim", `{"revision":1,"keep":{"first":61,"last":100}}`)
+    expect layers_of(trimmed) == ["bg 1-40 []", "fur 1-40 [fox]", "shadow 1-40"]
+    expect refusal(set_shows("fur", `["fox"]`)) == "422 unknown_character"
+    expect layers_of(set_shows("fur", `["owl"]`, (2, 40)))[1..3]
+      == ["fur 1-1 [fox]", "fur 2-40 [owl]"]
+  })
+}
+
+test "a refused list changes nothing" {
+  with_chase(() => {
+    before = admin().get("/shots/1").body
+    for range in [(100, 101), (0, 1), (1, 20_001), (Int.min_value(), Int.max_value())] {
+      expect refusal(set_shows("beauty", "[]", range)) == "422 outside_shot"
+    }
+
+    expect refusal(set_shows("dust", "[]", (61, 100))) == "422 layer_not_needed"
+    expect refusal(set_shows("Dust", "[]")) == "422 layer_not_needed"
+    expect refusal(set_shows("dust", `["fox","cat"]`)) == "422 unknown_character"
+    expect refusal(admin().post("/shots/1/shows", shows_body(2, "rain", "[]", (0, 1))))
+      == "409 stale_revision"
+    expect admin().post("/shots/2/shows", shows_body(1, "dust", "[]")).status() == 404
+    expect set_shows("dust", "[]", (50, 49)).status() == 400
+
+    // A slip in the body mustn't be taken for everyone.
+    expect admin().post("/shots/1/shows", `{"revision":1,"layer":"dust","show":[]}`).status() == 400
+    expect admin().get("/shots/1").body == before
+  })
+}
+
+test "a new list may leave up to 200 ranges of layers, counted after they're healed" {
+  with_server(() => {
+    _ = admin().post("/sequences", `{"name":"forest"}`)
+    others = List.filled_by(196, at => "\{\"name\":\"{at}\",\"seconds_per_frame\":1},").join("")
+    _ = admin().post("/sequences/1/shots", chase.replace(`"layers":[`, `"layers":[` + others))
+    expect set_shows("beauty", "[]", (11, 20)).int_at("layers.size") == 200
+    expect set_shows("beauty", "[]", (21, 30)).int_at("layers.size") == 200
+
+    before = admin().get("/shots/1").body
+    expect refusal(set_shows("beauty", "[]", (100, 100))) == "422 over_quota"
+    expect admin().get("/shots/1").body == before
+  })
+}
+
 // ## Notes
 
 const wing_note: Str = `{"revision":1,"frames":{"first":45,"last":55},"text":"The wing pops."}`
@@ -1522,6 +1596,7 @@ test "each role may use just its own routes" {
       ("/shots/9/split", "editor supervisor"),
       ("/shots/9/join", "editor supervisor"),
       ("/shots/9/versions", "editor supervisor"),
+      ("/shots/9/shows", "editor supervisor"),
       ("/shots/9/notes", "reviewer editor supervisor"),
       ("/renders", "farm supervisor"),
       ("/renders/9/finish", "farm supervisor"),
@@ -1558,6 +1633,7 @@ fn set_up_studio(name: Str) -> Customer {
   _ = supervisor.post("/renders", `{"max_frames":5}`)
   tail = supervisor.post("/shots/{shot}/split", split_in_half).int_at("tail.id")
   _ = supervisor.post("/shots/{shot}/join", join_halves.replace(`"id":2`, "\"id\":{tail}"))
+  _ = supervisor.post("/shots/{shot}/shows", shows_body(3, "dust", `["fox"]`, (45, 50)))
   Customer { people: [supervisor] }
 }
 

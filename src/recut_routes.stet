@@ -5,8 +5,9 @@ import server/db { Tx }
 import server/http
 import server/verbs { Verbs }
 import ./access { Editor }
-import ./core/frames { Frame, Span }
+import ./core/frames { AskedSpan, Frame, Span }
 import ./core/recut { Choices }
+import ./core/showing
 import ./names { Name }
 import ./shot_routes { ShotView, refused, view }
 import ./shot_store
@@ -16,6 +17,7 @@ pub fn add_routes(edit router: http.Router<Text>) {
   router.change("POST /shots/:id/split", split)
   router.change("POST /shots/:id/join", join)
   router.change("POST /shots/:id/versions", set_versions)
+  router.change("POST /shots/:id/shows", set_shows)
 }
 
 data Trim is Json { revision: Int, keep: Span }
@@ -66,5 +68,24 @@ fn set_versions(_: Editor, edit tx: Tx, id: Int, asked: NewVersions) -> ShotView
   shot = shot_store.load(edit tx, locked.row)
   revised = recut.revise(shot, asked.versions) catch refusal { fail refused(refusal) }
   saved = shot_store.replace(edit tx, locked, revised)
+  view(edit tx, saved)
+}
+
+// With no `shows` the layer shows everyone, and with no `frames` it does so in the whole shot.
+data NewShows is Json { revision: Int, layer: Name, shows: List<Name>?, frames: AskedSpan? }
+
+fn set_shows(_: Editor, edit tx: Tx, id: Int, asked: NewShows) -> ShotView {
+  locked = shot_store.lock_revision(edit tx, id, asked.revision)
+  shot = shot_store.load(edit tx, locked.row)
+  span = match asked.frames {
+    some(range) => range.span() else fail refused(:outside_shot)
+    none => shot.whole()
+  }
+
+  shows = asked.shows.map(names => Set.of(names))
+  changed = showing.set(shot, asked.layer, span, shows) catch refusal { fail refused(refusal) }
+  shot_routes.check_quotas(changed)
+
+  saved = shot_store.replace(edit tx, locked, changed)
   view(edit tx, saved)
 }

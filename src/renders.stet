@@ -10,7 +10,7 @@ import server/row_ids { Id }
 import server/tables
 import server/verbs { Verbs }
 import ./access { Farm }
-import ./core/frames { Frame, Span }
+import ./core/frames { AskedSpan, Frame, Span }
 import ./core/shots { Ingredients }
 import ./names { Name }
 import ./recipes
@@ -146,9 +146,7 @@ fn lock(edit tx: Tx, id: Int) -> (LockedSequence, RenderRow) {
 type Withdrawals {}
 Withdrawals is tables.Shared { name = "withdrawal" }
 
-// This isn't a Span, so that a range that no render could have gets 422 too.
-data BadFrames { first: Int, last: Int } where first <= last, "can't end before it begins"
-data Withdrawal is Json { frames: BadFrames? }
+data Withdrawal is Json { frames: AskedSpan? }
 
 fn withdraw(_: Staff<Text>, edit tx: Tx, id: Int, asked: Withdrawal) -> RenderView {
   (sequence, render) = lock(edit tx, id)
@@ -163,7 +161,7 @@ fn withdraw(_: Staff<Text>, edit tx: Tx, id: Int, asked: Withdrawal) -> RenderVi
   render.view(edit tx)
 }
 
-fn RenderRow.frames_to_withdraw(self, asked: BadFrames?) -> Span {
+fn RenderRow.frames_to_withdraw(self, asked: AskedSpan?) -> Span {
   claim succeeds
     == (@state == :finished
       and if asked is some(range) { @first_frame <= range.first and range.last <= @last_frame })
@@ -177,7 +175,7 @@ fn RenderRow.frames_to_withdraw(self, asked: BadFrames?) -> Span {
     fail error.conflict("Only a finished render can be withdrawn.", code: "not_finished")
   }
 
-  BadFrames { first, last } = asked else return Span { first: @first_frame, last: @last_frame }
+  AskedSpan { first, last } = asked else return Span { first: @first_frame, last: @last_frame }
   if first < @first_frame or last > @last_frame {
     fail error.new(422, "Those frames aren't all in the render.", code: "outside_render")
   }

@@ -20,7 +20,7 @@ import ./sequences { LockedSequence }
 
 // ## Tables
 
-// `revision` goes up whenever the shot's frame numbers or versions may have changed.
+// `revision` goes up whenever the shot's frame numbers, versions or lists may have changed.
 //
 // `position` orders a sequence's shots, and never changes, since a page's `next` holds it. A shot
 // takes up one position for each frame, which leaves room for any split.

@@ -37,6 +37,14 @@ pub fn Span.up_to_edge_of(self, other: Span) -> Span {
   if @first <= other.last { Span { first: @first, last: min(@last, other.last) } } else { self }
 }
 
+// A range in a request that has to get 422, and not 400, for a frame that no shot could have.
+pub data AskedSpan { first: Int, last: Int } where first <= last, "can't end before it begins"
+pub AskedSpan is Json
+
+pub fn AskedSpan.span(self) -> Span? {
+  Span { first: try Frame.of(@first), last: try Frame.of(@last) }
+}
+
 // Adds `shift` to the number of each frame in `kept`, and drops the other frames.
 pub data Renumbering { kept: Span, shift: Int }
   where 1 - kept.first <= shift <= max_frames - kept.last
