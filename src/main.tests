@@ -718,6 +718,108 @@ test "a new list may leave up to 200 ranges of layers, counted after they're hea
   })
 }
 
+fn job_lines() -> List<Text> { listed("/jobs").map(job => job.replace(" queued", "")) }
+
+fn set_fox(version: Int) {
+  revision = admin().get("/shots/1").int_at("revision")
+  versions = json.object().object("characters", json.object().put("fox", version))
+  body = json.object().put("revision", revision).object("versions", versions).finish()
+  expect admin().post("/shots/1/versions", body).status() == 200
+}
+
+test "the layer ticket's cases, in order" {
+  with_layered(() => {
+    // 1. Each render has just the characters that its layer shows.
+    expect work_left() == "300 frames, 61.00 hours"
+    expect List.filled_by(6, _ => drawing(start_render())) == [
+      "bg 1-100 []",
+      "fur 1-60 [fox 3]",
+      "fur 61-100 []",
+      "shadow 1-40 [fox 3]",
+      "shadow 41-60 [fox 3, owl 1]",
+      "shadow 61-100 [owl 1]",
+    ]
+
+    expect refusal(start_render()) == "404 no_job"
+    for id in 1..=6 { expect finish_render(id).status() == 200 }
+
+    // 2. A new fox spoils only the frames that show him.
+    set_fox(4)
+    expect job_lines() == ["010 fur 1-60", "010 shadow 1-60"]
+    expect work_left() == "120 frames, 6.60 hours"
+    set_fox(3)
+    expect work_left() == "0 frames, 0.00 hours"
+
+    // 3. So does a new owl in a split, and the lists outlast it.
+    split = `{"revision":3,"at":71,"name":"015","versions":{"characters":{"owl":2}}}`
+    expect admin().post("/shots/1/split", split).status() == 200
+    expect job_lines() == ["015 shadow 1-30"]
+    expect work_left() == "30 frames, 0.30 hours"
+    expect layers_of(admin().get("/shots/2"))[1] == "fur 1-30 [fox]"
+    fur = admin().get("/shots/2/frames")
+    expect (fur.int_at("items.1.render_id"), range_at(fur, "items.1.render_frames"))
+      == (3, "71-100")
+
+    join = `{"revision":4,"next":{"id":2,"revision":1},"versions":{"characters":{"owl":1}}}`
+    expect layers_of(admin().post("/shots/1/join", join))
+      == ["bg 1-100 []", "fur 1-100 [fox]", "shadow 1-100"]
+    expect work_left() == "0 frames, 0.00 hours"
+
+    // 4. A new list queues the frames whose ingredients it changes.
+    var shot = set_shows("bg", `["fox"]`, (51, 80))
+    expect (shot.status(), shot.int_at("revision")) == (200, 6)
+    expect layers_of(shot)[..3] == ["bg 1-50 []", "bg 51-80 [fox]", "bg 81-100 []"]
+    expect job_lines() == ["010 bg 51-60"]
+    expect work_left() == "10 frames, 5.00 hours"
+    expect drawing(start_render()) == "bg 51-60 [fox 3]"
+
+    // 5. A render that no longer fits counts again when it does, apart from what's withdrawn.
+    _ = set_shows("bg", "[]")
+    expect work_left() == "0 frames, 0.00 hours"
+    expect used_in(admin().get("/renders/7")).is_empty()
+    expect (finish_render(7).status(), withdraw(7, 55, 55).status()) == (200, 200)
+    _ = set_shows("bg", `["fox"]`, (51, 80))
+    expect job_lines() == ["010 bg 55-55"]
+    expect used_in(admin().get("/renders/7")) == ["shot 1 51-54", "shot 1 56-60"]
+    expect used_in(admin().get("/renders/1")) == ["shot 1 1-50", "shot 1 61-100"]
+
+    // 6. A repeated name counts once, and no list means everyone.
+    expect layers_of(set_shows("shadow", `["owl","owl"]`))[4] == "shadow 1-100 [owl]"
+    expect job_lines() == ["010 bg 55-55", "010 shadow 1-60"]
+    expect work_left() == "61 frames, 1.10 hours"
+    expect drawing(start_render(`{"layer":"shadow"}`)) == "shadow 1-40 []"
+    shot = admin().post("/shots/1/shows", `{"revision":9,"layer":"shadow"}`)
+    expect layers_of(shot)[4] == "shadow 1-100"
+    expect listed("/sequences/1/missing") == ["010 bg 55-55 queued"]
+    expect used_in(admin().get("/renders/8")).is_empty()
+
+    // 7. A join needn't settle differing lists.
+    short = lone_fox.replace("010", "020").replace("100", "10").replace("beauty", "bg")
+    expect admin().post("/sequences/1/shots", short.replace("360", "1800")).int_at("id") == 3
+    _ = finish_render(start_render(`{"shot_id":3}`).int_at("id"))
+    shot = admin().post("/shots/1/join", `{"revision":10,"next":{"id":3,"revision":1}}`)
+    expect layers_of(shot)[3] == "bg 101-110"
+    expect listed("/sequences/1/missing") == ["010 bg 55-55 queued"]
+    set_fox(4)
+    expect job_lines() == ["010 bg 51-60", "010 bg 101-110", "010 fur 1-60", "010 shadow 1-60"]
+    expect work_left() == "140 frames, 16.60 hours"
+
+    // 8. Refusals change nothing.
+    before = (admin().get("/shots/1").body, job_lines())
+    misspelled = layered.replace("010", "030").replace(`["fox"]`, `["fxo"]`)
+    expect admin().post("/sequences/1/shots", misspelled).status() == 422
+    expect set_shows("bg", `["fxo"]`).status() == 422
+    expect set_shows("fur", "[]", (101, 110)).status() == 422
+    expect set_shows("bg", "[]", (100, 111)).status() == 422
+    expect admin().post("/shots/1/shows", shows_body(1, "bg", "[]")).status() == 409
+    for role in ["reviewer", "farm"] {
+      expect add_account(role).post("/shots/1/shows", shows_body(12, "bg", "[]")).status() == 403
+    }
+
+    expect (admin().get("/shots/1").body, job_lines()) == before
+  })
+}
+
 // ## Notes
 
 const wing_note: Str = `{"revision":1,"frames":{"first":45,"last":55},"text":"The wing pops."}`
