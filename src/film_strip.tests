@@ -14,9 +14,23 @@ data Drawing { render_id: Int, layer: Text, number: Int, camera: Camera, cast: C
 
 data Picture {
   cast: Cast = Map(),
-  seconds: Map<Text, Int> = Map(),  // The cost of each layer that's needed.
+  seconds: Map<Text, Int> = Map(),       // The cost of each layer that's needed.
+  shows: Map<Text, List<Text>> = Map(),  // The list of each of those that has one, in order.
   notes: List<Int> = [],
   drawings: List<Drawing> = [],
+}
+
+fn Picture.cast_in(self, layer: Str) -> Cast {
+  names = @shows.get(layer) else return @cast
+  @cast.filter((name, _) => names.has(name))
+}
+
+// Gives the layer a list as it was sent, if this picture needs that layer.
+fn Picture.set_shows(edit self, layer: Str, sent: List<Text>?) {
+  _ = @shows.swap_remove(layer)
+  if sent is some(names) and @seconds.has(layer) {
+    @shows[layer] = characters.filter(name => names.has(name))
+  }
 }
 
 data Strip {
@@ -86,7 +100,7 @@ pub fn Model.new(server: TestClient, seed: u64) -> Model {
 
 pub fn Model.step(edit self) {
   at = @dice.below(@strips.size)
-  match @dice.below(23) {
+  match @dice.below(26) {
     0 | 1 => @trim(at)
     2..=4 => @split(at)
     5..=8 => @join(at)
@@ -94,7 +108,8 @@ pub fn Model.step(edit self) {
     11 | 12 => @add_note(at)
     13..=16 => @start_render(at)
     17..=19 => @end_render()
-    else => @withdraw()
+    20..=22 => @withdraw()
+    else => @set_shows(at)
   }
 }
 
@@ -199,6 +214,14 @@ fn Versions.field(self) -> Text {
   if self == Versions {} { "" } else { ",'versions':{json.encode(self)}" }
 }
 
+// Returns no list, or one of up to three of these names, in any order and with repeats.
+fn Model.some_list(edit self, names: [Text]) -> List<Text>? {
+  if @one_in(3) { return none }
+  var list = List<Text>()
+  for _ in 0..@dice.below(4) { list.push(@dice.choice(names) else break) }
+  list
+}
+
 // ## Steps
 
 fn Model.add_shot(edit self, sequence_id: Int) {
@@ -207,12 +230,19 @@ fn Model.add_shot(edit self, sequence_id: Int) {
   dust = @some_range(10)
   for edit picture in pictures[dust.first - 1..dust.last] { picture.seconds["dust"] = 50 }
 
-  var cast = List<Text>()
+  var cast = List<Text>(), names = List<Text>()
   for character in characters {
     if @one_in(5) { continue }
     (version, range) = (@some_version(), @some_range(10))
     for edit picture in pictures[range.first - 1..range.last] { picture.cast[character] = version }
     cast.push("<'name':'{character}','version':{version},'frames':{json.encode(range)}>")
+    names.push(character)
+  }
+
+  (in_beauty, in_dust) = (@some_list(names), @some_list(names))
+  for edit picture in pictures {
+    picture.set_shows("beauty", in_beauty)
+    picture.set_shows("dust", in_dust)
   }
 
   reply = @post(
@@ -220,8 +250,9 @@ fn Model.add_shot(edit self, sequence_id: Int) {
     """
       <'name':'{name}','frame_count':10,'camera':{json.encode(camera)},
       'characters':[{cast.join(",")}],
-      'layers':[<'name':'beauty','seconds_per_frame':{cost}>,
-        <'name':'dust','seconds_per_frame':50,'frames':{json.encode(dust)}>]>
+      'layers':[<'name':'beauty','seconds_per_frame':{cost},'shows':{json.encode(in_beauty)}>,
+        <'name':'dust','seconds_per_frame':50,'frames':{json.encode(dust)},
+          'shows':{json.encode(in_dust)}>]>
       """,
   ) else return
 
@@ -287,6 +318,47 @@ fn Model.revise(edit self, at: Int) {
   _ = @edit_shot(at, "versions", "'versions':{json.encode(versions)}", faults, revised)
 }
 
+// Often it's the list of a drawing that's out of use, or few frames would ever come back.
+fn Model.some_layer_and_list(edit self, strip: Strip) -> (Text, List<Text>?) {
+  unused = strip.pictures.flat_map(picture => {
+    picture.drawings.filter(drawing => drawing.cast != picture.cast_in(drawing.layer))
+  })
+
+  if @one_in(2) and @dice.choice(unused) is some(drawing) {
+    return (drawing.layer, drawing.cast.keys())
+  }
+
+  (layers[@dice.below(2)], @some_list(characters))
+}
+
+fn Model.set_shows(edit self, at: Int) {
+  var faults = List<Text>(), changed = copy @strips[at]
+  (layer, sent) = @some_layer_and_list(changed)
+  frames = if @one_in(3) { none } else { some(@some_frames(at, edit faults)) }
+  if sent is some(names)
+      and names.any(name => changed.pictures.all(held => not held.cast.has(name))) {
+    faults.push("422 unknown_character")
+  }
+
+  var is_needed = false
+  for index, edit picture in changed.pictures {
+    if frames is some(range) and not (range.first <= index + 1 <= range.last) { continue }
+    picture.set_shows(layer, sent)
+    if picture.seconds.has(layer) { is_needed = true }
+  }
+
+  if not is_needed { faults.push("422 layer_not_needed") }
+  before = copy @strips[at]
+  fields = "'layer':'{layer}','shows':{json.encode(sent)},'frames':{json.encode(frames)}"
+  _ = @edit_shot(at, "shows", fields, faults, changed) else return
+  for index, picture in changed.pictures {
+    was_used = @usable(before, before.pictures[index], layer) is not none
+    is_used = @usable(changed, picture, layer) is not none
+    if was_used and not is_used { @outcomes.add("shows that spoil a frame") }
+    if is_used and not was_used { @outcomes.add("shows that bring a frame back") }
+  }
+}
+
 fn Model.add_note(edit self, at: Int) {
   var faults = List<Text>()
   frames = @some_frames(at, edit faults)
@@ -319,17 +391,17 @@ fn Model.start_render(edit self, near: Int) {
   reply = @post("/renders", json.encode(wanted)) else return
   render_id = reply.int_at("id")
   strip = copy @strips[at]
-  cast = strip.pictures[start].cast
+  cast = strip.pictures[start].cast_in(layer)
   var number = start
   for picture in strip.pictures[start..].first_items(wanted.max_frames) {
-    if picture.cast != cast or not @is_queued(strip, picture, layer) { break }
+    if picture.cast_in(layer) != cast or not @is_queued(strip, picture, layer) { break }
     if picture.seconds.get(layer) != strip.pictures[start].seconds.get(layer) { break }
     number += 1
     drawing = Drawing { render_id, layer, number, camera: strip.camera, cast }
     @strips[at].pictures[number - 1].drawings.push(drawing)
   }
 
-  on_screen = Set.of(cast.map((name, version) => Character { name, version }))
+  shown = Set.of(cast.map((name, version) => Character { name, version }))
   render = Render {
     id: render_id,
     sequence_id: strip.sequence_id,
@@ -338,7 +410,7 @@ fn Model.start_render(edit self, near: Int) {
     shot: strip.name,
     layer,
     frames: Range { first: start + 1, last: number },
-    ingredients: Ingredients { camera: strip.camera, characters: on_screen },
+    ingredients: Ingredients { camera: strip.camera, characters: shown },
   }
 
   @renders[render_id] = render
@@ -428,7 +500,7 @@ fn Model.usable(self, strip: Strip, picture: Picture, layer: Str) -> Drawing? {
   drawings = picture.drawings.filter(drawing => {
     drawing.layer == layer
       and drawing.camera == strip.camera
-      and drawing.cast == picture.cast
+      and drawing.cast == picture.cast_in(layer)
       and @renders[drawing.render_id].state != "canceled"
       and not @withdrawn.has((drawing.render_id, drawing.number))
   })
@@ -548,7 +620,7 @@ fn Model.shown(self, render: Render) -> Render {
 }
 
 data CharacterRange is Json { name: Text, version: Int, frames: Range }
-data LayerRange is Json { name: Text, seconds_per_frame: Int, frames: Range }
+data LayerRange is Json { name: Text, seconds_per_frame: Int, frames: Range, shows: List<Text>? }
 
 data Outline is Json {
   name: Text,
@@ -570,8 +642,13 @@ fn Strip.outline(self) -> Outline {
         .map(((frames, version)) => CharacterRange { name, version, frames })
     }),
     layers: layers.flat_map(name => {
-      @runs((picture, _) => picture.seconds.get(name))
-        .map(((frames, seconds_per_frame)) => LayerRange { name, seconds_per_frame, frames })
+      @runs((picture, _) => (try picture.seconds.get(name), copy picture.shows.get(name)))
+        .map(((frames, (seconds_per_frame, shows))) => LayerRange {
+          name,
+          seconds_per_frame,
+          frames,
+          shows,
+        })
     }),
   }
 }

@@ -969,7 +969,7 @@ test "names that differ by case are different, and odd ones survive the database
 
 // ## Everything together
 
-const model_steps = 50
+const model_steps = 57
 
 test "the server agrees with a strip of pictures after every step" (seed: u64) {
   set_time_limit(5m)
@@ -986,7 +986,7 @@ test "a list's pages have each item once, unless it changes between them" (seed:
   set_time_limit(5m)
   with_server(() => {
     var model = film_strip.Model(admin(), seed)
-    for _ in 0..23 { model.step_between_pages() }
+    for _ in 0..26 { model.step_between_pages() }
   })
 }
 
@@ -1024,6 +1024,13 @@ test "the model's steps reach every kind of edit and refusal" {
     "renders 404 no_job",
     "sequences",
     "shots",
+    "shows",
+    "shows 409 stale_revision",
+    "shows 422 layer_not_needed",
+    "shows 422 outside_shot",
+    "shows 422 unknown_character",
+    "shows that bring a frame back",
+    "shows that spoil a frame",
     "split",
     "split 409 name_taken",
     "split 409 stale_revision",
