@@ -1475,6 +1475,43 @@ test "a render that starts during a trim shows the revision that its frames are 
   })
 }
 
+test "a render that starts as its layer gets a new list counts only if it fits that list" {
+  with_layered(() => {
+    (render, shot) = race(("/renders", `{}`), ("/shots/1/shows", shows_body(1, "bg", `["owl"]`)))
+    expect (render.status(), shot.status()) == (201, 200)
+    expect drawing(render)
+      == if render.int_at("revision") == 1 { "bg 1-100 []" } else { "bg 1-40 []" }
+    expect listed("/shots/1/frames")[..2] == ["010 bg 1-40 rendering", "010 bg 41-100 queued"]
+  })
+}
+
+test "a list that's set during a trim is on its own pictures, and one of the two is refused" {
+  with_layered(() => {
+    trim = `{"revision":1,"keep":{"first":41,"last":100}}`
+    list = shows_body(1, "bg", `["fox"]`, (1, 50))
+    (shot, trimmed) = race(("/shots/1/shows", list), ("/shots/1/trim", trim))
+    layers = layers_of(admin().get("/shots/1"))
+    if shot.status() == 200 {
+      expect refusal(trimmed) == "409 stale_revision"
+      expect layers == ["bg 1-50 [fox]", "bg 51-100 []", "fur 1-100 [fox]", "shadow 1-100"]
+    } else {
+      expect (refusal(shot), trimmed.status()) == ("409 stale_revision", 200)
+      expect layers == ["bg 1-60 []", "fur 1-60 [fox]", "shadow 1-60"]
+    }
+  })
+}
+
+test "frames that are withdrawn as their layer goes back to their list stay out" {
+  with_layered(() => {
+    _ = finish_render(start_render().int_at("id"))
+    _ = set_shows("bg", "null")
+    back = shows_body(2, "bg", "[]")
+    (bad, shot) = race(("/renders/1/withdraw", frames_body(53, 54)), ("/shots/1/shows", back))
+    expect (bad.status(), shot.status()) == (200, 200)
+    expect job_lines() == ["010 bg 53-54", "010 fur 1-100", "010 shadow 1-100"]
+  })
+}
+
 // Render 1 has finished all of the dust, which is 41-50 of shot 1 and 1-10 of shot 2.
 fn with_dust_in_two_shots(scene: fn()) {
   with_chase(() => {

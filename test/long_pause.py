@@ -32,6 +32,7 @@ WRITES = [
     ("/renders", {"shot_id": 4}),
     ("/renders/1/finish", {"output": "r1"}),
     ("/renders/2/withdraw", {}),
+    ("/shots/7/shows", {"revision": 1, "layer": "beauty", "shows": []}),
 ]
 
 
