@@ -45,21 +45,15 @@ begin
       from footage, lateral (select * from render where id = footage.render_id limit 1) render
       group by render.recipe_id, render.layer
     ),
-    -- As jsonb, a long list is unpacked once, and not for each name that's looked up in it.
-    lists as materialized (
-      select name as layer, int4multirange(int4range(first_frame, last_frame + 1)) as frames,
-        to_jsonb(shows) as shows, dense_rank() over (order by shows) as list_id
-      from layer where shot_id = checked.id and first_frame <= high and last_frame >= low
+    -- These two have at most 200 rows each, so any plan for their join is quick.
+    in_use as materialized (
+      select layer as name, array_agg(recipe_id) as recipe_ids, array_agg(used) as uses
+      from by_layer where used is not null group by layer
     ),
-    by_list as (
-      select recipe_id, list_id, range_agg(used * frames) as used
-      from by_layer join lists using (layer) where used && frames
-      group by recipe_id, list_id
-    ),
-    characters as materialized (
-      select name, (version || ' ' || name) collate "C" as label,
-        range_agg(int4range(first_frame, last_frame + 1)) as frames
-      from appearance where shot_id = checked.id group by name, version
+    lists as (
+      select shows, array_agg(name) as layer_names,
+        array_agg(int4multirange(int4range(first_frame, last_frame + 1))) as layer_frames
+      from layer where shot_id = checked.id and name in (select name from in_use) group by shows
     )
     select min(broken) from (
       select case
@@ -68,21 +62,31 @@ begin
         end as broken
       from by_layer
       union all
-      select case
-        when ingredients -> 'camera' is distinct from
-          jsonb_build_object('name', checked.camera_name, 'version', checked.camera_version)
-          then 'footage_has_the_camera'
-        when not shown.is_throughout or shown.labels <> array(
-            select ((drawn ->> 'version') || ' ' || (drawn ->> 'name')) collate "C"
-            from jsonb_array_elements(ingredients -> 'characters') drawn order by 1)
-          then 'footage_has_the_characters'
-        end
-      from by_list,
-        lateral (select * from recipe where id = by_list.recipe_id limit 1) recipe,
-        lateral (select shows from lists where list_id = by_list.list_id limit 1) list,
-        lateral (
-          select coalesce(array_agg(label order by label), '{}') as labels,
-            coalesce(bool_and(frames @> used), true) as is_throughout
-          from characters where frames && used and (shows is null or shows ? name)) shown
+      select broken from lists, lateral (
+        with characters as materialized (
+          select (version || ' ' || name) collate "C" as label,
+            range_agg(int4range(first_frame, last_frame + 1)) as frames
+          from appearance
+          where shot_id = checked.id and (shows is null or name in (select unnest(shows)))
+          group by 1
+        ),
+        by_recipe as (
+          select recipe_id, range_agg(used * frames) as used
+          from unnest(layer_names, layer_frames) listed (name, frames) join in_use using (name),
+            unnest(recipe_ids, uses) drawn (recipe_id, used)
+          where used && frames group by recipe_id
+        )
+        select case
+          when ingredients -> 'camera' is distinct from
+            jsonb_build_object('name', checked.camera_name, 'version', checked.camera_version)
+            then 'footage_has_the_camera'
+          when exists (select from characters where frames && used and not frames @> used)
+            or array(select label from characters where frames && used order by 1) <> array(
+              select ((drawn ->> 'version') || ' ' || (drawn ->> 'name')) collate "C"
+              from jsonb_array_elements(ingredients -> 'characters') drawn order by 1)
+            then 'footage_has_the_characters'
+          end as broken
+        from by_recipe, lateral (select * from recipe where id = by_recipe.recipe_id limit 1) recipe
+      ) recipes
     ) rules);
 end $$;
