@@ -1,7 +1,7 @@
 #!/usr/bin/env python3
 """Eight machines render through two copies of the server, while an editor splits and joins the
-shot, and a supervisor withdraws some of their frames. Every frame has to be drawn once, and again
-for each withdrawal, and end up in its own place."""
+shot and changes its lists, and a supervisor withdraws some of their frames. Every frame has to be
+drawn once, and again for each withdrawal, and end up in its own place."""
 import random
 import time
 from concurrent.futures import ThreadPoolExecutor
@@ -43,6 +43,13 @@ def split_and_join(service, shot):
     return service.call("/shots/1/join", {"revision": halves["head"]["revision"], "next": following})
 
 
+def change_a_list(service, shot):
+    """Lists the extra who's on screen anyway, or goes back to everyone, so no frame is spoiled."""
+    extra = random.choice(shot["characters"])
+    change = random.choice([{"shows": [extra["name"]], "frames": extra["frames"]}, {}])
+    return service.call("/shots/1/shows", {"revision": shot["revision"], "layer": random.choice(LAYERS), **change})
+
+
 with running() as one, running(copy=1) as other:
     one.call("/sequences", {"name": "forest"})
 
@@ -61,7 +68,7 @@ with running() as one, running(copy=1) as other:
     with ThreadPoolExecutor(8) as pool:
         machines = [pool.submit(render_until_done, service) for service in [one, other] * 4]
         while not all(machine.done() for machine in machines):
-            shot = split_and_join(one, shot)
+            shot = change_a_list(other, split_and_join(one, shot))
     assert sum(machine.result() for machine in machines) == FRAMES * len(LAYERS)
 
     finished = []

@@ -40,11 +40,17 @@ with running() as service:
     assert service.call("/renders/2/withdraw", {})["withdrawn"] == [WHOLE]
     assert service.call("/sequences/1")["missing_frames"] == (FRAMES - 2) + (FRAMES - 1)
 
+    listed = service.call("/shots/1/shows", {"revision": 4, "layer": NAMES[-1], "shows": NAMES[::-1]})
+    assert listed["layers"][-1]["shows"] == NAMES
+    assert service.call("/sequences/1")["missing_frames"] == (FRAMES - 2) + (FRAMES - 1)
+    one_more_range = {"revision": 5, "layer": NAMES[-1], "frames": {"first": 1, "last": 1}}
+    assert service.send("/shots/1/shows", one_more_range)[1]["code"] == "over_quota"
+
     versions = {"characters": {name: 0 for name in NAMES}}
-    service.call("/shots/1/versions", {"revision": 4, "versions": versions})
+    service.call("/shots/1/versions", {"revision": 5, "versions": versions})
     assert service.call("/sequences/1")["missing_frames"] == (FRAMES - 1) * RANGES
     assert len(list(service.items("/jobs"))) == RANGES
 
     last = {**shot, "name": "last", "frame_count": 1, "characters": [], "layers": extra_layer["layers"][-1:]}
     following = {"id": service.call("/sequences/1/shots", last)["id"], "revision": 1}
-    assert service.send("/shots/1/join", {"revision": 5, "next": following})[1]["code"] == "over_quota"
+    assert service.send("/shots/1/join", {"revision": 6, "next": following})[1]["code"] == "over_quota"
