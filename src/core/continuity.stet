@@ -1,12 +1,13 @@
-// What a recut does to the schedule. A picture whose versions don't change is finished, rendering
+// What a recut does to the schedule. A frame whose ingredients don't change is finished, rendering
 // or queued afterward, just as it was before. There's a lemma for each edit that a route makes.
 import /src/names { Name }
 import ./frames { Frame, Span }
-import ./recut { Choices, is_revised_picture, is_same_picture }
+import ./recut { Choices, has_same_attachments, is_revised_picture }
 import ./schedule {
   Work, is_finished, is_needed, is_queued, is_rendered, is_rendering, is_started, of_layer,
 }
-import ./shots { Shot }
+import ./shots { Asset, Shot, is_shown }
+import ./showing
 import ./tracks { Clip }
 
 pub spec fn has_same_state(
@@ -20,12 +21,20 @@ pub spec fn has_same_state(
     and is_queued(after, frame) == is_queued(before, source)
 }
 
-// The editor may have chosen new versions, but none for the camera or anyone in this frame.
-pub spec fn keeps_versions(shot: Shot, frame: Int, choices: Choices) -> Bool {
-  (choices.camera else shot.camera) == shot.camera and every clip in shot.cast {
-    if clip.frames.first <= frame <= clip.frames.last {
-      (choices.characters.get(clip.value.name) else clip.value.version) == clip.value.version
+// The editor may have chosen new versions, but none for the camera or for anyone whom the layer
+// shows on this frame.
+pub spec fn keeps_versions(shot: Shot, layer: Name, frame: Int, choices: Choices) -> Bool {
+  (choices.camera else shot.camera) == shot.camera and every character: Asset {
+    if is_shown(shot, layer, character, frame) {
+      (choices.characters.get(character.name) else character.version) == character.version
     }
+  }
+}
+
+// The layer has the same ingredients on both frames.
+spec fn looks_the_same(after: Shot, frame: Int, before: Shot, source: Int, layer: Name) -> Bool {
+  after.camera == before.camera and every character: Asset {
+    is_shown(after, layer, character, frame) == is_shown(before, layer, character, source)
   }
 }
 
@@ -51,7 +60,7 @@ pub proof fn split_keeps_state(shot: Shot, at: Frame, choices: Choices, layer: N
 
   claim if recut.split(shot, at, choices) returns (_, tail)
       and at <= frame
-      and keeps_versions(shot, frame, choices) {
+      and keeps_versions(shot, layer, frame, choices) {
     has_same_state(of_layer(tail, layer), frame - at + 1, of_layer(shot, layer), frame)
   }
 
@@ -67,13 +76,13 @@ pub proof fn split_keeps_state(shot: Shot, at: Frame, choices: Choices, layer: N
 pub proof fn join_keeps_state(head: Shot, tail: Shot, choices: Choices, layer: Name, frame: Frame) {
   claim if recut.join(head, tail, choices) returns joined
       and frame <= head.frame_count
-      and keeps_versions(head, frame, choices) {
+      and keeps_versions(head, layer, frame, choices) {
     has_same_state(of_layer(joined, layer), frame, of_layer(head, layer), frame)
   }
 
   claim if recut.join(head, tail, choices) returns joined
       and frame <= tail.frame_count
-      and keeps_versions(tail, frame, choices) {
+      and keeps_versions(tail, layer, frame, choices) {
     has_same_state(of_layer(joined, layer), head.frame_count + frame, of_layer(tail, layer), frame)
   }
 
@@ -91,12 +100,51 @@ pub proof fn join_keeps_state(head: Shot, tail: Shot, choices: Choices, layer: N
 pub proof fn revise_keeps_state(shot: Shot, choices: Choices, layer: Name, frame: Frame) {
   require frame <= shot.frame_count
 
-  claim if recut.revise(shot, choices) returns revised and keeps_versions(shot, frame, choices) {
+  claim if recut.revise(shot, choices) returns revised
+      and keeps_versions(shot, layer, frame, choices) {
     has_same_state(of_layer(revised, layer), frame, of_layer(shot, layer), frame)
   }
 
   if recut.revise(shot, choices) returns revised {
     revising_keeps_state(revised, frame, shot, frame, choices, layer)
+  }
+}
+
+pub proof fn new_list_keeps_state(
+  shot: Shot,
+  name: Name,
+  span: Span,
+  shows: Set<Name>?,
+  layer: Name,
+  frame: Frame,
+) {
+  claim if showing.set(shot, name, span, shows) returns changed {
+    is_needed(changed, layer, frame) == is_needed(shot, layer, frame)
+  }
+
+  // No other layer or frame gets other ingredients.
+  claim if showing.set(shot, name, span, shows) returns changed
+      and (layer != name or not span.has(frame)) {
+    looks_the_same(changed, frame, shot, frame, layer)
+  }
+
+  claim if showing.set(shot, name, span, shows) returns changed
+      and looks_the_same(changed, frame, shot, frame, layer) {
+    has_same_state(of_layer(changed, layer), frame, of_layer(shot, layer), frame)
+  }
+
+  schedule.state_follows_footage(shot, layer, frame)
+  if showing.set(shot, name, span, shows) returns changed {
+    schedule.state_follows_footage(changed, layer, frame)
+    prove every clip in shot.layers {
+      if clip.frames.has(frame) {
+        tracks.is_on(changed.layers, showing.relisted(clip.value, frame, name, span, shows), frame)
+      }
+    }
+
+    prove every clip in changed.layers {
+      if clip.frames.has(frame) { tracks.is_on(changed.layers, clip.value, frame) }
+    }
   }
 }
 
@@ -111,18 +159,19 @@ proof fn revising_keeps_state(
   require frame <= after.frame_count, source <= before.frame_count
   require is_revised_picture(after, frame, before, source, choices)
 
-  claim if keeps_versions(before, source, choices) {
+  claim if keeps_versions(before, layer, source, choices) {
     has_same_state(of_layer(after, layer), frame, of_layer(before, layer), source)
   }
 
-  if keeps_versions(before, source, choices) {
+  if keeps_versions(before, layer, source, choices) {
     moving_keeps_state(after, frame, before, source, layer)
   }
 }
 
 proof fn moving_keeps_state(after: Shot, frame: Frame, before: Shot, source: Frame, layer: Name) {
   require frame <= after.frame_count, source <= before.frame_count
-  require is_same_picture(after, frame, before, source), after.camera == before.camera
+  require has_same_attachments(after, frame, before, source)
+  require looks_the_same(after, frame, before, source, layer)
 
   claim has_same_state(of_layer(after, layer), frame, of_layer(before, layer), source)
 
@@ -135,7 +184,8 @@ proof fn moving_keeps_state(after: Shot, frame: Frame, before: Shot, source: Fra
 
 proof fn footage_stays_usable(after: Shot, frame: Frame, before: Shot, source: Frame, layer: Name) {
   require frame <= after.frame_count
-  require is_same_picture(after, frame, before, source), after.camera == before.camera
+  require has_same_attachments(after, frame, before, source)
+  require looks_the_same(after, frame, before, source, layer)
 
   claim if is_needed(before, layer, source) { is_needed(after, layer, frame) }
   claim if is_started(before, layer, source) { is_started(after, layer, frame) }

@@ -90,13 +90,18 @@ pub fn Shot.has_all_named(self, shows: Set<Name>?) -> Bool {
   names.all(name => @cast.any(clip => clip.value.name == name))
 }
 
-// The character is on screen at that frame, in that version, and the layer shows them there.
-pub spec fn is_shown(shot: Shot, layer: Name, character: Asset, frame: Int) -> Bool {
-  is_on(shot.cast, character, frame) and any range in shot.layers {
+// At that frame, the layer has no list, or has the character's name in its list.
+pub spec fn is_listed(layers: [Clip<Layer>], layer: Name, character: Asset, frame: Int) -> Bool {
+  any range in layers {
     range.value.name == layer
       and range.frames.first <= frame <= range.frames.last
       and if range.value.shows is some(names) { names.has(character.name) }
   }
+}
+
+// The character is on screen at that frame, in that version, and the layer shows them there.
+pub spec fn is_shown(shot: Shot, layer: Name, character: Asset, frame: Int) -> Bool {
+  is_on(shot.cast, character, frame) and is_listed(shot.layers, layer, character, frame)
 }
 
 // The camera is the shot's, and the characters are just those that the layer shows at that frame.
@@ -110,11 +115,15 @@ pub fn Shot.ingredients_at(self, layer: Name, frame: Frame) -> Ingredients {
   claim matches(self, layer, result, frame)
 
   var shown = List<Asset>()
-  for range in @layers {
-    if not range.frames.has(frame) or range.value.name != layer { continue }
-    for clip in @cast {
-      if clip.frames.has(frame) and range.value.would_show(clip.value) { shown.push(clip.value) }
+  for at, range in @layers {
+    invariant every character: Asset {
+      shown.has(character)
+        == (is_on(@cast, character, frame) and is_listed(@layers[..at], layer, character, frame))
     }
+
+    if not range.frames.has(frame) or range.value.name != layer { continue }
+    drawn = @cast.filter(clip => clip.frames.has(frame) and range.value.would_show(clip.value))
+    shown.append(drawn.map(clip => clip.value))
   }
 
   Ingredients { camera: @camera, characters: Set.of(shown) }
@@ -137,14 +146,40 @@ pub fn Shot.steady_part(self, layer: Name, span: Span) -> Span {
   }
 
   var part = span
-  for range in @layers {
+  for at, range in @layers {
+    invariant part.first == span.first and part.last <= span.last
+    invariant every earlier in @layers[..at] {
+      if earlier.value.name == layer {
+        crosses_no_edge(part, earlier.frames) and every clip in @cast {
+          if earlier.frames.has(span.first) and earlier.value.would_show(clip.value) {
+            crosses_no_edge(part, clip.frames)
+          }
+        }
+      }
+    }
+
     if range.value.name != layer { continue }
     part = part.up_to_edge_of(range.frames)
-    if not range.frames.has(span.first) { continue }
-    for clip in @cast {
-      shorter = part.up_to_edge_of(clip.frames)
-      if shorter != part and range.value.would_show(clip.value) { part = shorter }
-    }
+    if range.frames.has(span.first) { part = @until_entrance_or_exit(range.value, part) }
+  }
+
+  part
+}
+
+spec fn crosses_no_edge(part: Span, other: Span) -> Bool {
+  not (part.first < other.first <= part.last) and not (part.first <= other.last < part.last)
+}
+
+fn Shot.until_entrance_or_exit(self, layer: Layer, span: Span) -> Span {
+  claim result.first == span.first and result.last <= span.last
+  claim every clip in @cast {
+    if layer.would_show(clip.value) { crosses_no_edge(result, clip.frames) }
+  }
+
+  var part = span
+  for clip in @cast {
+    shorter = part.up_to_edge_of(clip.frames)
+    if shorter != part and layer.would_show(clip.value) { part = shorter }
   }
 
   part

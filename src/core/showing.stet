@@ -7,7 +7,7 @@ import ./shots { Layer, Shot }
 import ./tracks { Clip, is_on }
 
 // What a range of a layer has on a frame, once `name` is given the list `shows` on `span`.
-spec fn relisted(layer: Layer, frame: Int, name: Name, span: Span, shows: Set<Name>?) -> Layer {
+pub spec fn relisted(layer: Layer, frame: Int, name: Name, span: Span, shows: Set<Name>?) -> Layer {
   if layer.name == name and span.first <= frame <= span.last {
     Layer { ..layer, shows }
   } else {

@@ -5,6 +5,7 @@ import ./frames { Frame, Span }
 import ./recut { Choices }
 import ./schedule { is_needed, is_queued, is_usable, of_layer }
 import ./shots { Placement, Shot }
+import ./showing
 
 // At `frame` of its shot, the placement has one of the `bad` frames of that render.
 pub spec fn is_bad(placed: Placement, frame: Int, render_id: Int, bad: Span) -> Bool {
@@ -171,6 +172,21 @@ pub proof fn stays_out_of_revise(shot: Shot, choices: Choices, render_id: Int, b
   require is_free_of(shot, render_id, bad)
 
   claim if recut.revise(shot, choices) returns revised { is_free_of(revised, render_id, bad) }
+}
+
+pub proof fn stays_out_of_new_list(
+  shot: Shot,
+  layer: Name,
+  span: Span,
+  shows: Set<Name>?,
+  render_id: Int,
+  bad: Span,
+) {
+  require is_free_of(shot, render_id, bad)
+
+  claim if showing.set(shot, layer, span, shows) returns changed {
+    is_free_of(changed, render_id, bad)
+  }
 }
 
 // `part` has the pictures of `whole` that come after its first `skipped`.
