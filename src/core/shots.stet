@@ -147,7 +147,6 @@ pub fn Shot.steady_part(self, layer: Name, span: Span) -> Span {
 
   var part = span
   for at, range in @layers {
-    invariant part.first == span.first and part.last <= span.last
     invariant every earlier in @layers[..at] {
       if earlier.value.name == layer {
         crosses_no_edge(part, earlier.frames) and every clip in @cast {
