@@ -122,8 +122,16 @@ pub fn Shot.ingredients_at(self, layer: Name, frame: Frame) -> Ingredients {
     }
 
     if not range.frames.has(frame) or range.value.name != layer { continue }
-    drawn = @cast.filter(clip => clip.frames.has(frame) and range.value.would_show(clip.value))
-    shown.append(drawn.map(clip => clip.value))
+    spec before = shown
+    for index, clip in @cast {
+      invariant every character: Asset {
+        shown.has(character)
+          == (before.has(character)
+            or (is_on(@cast[..index], character, frame) and range.value.would_show(character)))
+      }
+
+      if clip.frames.has(frame) and range.value.would_show(clip.value) { shown.push(clip.value) }
+    }
   }
 
   Ingredients { camera: @camera, characters: Set.of(shown) }
