@@ -1,8 +1,9 @@
 # recut
 
 An HTTP service on Postgres that splits, joins and trims animation shots, keeps every rendered frame
-that's still usable, and repairs the render queue. Review notes follow their pictures, and
-supervisors see each sequence's missing frames and machine hours, and can withdraw bad frames.
+that's still usable, and repairs the render queue. A layer can say which characters it shows, so that
+a fix to one doesn't spoil the others' layers. Review notes follow their pictures, and supervisors
+see each sequence's missing frames and machine hours, and can withdraw bad frames.
 
 ## Running it
 
@@ -30,11 +31,13 @@ that it answers to. Several copies can share a database. Stop the old ones befor
     api /shots/2/notes                    # The note is now on frame 5.
     api /sequences                        # 40 frames and 4.00 machine hours are left.
     api /renders/1/withdraw '{"frames": {"first": 57, "last": 58}}'   # Queues 7 to 8 of 015 again.
+    api /shots/2/shows '{"revision": 1, "layer": "beauty", "shows": []}'   # Queues 1 to 10, with no fox.
 
 ## The API
 
 A shot's frames are numbered from 1, and a range is `{"first", "last"}`, including both. A recut or a
-note names the shot's `revision`, and gets 409 if the shot has been recut or given new versions since.
+note names the shot's `revision`, and gets 409 if the shot has been recut, or given new versions or a
+new list, since.
 
 | POST | Body | Who | What it does |
 |-|-|-|-|
@@ -44,6 +47,7 @@ note names the shot's `revision`, and gets 409 if the shot has been recut or giv
 | `/shots/:id/split` | `revision`, `at`, `name`, `versions`? | editor | Starts a second shot at frame `at`, with that name and those versions |
 | `/shots/:id/join` | `revision`, `next: {id, revision}`, `versions`? | editor | Takes in the next shot. `versions` has to settle any disagreement |
 | `/shots/:id/versions` | `revision`, `versions` | editor | Changes the camera or characters' versions |
+| `/shots/:id/shows` | `revision`, `layer`, `shows`?, `frames`? | editor | Sets the layer's list on those frames, or on the whole shot |
 | `/shots/:id/notes` | `revision`, `frames`, `text` | reviewer, editor | Adds a note |
 | `/renders` | `shot_id`?, `layer`?, `max_frames`? | farm | Starts on the first job that fits, and says what to draw. It's 404 `no_job` if there's none |
 | `/renders/:id/finish` | `output` | farm | Records where the pictures are |
@@ -56,13 +60,20 @@ note names the shot's `revision`, and gets 409 if the shot has been recut or giv
 whatever it leaves out stays as it is. A supervisor, as `ADMIN_TOKEN` is, may use every route. Send an
 `Idempotency-Key` header to make a retry safe, above all with `POST /renders`.
 
+A range of a shot's `layers` may have `shows`, a list of the shot's characters, such as `["fox"]`. An
+empty list shows nobody, and no list, or null, shows everyone. A layer's frame is made from the camera,
+and those characters on screen that the layer shows. A render's `ingredients` are just those, and it
+counts only where they fit exactly. A new list gets 422 for a name that isn't among the characters
+(`unknown_character`), frames outside the shot (`outside_shot`), a layer that none of them needs
+(`layer_not_needed`), or a result with over 200 ranges of layers (`over_quota`).
+
 | GET, for any role | What it shows |
 |-|-|
 | `/sequences`, `/sequences/:id` | Needed frames, missing frames and machine hours |
 | `/sequences/:id/shots` | The same for each shot, in the order of the cut |
 | `/sequences/:id/missing` | Each range that's `queued` or `rendering` |
 | `/jobs` | The ranges that are waiting for a machine, in the order that they're handed out |
-| `/shots/:id` | The revision, camera, characters and layers |
+| `/shots/:id` | The revision, camera, characters and layers, each range with any `shows`, in order of name |
 | `/shots/:id/frames` | Every needed range. A finished one has its `output`, and its `render_frames`, which number its files |
 | `/shots/:id/notes`, `/sequences/:id/notes` | Notes, with their `author`'s name, and the frames that they were `written_on` and are `now_on` |
 | `/renders/:id` | A render, and the frames that it's `used_in`. If there are none, its machine may as well stop |
@@ -86,38 +97,44 @@ NOTES.md has the limits and the other rules.
 These hold for every shot in memory, by the claims in src/core, on `NewShot.checked`, on
 `shot_store.work_of` and on `RenderRow.frames_to_withdraw`:
 
-- A new shot, if it's accepted, has just the camera, characters and layers that were listed for
+- A new shot, if it's accepted, has just the camera, characters, layers and lists that were given for
   each of its frames.
 - A layer's schedule has each needed frame exactly once, as finished, rendering or queued, at the
   layer's cost for that frame. It has no other frame.
 - A rendered frame is used only if its camera is the shot's, and its characters and their versions
-  are just those on screen there. No frame is queued if it has such a render.
+  are just those on screen that its layer shows there. No frame is queued if it has such a render.
 - Both are true of the rows that are made from a schedule too, and each row has the right frame
   numbers for its render's files.
 - A trim, a split, a join or a change of versions leaves each surviving picture with just the notes,
-  layers and rendered frames that it had, and the same characters. Its versions are those that the
-  editor chose, and any others stay as they were.
-- After any of those four, a picture whose versions don't change is finished, rendering or queued,
-  just as it was before.
+  layers, lists and rendered frames that it had, and the same characters. Its versions are those that
+  the editor chose, and any others stay as they were.
+- After any of those four, a layer's frame is finished, rendering or queued just as it was before,
+  unless the camera or someone whom the layer shows there has a new version.
 - A trim, a split or a join leaves no note, layer, character or footage past a shot's last frame,
   and a change of versions puts none there.
 - Those four are refused only for frames outside the shot, an empty half, too many frames, a
   character who isn't in the shot, or a camera or a version that a join leaves unsettled.
-- A render is started with ingredients that match all of its frames.
+- A new list goes on just those of the chosen frames that need that layer, and changes nothing else
+  in the shot. A frame whose ingredients stay the same is finished, rendering or queued as before.
+  It's refused just for frames outside the shot, a layer that none of them needs, or a character who
+  isn't in the shot.
+- A render is started with ingredients that match all of its frames. It takes the start of its job,
+  up to `max_frames`, and stops sooner only at a frame with other ingredients.
 - A withdrawal's range is accepted just if the render is finished and has all of those frames. With
   no range, it's the whole render.
 - A withdrawal takes those frames out of a shot, in use or not, and leaves every other rendered
   frame on its picture. It changes nothing else in the shot. A needed picture with no other usable
   render is then queued, and one that couldn't use those frames is finished, rendering or queued as
   before.
-- Once a shot is without those frames, no schedule of it uses them. No trim, split or change of
-  versions brings them back, nor does a join with another shot that's without them.
+- Once a shot is without those frames, no schedule of it uses them. No trim, split, new list or
+  change of versions brings them back, nor does a join with another shot that's without them.
 
 Machine seconds are also proved to round up to the next hundredth of an hour.
 
 The proofs cover calls that return, and stop at the database. They don't say that a route loads the
 right shot, passes on what was asked for or saves the result. A route also refuses a stale revision,
-a name that's taken, a shot that isn't next and one that's over a quota, which is only tested.
+a name that's taken, a shot that isn't next, one that's over a quota, and a new shot whose list names
+someone who isn't in it, which is only tested.
 
 **Checked as it runs.** Every new or joined shot is checked for a character in two versions, and a
 new one for a range past its end. Postgres refuses to save a shot, a render, a withdrawal or a note
@@ -125,8 +142,8 @@ unless:
 
 - Each layer's saved schedule has each needed frame exactly once.
 - A frame that's finished or rendering has a render of its own layer, in that same state. That
-  render has the shot's camera, and just the characters and versions on screen there. The frame's
-  number in it agrees with where that render's pictures are recorded to be.
+  render has the shot's camera, and just the characters and versions that the layer shows there. The
+  frame's number in it agrees with where that render's pictures are recorded to be.
 - Notes and footage are inside their shots, and no layer or character goes past a shot's end.
 - A note is pinned to no more frames than it was written on, to none twice, and in its own sequence.
 - A render ends once, and its sequence, shot, revision, layer, frames and ingredients never change.
@@ -135,17 +152,18 @@ unless:
 - A shot keeps its place in the order of the cut.
 
 Postgres can't tell one picture from another, so it wouldn't notice a note or a render's pictures
-that were dropped, or moved within those bounds. Nor does it check a frame's cost, that a queued
-frame has no usable render, or a hand edit of the frames that a note was written on.
+that were dropped, or moved within those bounds. Nor does it check a frame's cost, that a recut kept
+a list, that a queued frame has no usable render, or a hand edit of the frames that a note was
+written on.
 
 **Only tested:** loading shots and saving them on the same pictures, finding a render's shots when it
 ends or is withdrawn, merging withdrawn ranges, that a withdrawal keeps each revision, recording the
-cut that a render starts on, the order of jobs, how many frames a render takes, adding up frames and
+cut that a render starts on, the order of jobs, merging a layer's ranges, adding up frames and
 hours, what each reply shows, paging, limits, locking, retries and roles. The tests send good and bad
 requests to the server and to a model that has a picture for each frame, and compare the shots, work,
 notes, renders and totals after each. They also try to break each of Postgres's checks, inject
-crashes and lost replies, race notes, renders and withdrawals against recuts, and race a farm against
-an editor and a supervisor on two real servers.
+crashes and lost replies, race notes, renders, lists and withdrawals against recuts, and race a farm
+against an editor and a supervisor on two real servers.
 
 ## Size
 
@@ -155,6 +173,12 @@ forgotten. On four cores that took about 0.1 s for 2,000 renders, 1 s for 20,000
 and changes nothing. So a shot that will have more renders than that, over all of its layers and
 versions, should be rendered several frames at a time. Each gap that's withdrawn from the middle of a
 render counts as one more.
+
+A new list costs as much as a recut. With 200 layers, 200 characters who enter one by one and 40,000
+renders, either took 5 s, or 17 s if each layer had a different list. An old render is compared again
+at each entrance or exit that its layer now shows, so 200 renders that each spanned 200 of those took
+1.5 s. A reply of over 1 MiB, as from dozens of long lists, isn't kept for an `Idempotency-Key`, so its
+repeat gets 409 `already_done`.
 
 Starting or ending a render reads all of its layer's renders. That took 0.03 s with 2,000, 0.25 s
 with 20,000, and 3 s with 300,000 of a crowd of 200. A withdrawal does the same in each shot that has
