@@ -17,12 +17,19 @@ None.
 10. A character's new version never changes the state of a frame whose layer doesn't show that
     character there.
 11. No recut changes what a layer shows on any picture.
+12. A canceled render counts for nothing unless it's later finished.
+13. Finishing a render never changes which render an already finished frame comes from.
+14. A finished render stays finished, with the same output.
 
 ## Other rules
 The owner has settled these:
 - A join of shots that disagree about the camera or a version is refused until the editor chooses.
 - A note whose pictures are trimmed away is kept in its sequence, on no frame.
 - No render is given up on by the clock. Its frames count as queued until it's finished or canceled.
+- A canceled render can still be finished, unless a build from before that rule canceled it. It's
+  then a finished render like any other. A finish changes no shot's revision.
+- Of the usable renders of a frame, the first to be finished is used. One that's still running gives
+  way to a finished one, and can still be finished or canceled.
 - Old footage is never forgotten, and counts again if its shot goes back to those ingredients,
   unless it has been withdrawn. README.md gives the size limit that follows.
 - A sequence's 10,000 notes aren't shared out among its reviewers.
@@ -53,7 +60,10 @@ And these follow from the program's design:
 - A list of all of a shot's characters isn't the same as no list, so their ranges stay apart.
 - A list is shown in the order of its names' bytes, so "Owl" comes before "fox".
 - Setting a list raises the revision even if the list was the same before.
-- Any farm account may end any render, once. The service trusts its word, and never opens `output`.
+- Any farm account may finish or cancel any render. The service trusts its word, and never opens
+  `output`.
+- A canceled render can be finished however late it is, even if all of its pictures are trimmed away.
+- A withdrawn frame's picture is queued only if it has no other usable render, finished or running.
 - A withdrawal from a render that isn't finished gets 409, even if its range is outside it too.
 - To withdraw a whole render takes a body of `{}`, or `frames` of null. An empty body gets 400.
 - Two accounts may have the same name, so only `author_id` tells their notes apart.
