@@ -260,5 +260,14 @@ pub Migrations is db.Schema {
     // Null shows everyone. An older build would drop the lists in a recut.
     db.step("add_layer_shows", "alter table layer add column shows text[]").block_rollback(),
     db.step("check_shown_characters", check_shown_characters),
+
+    // Turns start at 1, and are null in renders that have already ended. Times could tie.
+    db.step(
+      "add_render_end_turn",
+      """
+        alter table render add column end_turn bigint;
+        create sequence render_end_turn owned by render.end_turn
+        """,
+    ),
   ]
 }

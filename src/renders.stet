@@ -35,6 +35,9 @@ pub RenderState is Json
 pub RenderState is Row
 
 // `shot_id` and `revision` are none if the render was saved before they were recorded.
+//
+// `end_turn` says in what order a sequence's renders were finished or canceled. It's none while the
+// render runs, and if it ended before turns were recorded.
 pub data RenderRow is Row {
   id: Int,
   sequence_id: Int,
@@ -48,6 +51,7 @@ pub data RenderRow is Row {
   started_at: Moment,
   state: RenderState,
   output: Text?,
+  end_turn: Int?,
 }
 
 RenderRow is tables.Shared {
@@ -128,8 +132,13 @@ fn end(edit tx: Tx, id: Int, state: RenderState, output: Str?) -> RenderView {
     fail error.conflict("That render has already ended.", code: "already_{render.state}")
   }
 
-  ended = RenderRow { ..render, state, output }
-  tx.save(RenderRow.rows(), render, ended)
+  // The turn is taken under the sequence's lock, so its renders' turns are in the order of commits.
+  ended = row.required(tx.execute_one<RenderRow>("""
+    update {RenderRow.rows()}
+    set state = {state}, output = {output}, end_turn = nextval('render_end_turn')
+    where id = {id} returning *
+    """))
+
   shot_store.settle_render(edit tx, sequence, ended)
   ended.view(edit tx)
 }

@@ -9,13 +9,13 @@ import server/row_ids
 import server/tables
 import ./core/frames { Frame, Span }
 import ./core/schedule
-import ./core/shots { Asset, Footage, Ingredients, Layer, Placement, Seconds, Shot, Version }
+import ./core/shots { Asset, Footage, Ingredients, Layer, Placement, Seconds, Shot, Stage, Version }
 import ./core/tracks { Clip }
 import ./core/withdrawal
 import ./names { Name }
 import ./places { Place }
 import ./recipes
-import ./renders { RenderRow }
+import ./renders { RenderRow, RenderState }
 import ./sequences { LockedSequence }
 
 // ## Tables
@@ -126,11 +126,25 @@ fn load_layer(edit tx: Tx, stored: ShotRow, layer: Name) -> Shot {
   shot
 }
 
-data PlacedRender is Row { placed: PlacementRow, layer: Name, recipe_id: Int, is_finished: Bool }
+data PlacedRender is Row {
+  placed: PlacementRow,
+  layer: Name,
+  recipe_id: Int,
+  state: RenderState,
+  end_turn: Int?,
+}
+
+fn PlacedRender.stage(self) -> Stage {
+  match @state {
+    :rendering => :rendering
+    :finished => :finished(@end_turn else 0)  // One with no turn ended before any that has one.
+    :canceled => panic("a canceled render is in no shot")
+  }
+}
 
 fn load_placements(edit tx: Tx, id: Int, among: sql.Rows<RenderRow>) -> List<Placement> {
   found = tx.all<PlacedRender>("""
-    select placement.*, render.layer, render.recipe_id, render.state = 'finished' as is_finished
+    select placement.*, render.layer, render.recipe_id, render.state, render.end_turn
     from {PlacementRow.rows()} join {among} on render.id = placement.render_id
     where placement.shot_id = {id} order by render.id, placement.first_frame
     """)
@@ -143,7 +157,7 @@ fn load_placements(edit tx: Tx, id: Int, among: sql.Rows<RenderRow>) -> List<Pla
     footage: Footage {
       render_id: render.placed.render_id,
       offset: render.placed.render_frame - render.placed.place.first_frame,
-      is_finished: render.is_finished,
+      stage: render.stage(),
     },
   })
 }
@@ -356,7 +370,7 @@ fn insert_placements(edit tx: Tx, id: Int, placements: [Placement]) {
 
 // The row's state, its render and its number in that render are those of this footage.
 spec fn WorkRow.shows(self, footage: Footage) -> Bool {
-  @state == (if footage.is_finished { WorkState.finished } else { WorkState.rendering })
+  @state == (if footage.is_finished() { WorkState.finished } else { WorkState.rendering })
     and @render_id == some(footage.render_id)
     and @render_frame is some(number)
     and number == @place.first_frame + footage.offset
@@ -392,10 +406,10 @@ fn work_of(id: Int, shot: Shot, layer: Name) -> List<WorkRow> {
       place: Place(id, clip.frames),
       layer,
       seconds_per_frame: clip.value.seconds_per_frame,
-      state: match footage?.is_finished {
+      state: match footage?.stage {
         none => :queued
-        some(false) => :rendering
-        some(true) => :finished
+        some(:rendering) => :rendering
+        some(:finished(_)) => :finished
       },
       render_id: footage?.render_id,
       render_frame: footage.map(used => clip.frames.first + used.offset),

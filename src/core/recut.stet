@@ -73,7 +73,7 @@ spec fn has_footage_of(
           and placed.layer == other.layer
           and identical(placed.ingredients, other.ingredients)
           and placed.footage.render_id == other.footage.render_id
-          and placed.footage.is_finished == other.footage.is_finished
+          and placed.footage.stage == other.footage.stage
           and frame + placed.footage.offset == their_frame + other.footage.offset
       }
     }

@@ -6,7 +6,7 @@ fn half_rendered() -> Shot {
   shot.notes.push(Clip { frames: span(45, 55), value: 7 })
   render(edit shot, 1, span(1, 40))
   render(edit shot, 2, span(41, 60))
-  render(edit shot, 3, span(61, 70), is_finished: false)
+  render(edit shot, 3, span(61, 70), stage: :rendering)
   shot
 }
 

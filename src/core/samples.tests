@@ -2,7 +2,7 @@
 import /src/names { Name }
 import ./frames { Frame, Span }
 import ./schedule
-import ./shots { Asset, Footage, Layer, Placement, Shot, Version }
+import ./shots { Asset, Footage, Layer, Placement, Shot, Stage, Version }
 import ./tracks { Clip }
 
 pub fn span(first: Frame, last: Frame) -> Span { Span { first, last } }
@@ -36,12 +36,12 @@ pub fn chase_showing(lists: [(Span, List<Name>)]) -> Shot {
 }
 
 // Adds a render of the beauty layer, from the ingredients of its first frame.
-pub fn render(edit shot: Shot, render_id: Int, drawn: Span, is_finished: Bool = true) {
+pub fn render(edit shot: Shot, render_id: Int, drawn: Span, stage: Stage = :finished(0)) {
   shot.placements.push(Placement {
     frames: drawn,
     layer: "beauty",
     ingredients: Frozen.of(shot.ingredients_at("beauty", drawn.first)),
-    footage: Footage { render_id, offset: 0, is_finished },
+    footage: Footage { render_id, offset: 0, stage },
   })
 }
 
@@ -51,7 +51,7 @@ pub fn scheduled(shot: Shot, layer: Name = "beauty") -> Text {
     .map(clip => {
       range = "{clip.frames.first}-{clip.frames.last}"
       footage = clip.value.footage else return "{range} queued"
-      mark = if footage.is_finished { "" } else { "?" }
+      mark = if footage.is_finished() { "" } else { "?" }
       "{range} #{footage.render_id}@{clip.frames.first + footage.offset}{mark}"
     })
     .join(", ")

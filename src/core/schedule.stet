@@ -34,8 +34,13 @@ spec fn is_sound(shot: Shot, layer: Name, frame: Int, chosen: Footage?) -> Bool 
   }
 }
 
+// Finished footage beats unfinished, and the first to be finished is best. Ids settle a tie.
 spec fn is_as_good(chosen: Footage?, other: Footage) -> Bool {
-  chosen is some(footage) and (footage.is_finished or not other.is_finished)
+  chosen is some(footage)
+    and if other.stage is :finished(other_turn) {
+      footage.stage is :finished(turn)
+        and (turn < other_turn or (turn == other_turn and footage.render_id <= other.render_id))
+    }
 }
 
 pub fn of_layer(shot: Shot, layer: Name) -> List<Clip<Work>> {
@@ -53,6 +58,7 @@ pub fn of_layer(shot: Shot, layer: Name) -> List<Clip<Work>> {
   }
 
   // No frame is queued if it has usable footage, or left unfinished if that footage is finished.
+  // Nor does it come from a render that was finished later.
   claim every clip in result {
     every frame in clip.frames.first..=clip.frames.last {
       every placed in shot.placements {
@@ -107,7 +113,7 @@ fn footage_of_each_frame(shot: Shot, layer: Name) -> List<Footage?> {
   best
 }
 
-// Finished footage replaces unfinished. Otherwise the first to be offered stays.
+// Of footage that's equally good, the first to be offered stays.
 fn offer(edit best: [Footage?], footage: Footage, usable: [Frame]) {
   require best.size <= frames.max_frames
   claim every at, before in old best {
@@ -116,9 +122,15 @@ fn offer(edit best: [Footage?], footage: Footage, usable: [Frame]) {
   }
 
   for frame in usable {
-    if best[frame - 1] is some(held) and (held.is_finished or not footage.is_finished) { continue }
+    if best[frame - 1] is some(held) and not replaces(footage, held) { continue }
     best[frame - 1] = footage
   }
+}
+
+fn replaces(offered: Footage, held: Footage) -> Bool {
+  :finished(turn) = offered.stage else return false
+  :finished(held_turn) = held.stage else return true
+  if turn == held_turn { offered.render_id < held.render_id } else { turn < held_turn }
 }
 
 // Compares the ingredients once for each steady part, since they can't change within one.
@@ -154,13 +166,13 @@ fn matching_frames(shot: Shot, placed: Placement) -> List<Frame> {
 
 pub spec fn is_finished(work: [Clip<Work>], frame: Int) -> Bool {
   any clip in work {
-    clip.frames.has(frame) and clip.value.footage is some(footage) and footage.is_finished
+    clip.frames.has(frame) and clip.value.footage is some(footage) and footage.is_finished()
   }
 }
 
 pub spec fn is_rendering(work: [Clip<Work>], frame: Int) -> Bool {
   any clip in work {
-    clip.frames.has(frame) and clip.value.footage is some(footage) and not footage.is_finished
+    clip.frames.has(frame) and clip.value.footage is some(footage) and not footage.is_finished()
   }
 }
 
@@ -175,7 +187,7 @@ pub spec fn is_started(shot: Shot, layer: Name, frame: Int) -> Bool {
 
 pub spec fn is_rendered(shot: Shot, layer: Name, frame: Int) -> Bool {
   is_needed(shot, layer, frame) and any placed in shot.placements {
-    placed.footage.is_finished and is_usable(shot, placed, layer, frame)
+    placed.footage.is_finished() and is_usable(shot, placed, layer, frame)
   }
 }
 

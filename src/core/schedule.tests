@@ -10,7 +10,7 @@ test "a character's new version spoils only the frames that they're in" {
   var shot = chase()
   render(edit shot, 1, span(1, 40))
   render(edit shot, 2, span(41, 60))
-  render(edit shot, 3, span(61, 90), is_finished: false)
+  render(edit shot, 3, span(61, 90), stage: :rendering)
   expect scheduled(shot) == "1-40 #1@1, 41-60 #2@41, 61-90 #3@61?, 91-100 queued"
 
   shot.cast[0].value.version = 4
@@ -50,8 +50,16 @@ test "a frame that lacks a character isn't reused" {
 
 test "of two usable renders, the finished one wins, and then the earlier" {
   var shot = chase()
-  render(edit shot, 1, span(1, 20), is_finished: false)
+  render(edit shot, 1, span(1, 20), stage: :rendering)
   render(edit shot, 2, span(11, 30))
   render(edit shot, 3, span(21, 40))
   expect scheduled(shot) == "1-10 #1@1?, 11-30 #2@11, 31-40 #3@31, 41-100 queued"
+}
+
+test "of two finished renders, the one that was finished first wins, wherever it's listed" {
+  var shot = chase()
+  render(edit shot, 1, span(1, 30), stage: :finished(9))
+  render(edit shot, 2, span(11, 20), stage: :finished(8))
+  if each(false, true) { shot.placements.reverse() }
+  expect scheduled(shot) == "1-10 #1@1, 11-20 #2@11, 21-30 #1@21, 31-100 queued"
 }

@@ -23,9 +23,14 @@ fn Layer.would_show(self, character: Asset) -> Bool {
   if @shows is some(names) { names.has(character.name) } else { true }
 }
 
+// A render that was finished later has a later `turn`.
+pub type Stage = rendering | finished(turn: Int)
+
 // A render keeps the frame numbers that it was started with, since its files are named by them. Add
 // `offset` to a frame's number in the shot to get its number in the render.
-pub data Footage { render_id: Int, offset: Int, is_finished: Bool }
+pub data Footage { render_id: Int, offset: Int, stage: Stage }
+
+pub fn Footage.is_finished(self) -> Bool { @stage is :finished(_) }
 
 // Where some of a render's pictures now are. It's kept even while its ingredients are out of date,
 // since the shot may go back to them.

@@ -21,7 +21,7 @@ test "a new list queues just the frames whose ingredients change, until they cha
   var shot = chase()
   render(edit shot, 1, span(1, 40))
   render(edit shot, 2, span(41, 60))
-  render(edit shot, 3, span(61, 70), is_finished: false)
+  render(edit shot, 3, span(61, 70), stage: :rendering)
 
   changed = set(shot, "beauty", span(31, 65), only(["fox"]))
   expect scheduled(changed) == "1-40 #1@1, 41-65 queued, 66-70 #3@66?, 71-100 queued"
