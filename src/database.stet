@@ -262,12 +262,15 @@ pub Migrations is db.Schema {
     db.step("check_shown_characters", check_shown_characters),
 
     // Turns start at 1, and are null in renders that have already ended. Times could tie.
+    //
+    // A render that's canceled with a turn keeps its placements. An older build would take it to be
+    // running.
     db.step(
       "add_render_end_turn",
       """
         alter table render add column end_turn bigint;
         create sequence render_end_turn owned by render.end_turn
         """,
-    ),
+    ).block_rollback(),
   ]
 }

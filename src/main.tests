@@ -361,6 +361,18 @@ test "a canceled render's frames rejoin their job, and a render ends once" {
   })
 }
 
+test "a canceled render is remembered through a recut, and still counts for nothing" {
+  with_chase(() => {
+    _ = start_render()
+    _ = admin().post("/renders/1/cancel", "")
+    _ = admin().post("/shots/1/split", `{"revision":1,"at":21,"name":"015"}`)
+    expect test_db.rows("select shot_id from placement where render_id = 1").size == 2
+    expect used_in(admin().get("/renders/1")).is_empty()
+    expect listed("/jobs")
+      == ["010 beauty 1-20 queued", "015 beauty 1-80 queued", "015 dust 21-40 queued"]
+  })
+}
+
 fn cut_of(render: Reply) -> Text {
   (sequence, shot) = (render.int_at("sequence_id"), render.int_at("shot_id"))
   "sequence {sequence} shot {shot} revision {render.int_at("revision")} {range_at(render, "frames")}"

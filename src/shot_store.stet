@@ -119,10 +119,11 @@ pub fn load(edit tx: Tx, stored: ShotRow) -> Shot {
   shot
 }
 
-// Loads a shot without its notes, and with the footage of just one layer.
+// Loads a shot without its notes, and with the footage of just one layer's uncanceled renders.
 fn load_layer(edit tx: Tx, stored: ShotRow, layer: Name) -> Shot {
   var shot = load_outline(edit tx, stored)
-  shot.placements = load_placements(edit tx, stored.id, renders.rows().where("layer = {layer}"))
+  among = renders.rows().where("layer = {layer} and state <> 'canceled'")
+  shot.placements = load_placements(edit tx, stored.id, among)
   shot
 }
 
@@ -138,7 +139,7 @@ fn PlacedRender.stage(self) -> Stage {
   match @state {
     :rendering => :rendering
     :finished => :finished(@end_turn else 0)  // One with no turn ended before any that has one.
-    :canceled => panic("a canceled render is in no shot")
+    :canceled => :canceled
   }
 }
 
@@ -265,10 +266,6 @@ pub fn settle_render(edit tx: Tx, sequence: LockedSequence, render: RenderRow) {
     select * from {ShotRow.rows()} where sequence_id = {sequence.id} and id in (
       select placement.shot_id from {PlacementRow.rows()} where placement.render_id = {render.id})
     """)
-
-  if render.state is :canceled {
-    tx.execute("delete from {PlacementRow.rows()} where render_id = {render.id}")
-  }
 
   for stored in holders { reschedule(edit tx, stored, render.layer) }
 }
@@ -410,6 +407,7 @@ fn work_of(id: Int, shot: Shot, layer: Name) -> List<WorkRow> {
         none => :queued
         some(:rendering) => :rendering
         some(:finished(_)) => :finished
+        some(:canceled) => panic("no schedule uses a canceled render")
       },
       render_id: footage?.render_id,
       render_frame: footage.map(used => clip.frames.first + used.offset),

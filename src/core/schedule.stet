@@ -24,6 +24,7 @@ pub spec fn has_cost(shot: Shot, name: Name, frame: Int, seconds_per_frame: Seco
 
 pub spec fn is_usable(shot: Shot, placed: Placement, layer: Name, frame: Int) -> Bool {
   placed.layer == layer
+    and placed.footage.stage != :canceled
     and placed.frames.first <= frame <= placed.frames.last
     and matches(shot, placed.layer, placed.ingredients.value, frame)
 }
@@ -105,7 +106,7 @@ fn footage_of_each_frame(shot: Shot, layer: Name) -> List<Footage?> {
 
   var best: List<Footage?> = List.filled(shot.frame_count, none)
   for placed in shot.placements {
-    if placed.layer == layer {
+    if placed.layer == layer and placed.footage.stage != :canceled {
       offer(edit best, placed.footage, matching_frames(shot, placed))
     }
   }

@@ -63,3 +63,11 @@ test "of two finished renders, the one that was finished first wins, wherever it
   if each(false, true) { shot.placements.reverse() }
   expect scheduled(shot) == "1-10 #1@1, 11-20 #2@11, 21-30 #1@21, 31-100 queued"
 }
+
+test "a canceled render counts for nothing, and hides no other" {
+  var shot = chase()
+  render(edit shot, 1, span(1, 40), stage: :canceled)
+  render(edit shot, 2, span(11, 20), stage: :rendering)
+  render(edit shot, 3, span(21, 30))
+  expect scheduled(shot) == "1-10 queued, 11-20 #2@11?, 21-30 #3@21, 31-100 queued"
+}

@@ -24,7 +24,7 @@ fn Layer.would_show(self, character: Asset) -> Bool {
 }
 
 // A render that was finished later has a later `turn`.
-pub type Stage = rendering | finished(turn: Int)
+pub type Stage = rendering | finished(turn: Int) | canceled
 
 // A render keeps the frame numbers that it was started with, since its files are named by them. Add
 // `offset` to a frame's number in the shot to get its number in the render.
@@ -33,7 +33,7 @@ pub data Footage { render_id: Int, offset: Int, stage: Stage }
 pub fn Footage.is_finished(self) -> Bool { @stage is :finished(_) }
 
 // Where some of a render's pictures now are. It's kept even while its ingredients are out of date,
-// since the shot may go back to them.
+// since the shot may go back to them, and while the render is canceled, since it may be finished.
 pub data Placement { frames: Span, layer: Name, ingredients: Frozen<Ingredients>, footage: Footage }
 
 pub data Shot {
