@@ -272,5 +272,25 @@ pub Migrations is db.Schema {
         create sequence render_end_turn owned by render.end_turn
         """,
     ).block_rollback(),
+
+    // These two replace a_render_only_ends, which let no canceled render be finished.
+    db_rules.on_update(
+      "a_render_keeps_its_task",
+      "render",
+      """
+        new.sequence_id = old.sequence_id and new.layer = old.layer
+        and new.first_frame = old.first_frame and new.last_frame = old.last_frame
+        and new.recipe_id = old.recipe_id
+        """,
+    ),
+    db_rules.on_update(
+      "a_render_only_moves_on",
+      "render",
+      """
+        (old.state = 'rendering' and (new.state <> 'finished' or new.end_turn is not null))
+        or (old.state = 'canceled' and new.state = 'finished' and new.end_turn > old.end_turn)
+        """,
+    ),
+    db_rules.drop("a_render_only_ends"),
   ]
 }

@@ -81,6 +81,8 @@ pub type Model {
   dice: random.Rng,
   strips: List<Strip> = [],  // By sequence, and then in the order of the cut.
   renders: Map<Int, Render> = Map(),
+  finished: List<Int> = [],  // Renders' ids, in the order that they were finished.
+  once_canceled: Set<Int> = Set(),
   withdrawn: Set<(Int, Int)> = Set(),  // Each is a render's id and the number of one of its files.
   notes: List<(Int, Note)> = [],       // Each is with its sequence's id.
   steps: Int = 0,
@@ -100,15 +102,17 @@ pub fn Model.new(server: TestClient, seed: u64) -> Model {
 
 pub fn Model.step(edit self) {
   at = @dice.below(@strips.size)
-  match @dice.below(26) {
+  match @dice.below(30) {
     0 | 1 => @trim(at)
     2..=4 => @split(at)
     5..=8 => @join(at)
     9 | 10 => @revise(at)
     11 | 12 => @add_note(at)
-    13..=16 => @start_render(at)
+    13..=16 => { _ = @start(@some_work(at)) }
     17..=19 => @end_render()
     20..=22 => @withdraw()
+    23 | 24 => @replace_machine(at)
+    25 | 26 => @finish_late()
     else => @set_shows(at)
   }
 }
@@ -376,19 +380,22 @@ fn Model.add_note(edit self, at: Int) {
 
 data Wanted is Json { shot_id: Int?, layer: Text?, max_frames: Int }
 
-fn Model.start_render(edit self, near: Int) {
-  wanted = Wanted {
+fn Model.some_work(edit self, near: Int) -> Wanted {
+  Wanted {
     shot_id: if @one_in(4) { none } else { @strips[near].id },
     layer: if @one_in(3) { none } else { copy layers[@dice.below(2)] },
     max_frames: 1 + @dice.below(8),
   }
+}
 
+// Returns the new render's id.
+fn Model.start(edit self, wanted: Wanted) -> Int? {
   (at, layer, start) = @first_queued(wanted) else {
     _ = @post("/renders", json.encode(wanted), ["404 no_job"])
-    return
+    return none
   }
 
-  reply = @post("/renders", json.encode(wanted)) else return
+  reply = try @post("/renders", json.encode(wanted))
   render_id = reply.int_at("id")
   strip = copy @strips[at]
   cast = strip.pictures[start].cast_in(layer)
@@ -416,6 +423,7 @@ fn Model.start_render(edit self, near: Int) {
   @renders[render_id] = render
   expect json.decode<Render>(reply.body)
     == Render { ..render, used_in: [Place { shot_id: strip.id, frames: render.frames }] }
+  render_id
 }
 
 // Returns the index of the strip, the layer and the index of the picture.
@@ -437,17 +445,46 @@ fn Model.first_queued(self, wanted: Wanted) -> (Int, Text, Int)? {
 fn Model.end_render(edit self) {
   may_have_ended = @one_in(4)
   choices = @renders.values().filter(render => may_have_ended or render.state == "rendering")
-  Render { id, state, .. } = @dice.choice(choices) else return
+  Render { id, .. } = @dice.choice(choices) else return
+  if @one_in(3) { @cancel(id) } else { @finish(id) }
+}
+
+fn Model.cancel(edit self, id: Int) {
+  state = @renders[id].state
   faults: List<Text> = if state == "rendering" { [] } else { ["409 already_{state}"] }
-  if @one_in(3) {
-    _ = @post("/renders/{id}/cancel", "", faults) else return
-    @renders[id].state = "canceled"
-  } else {
-    output = "out/{@steps}"
-    _ = @post("/renders/{id}/finish", "<'output':'{output}'>", faults) else return
-    @renders[id].state = "finished"
-    @renders[id].output = output
+  _ = @post("/renders/{id}/cancel", "", faults) else return
+  @renders[id].state = "canceled"
+  @once_canceled.add(id)
+}
+
+fn Model.finish(edit self, id: Int) {
+  Render { state, frames, .. } = copy @renders[id]
+  faults: List<Text> = if state == "finished" { ["409 already_finished"] } else { [] }
+  output = "out/{@steps}"
+  reply = @post("/renders/{id}/finish", "<'output':'{output}'>", faults) else return
+  @renders[id].state = "finished"
+  @renders[id].output = output
+  @finished.push(id)
+  expect json.decode<Render>(reply.body) == @shown(@renders[id])
+
+  if state != "canceled" { return }
+  for number in frames.first..=frames.last {
+    @outcomes.add("finish late {@fate_of(id, number)} frame")
   }
+}
+
+// A machine goes quiet, and the next one often gets some of its frames.
+fn Model.replace_machine(edit self, near: Int) {
+  wanted = @some_work(near)
+  @cancel(@start(wanted) else return)
+  next = @start(Wanted { ..wanted, max_frames: 1 + @dice.below(4) }) else return
+  if @one_in(2) { @finish(next) }
+}
+
+fn Model.finish_late(edit self) {
+  choices = @renders.values().filter(render => render.state == "canceled")
+  Render { id, .. } = @dice.choice(choices) else return
+  @finish(id)
 }
 
 data Withdrawal is Json { frames: Range? }
@@ -486,7 +523,13 @@ fn Model.fate_of(self, id: Int, number: Int) -> Text {
     for index, picture in strip.pictures {
       drawing = picture.drawings.first_where(held => held.render_id == id and held.number == number)
         else continue
-      if @usable(strip, picture, drawing.layer)?.render_id != id { return "an outdated" }
+      fitting = @fitting(strip, picture, drawing.layer)
+      if not fitting.has(drawing) { return "an outdated" }
+      if @usable(strip, picture, drawing.layer)?.render_id != id { return "a spare" }
+      if fitting.first_where(other => other != drawing) is some(other) {
+        return "another {@renders[other.render_id].state} render's"
+      }
+
       return if index + 1 == number { "an unmoved" } else { "a moved" }
     }
   }
@@ -496,17 +539,23 @@ fn Model.fate_of(self, id: Int, number: Int) -> Text {
 
 // ## What the server should show
 
-fn Model.usable(self, strip: Strip, picture: Picture, layer: Str) -> Drawing? {
-  drawings = picture.drawings.filter(drawing => {
+fn Model.fitting(self, strip: Strip, picture: Picture, layer: Str) -> List<Drawing> {
+  picture.drawings.filter(drawing => {
     drawing.layer == layer
       and drawing.camera == strip.camera
       and drawing.cast == picture.cast_in(layer)
       and @renders[drawing.render_id].state != "canceled"
       and not @withdrawn.has((drawing.render_id, drawing.number))
   })
+}
 
-  expect drawings.size <= 1  // Nothing is drawn again while it's still usable.
-  drawings.first()
+// Returns the drawing that was finished first, or else the one that's being made.
+fn Model.usable(self, strip: Strip, picture: Picture, layer: Str) -> Drawing? {
+  drawings = @fitting(strip, picture, layer)
+
+  // Nothing is drawn again while it's still usable, so only a late finish can add a second.
+  expect drawings.count(drawing => not @once_canceled.has(drawing.render_id)) <= 1
+  drawings.min_by(drawing => @finished.find(drawing.render_id) else @finished.size)
 }
 
 fn Model.is_queued(self, strip: Strip, picture: Picture, layer: Str) -> Bool {

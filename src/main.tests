@@ -349,15 +349,21 @@ test "a character who's listed for two ranges that meet is on screen without a b
   })
 }
 
-test "a canceled render's frames rejoin their job, and a render ends once" {
+test "a canceled render's frames rejoin their job until it's finished, and a finish is final" {
   with_chase(() => {
     _ = start_render()
     expect admin().post("/renders/1/cancel", "").text_at("state") == "canceled"
-    expect refusal(finish_render(1)) == "409 already_canceled"
+    expect refusal(admin().post("/renders/1/cancel", "")) == "409 already_canceled"
     expect listed("/jobs")[0] == "010 beauty 1-100 queued"
 
+    expect finish_render(1).text_at("state") == "finished"
+    expect listed("/jobs")[0] == "010 beauty 41-100 queued"
+
     _ = finish_render(start_render().int_at("id"))
-    expect refusal(admin().post("/renders/2/cancel", "")) == "409 already_finished"
+    for id in [1, 2] {
+      expect refusal(finish_render(id)) == "409 already_finished"
+      expect refusal(admin().post("/renders/{id}/cancel", "")) == "409 already_finished"
+    }
   })
 }
 
@@ -981,7 +987,7 @@ test "names that differ by case are different, and odd ones survive the database
 
 // ## Everything together
 
-const model_steps = 57
+const model_steps = 66
 
 test "the server agrees with a strip of pictures after every step" (seed: u64) {
   set_time_limit(5m)
@@ -998,7 +1004,7 @@ test "a list's pages have each item once, unless it changes between them" (seed:
   set_time_limit(5m)
   with_server(() => {
     var model = film_strip.Model(admin(), seed)
-    for _ in 0..26 { model.step_between_pages() }
+    for _ in 0..30 { model.step_between_pages() }
   })
 }
 
@@ -1019,8 +1025,13 @@ test "the model's steps reach every kind of edit and refusal" {
     "cancel 409 already_canceled",
     "cancel 409 already_finished",
     "finish",
-    "finish 409 already_canceled",
     "finish 409 already_finished",
+    "finish late a moved frame",
+    "finish late a spare frame",
+    "finish late a trimmed frame",
+    "finish late an outdated frame",
+    "finish late an unmoved frame",
+    "finish late another rendering render's frame",
     "join",
     "join 409 not_next",
     "join 409 stale_revision",
@@ -1060,10 +1071,13 @@ test "the model's steps reach every kind of edit and refusal" {
     "withdraw 409 not_finished",
     "withdraw 422 outside_render",
     "withdraw a moved frame",
+    "withdraw a spare frame",
     "withdraw a trimmed frame",
     "withdraw a withdrawn frame",
     "withdraw an outdated frame",
     "withdraw an unmoved frame",
+    "withdraw another finished render's frame",
+    "withdraw another rendering render's frame",
   ]
 }
 
@@ -1127,11 +1141,24 @@ test "the database refuses work by a render of another layer, or in another stat
 
 test "the database refuses to change what a machine was told to draw, or how it ended" {
   with_renders(() => {
-    rule = "a_render_only_ends"
-    expect_refused(rule, ["update render set recipe_id = 1 where id = 3"])
-    expect_refused(rule, ["update render set last_frame = 61 where id = 3"])
+    task = "a_render_keeps_its_task"
+    expect_refused(task, ["update render set recipe_id = 1 where id = 3"])
+    expect_refused(task, ["update render set last_frame = 61 where id = 3"])
+    expect_refused(task, [
+      "update render set state = 'finished', output = 'r2', end_turn = 9, recipe_id = 1 where id = 2",
+    ])
+
+    rule = "a_render_only_moves_on"
     expect_refused(rule, ["update render set state = 'rendering' where id = 2"])
     expect_refused(rule, ["update render set output = 'elsewhere' where id = 1"])
+    expect_refused(rule, ["update render set end_turn = 9 where id = 1"])
+    expect_refused(rule, ["update render set state = 'finished', output = 'r2' where id = 2"])
+
+    // Once no work refers to them, only this rule stands in the way.
+    set_fox(4)
+    expect_refused(rule, ["update render set state = 'canceled', output = null where id = 1"])
+    expect_refused(rule, ["update render set state = 'finished', output = 'r3' where id = 3"])
+
     cut = "a_render_keeps_its_cut"
     expect_refused(cut, ["update render set shot_id = null where id = 3"])
     expect_refused(cut, ["update render set revision = 2 where id = 3"])
@@ -1353,6 +1380,31 @@ test "a render from before an upgrade can be withdrawn" {
   })
 }
 
+// Render 2 has been canceled, by a build that then forgot its pictures.
+const earlier_cancel: Sql = """
+  insert into render (sequence_id, shot_name, layer, first_frame, last_frame, recipe_id, state)
+    values (1, '010', 'beauty', 1, 10, 1, 'canceled')
+  """
+
+test "a render can be finished late only if it was canceled after the upgrade" {
+  test_db.run(
+    main,
+    database.Migrations.steps[..28],
+    inserts: [earlier_work, earlier_cancel],
+    () => {
+      expect admin().post("/renders/1/cancel", "").status() == 200
+      expect refusal(finish_render(2)) == "409 already_canceled"
+      expect refusal(admin().post("/renders/2/cancel", "")) == "409 already_canceled"
+      expect_refused("a_render_only_moves_on", [
+        "update render set state = 'finished', output = 'r2', end_turn = 9 where id = 2",
+      ])
+
+      expect listed("/jobs") == ["010 beauty 1-10 queued"]
+      expect used_in(finish_render(1)) == ["shot 1 1-10"]
+    },
+  )
+}
+
 const earlier_fox: Sql = """
   insert into sequence (name) values ('forest');
   insert into shot (sequence_id, position, name, frame_count, camera_name, camera_version)
@@ -1451,17 +1503,14 @@ test "a note that's written during a trim is on its own pictures, or is refused"
   })
 }
 
-test "a render that's finished and canceled at once ends one way, and its frames follow" {
+test "a render that's finished and canceled at once ends up finished, and its frames follow" {
   with_chase(() => {
     _ = start_render()
     (finished, canceled) = race(("/renders/1/finish", `{"output":"r1"}`), ("/renders/1/cancel", ""))
-    if finished.status() == 200 {
-      expect refusal(canceled) == "409 already_finished"
-      expect listed("/shots/1/frames")[0] == "010 beauty 1-40 finished"
-    } else {
-      expect (refusal(finished), canceled.status()) == ("409 already_canceled", 200)
-      expect listed("/shots/1/frames")[0] == "010 beauty 1-100 queued"
-    }
+    expect finished.status() == 200
+    if canceled.status() != 200 { expect refusal(canceled) == "409 already_finished" }
+    expect admin().get("/renders/1").text_at("state") == "finished"
+    expect listed("/shots/1/frames")[0] == "010 beauty 1-40 finished"
   })
 }
 

@@ -36,8 +36,8 @@ pub RenderState is Row
 
 // `shot_id` and `revision` are none if the render was saved before they were recorded.
 //
-// `end_turn` says in what order a sequence's renders were finished or canceled. It's none while the
-// render runs, and if it ended before turns were recorded.
+// `end_turn` orders a sequence's renders by when they were last finished or canceled. It's none
+// while the render runs, and if it ended before turns were recorded.
 pub data RenderRow is Row {
   id: Int,
   sequence_id: Int,
@@ -128,7 +128,7 @@ fn cancel(_: Farm, edit tx: Tx, id: Int) -> RenderView { end(edit tx, id, :cance
 
 fn end(edit tx: Tx, id: Int, state: RenderState, output: Str?) -> RenderView {
   (sequence, render) = lock(edit tx, id)
-  if render.state != :rendering {
+  if not render.can_end_as(state) {
     fail error.conflict("That render has already ended.", code: "already_{render.state}")
   }
 
@@ -141,6 +141,15 @@ fn end(edit tx: Tx, id: Int, state: RenderState, output: Str?) -> RenderView {
 
   shot_store.settle_render(edit tx, sequence, ended)
   ended.view(edit tx)
+}
+
+// One that was canceled with no turn was taken off its pictures, so they can't be found again.
+fn RenderRow.can_end_as(self, state: RenderState) -> Bool {
+  match @state {
+    :rendering => true
+    :canceled => state == :finished and @end_turn is not none
+    :finished => false
+  }
 }
 
 // Locks a render's sequence, and returns the render as it then is.
