@@ -1796,6 +1796,36 @@ test "a render that's withdrawn as it finishes is queued again, unless the withd
   })
 }
 
+test "of two renders of the same frames that finish at once, one gets them and keeps them" {
+  with_quiet_machine(() => {
+    expect take_frames(40) == "#2 1-40"
+    body = `{"output":"r"}`
+    (late, other) = race(("/renders/1/finish", body), ("/renders/2/finish", body))
+    expect (late.status(), other.status()) == (200, 200)
+    expect used_in(late) + used_in(other) == ["shot 1 1-40"]
+    winner = if used_in(late).is_empty() { 2 } else { 1 }
+    expect sources() == ["1-40 finished #{winner} 1-40", "41-100 queued"]
+  })
+}
+
+test "a render that starts during a late finish keeps only the frames that are still missing" {
+  with_quiet_machine(() => {
+    (late, render) = race(("/renders/1/finish", `{"output":"r1"}`), ("/renders", `{}`))
+    expect (late.status(), render.status()) == (200, 201)
+    expect sources() == ["1-40 finished #1 1-40", "41-100 rendering #2 41-100"]
+  })
+}
+
+test "a late finish during a split lands in both halves" {
+  with_quiet_machine(() => {
+    split = `{"revision":1,"at":21,"name":"015"}`
+    (late, halves) = race(("/renders/1/finish", `{"output":"r1"}`), ("/shots/1/split", split))
+    expect (late.status(), halves.status()) == (200, 200)
+    expect sources(1) == ["1-20 finished #1 1-20"]
+    expect sources(2) == ["1-20 finished #1 21-40", "21-80 queued"]
+  })
+}
+
 // Runs `f` while sequence 1 is locked, as it is all through a long recut.
 fn with_sequence_locked(f: fn()) {
   var patient = test_db.of_scene()
@@ -1922,6 +1952,22 @@ test "whatever fails, a withdrawal reaches both of its shots or neither, and can
 
     expect withdrawn(withdraw(1, 49, 54)) == ["49-54"]
     expect dust_jobs() == jobs
+  })
+}
+
+test "whatever fails, a late finish reaches both of its shots or neither, and happens once" {
+  set_time_limit(5m)
+  with_quiet_machine(() => {
+    _ = admin().post("/shots/1/split", `{"revision":1,"at":21,"name":"015"}`)
+    farm = admin().with_header("idempotency-key", "finish")
+    simulate(() => { _ = farm.post("/renders/1/finish", `{"output":"r1"}`) })
+
+    was_saved = admin().get("/renders/1").text_at("state") == "finished"
+    expect job_lines().join(", ")
+      == if was_saved { "015 bg 21-80" } else { "010 bg 1-20, 015 bg 1-80" }
+
+    expect farm.post("/renders/1/finish", `{"output":"r1"}`).status() == 200
+    expect job_lines() == ["015 bg 21-80"]
   })
 }
 

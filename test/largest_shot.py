@@ -51,6 +51,16 @@ with running() as service:
     assert service.call("/sequences/1")["missing_frames"] == (FRAMES - 1) * RANGES
     assert len(list(service.items("/jobs"))) == RANGES
 
+    quiet = [service.call("/renders", {})["id"] for _ in NAMES]
+    for id in quiet:
+        service.call(f"/renders/{id}/cancel", {})
+    tail = service.call("/shots/1/split", {"revision": 6, "at": FRAMES // 2, "name": NAMES[1]})["tail"]
+    service.call("/shots/1/join", {"revision": 7, "next": {"id": tail["id"], "revision": 1}})
+    assert service.call("/sequences/1")["missing_frames"] == (FRAMES - 1) * RANGES
+    for id in quiet:
+        service.call(f"/renders/{id}/finish", {"output": "o" * 1000})
+    assert service.call("/sequences/1")["missing_frames"] == 0
+
     last = {**shot, "name": "last", "frame_count": 1, "characters": [], "layers": extra_layer["layers"][-1:]}
     following = {"id": service.call("/sequences/1/shots", last)["id"], "revision": 1}
-    assert service.send("/shots/1/join", {"revision": 6, "next": following})[1]["code"] == "over_quota"
+    assert service.send("/shots/1/join", {"revision": 8, "next": following})[1]["code"] == "over_quota"
