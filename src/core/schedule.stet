@@ -68,6 +68,11 @@ pub fn of_layer(shot: Shot, layer: Name) -> List<Clip<Work>> {
     }
   }
 
+  // Nobody is left waiting for a render that has been canceled.
+  claim every clip in result {
+    if clip.value.footage is some(footage) { footage.stage != :canceled }
+  }
+
   // A frame is estimated at the cost that its layer has there.
   claim every clip in result {
     every frame in clip.frames.first..=clip.frames.last {
@@ -189,6 +194,19 @@ pub spec fn is_started(shot: Shot, layer: Name, frame: Int) -> Bool {
 pub spec fn is_rendered(shot: Shot, layer: Name, frame: Int) -> Bool {
   is_needed(shot, layer, frame) and any placed in shot.placements {
     placed.footage.is_finished() and is_usable(shot, placed, layer, frame)
+  }
+}
+
+// `chosen` is usable on that frame, and no usable footage is better.
+pub spec fn is_best(shot: Shot, layer: Name, frame: Int, chosen: Footage?) -> Bool {
+  is_sound(shot, layer, frame, chosen) and every placed in shot.placements {
+    if is_usable(shot, placed, layer, frame) { is_as_good(chosen, placed.footage) }
+  }
+}
+
+pub proof fn uses_the_best(shot: Shot, layer: Name, frame: Frame) {
+  claim every clip in of_layer(shot, layer) {
+    if clip.frames.has(frame) { is_best(shot, layer, frame, clip.value.footage) }
   }
 }
 
