@@ -388,11 +388,13 @@ fn work_of(id: Int, shot: Shot, layer: Name) -> List<WorkRow> {
     }
   }
 
-  // Nobody is pointed to the files of another picture, or of other versions.
+  // Nobody is pointed to the files of another picture, of other versions or of a later render.
   claim every work in result {
     every frame in work.place.first_frame..=work.place.last_frame {
       (work.state is :queued and work.render_id is none) or any placed in shot.placements {
-        schedule.is_usable(shot, placed, layer, frame) and work.shows(placed.footage)
+        schedule.is_usable(shot, placed, layer, frame)
+          and schedule.is_best(shot, layer, frame, placed.footage)
+          and work.shows(placed.footage)
       }
     }
   }

@@ -52,7 +52,7 @@ pub proof fn finish_replaces_nothing(
   }
 
   schedule.uses_the_best(before, layer, frame)
-  schedule.uses_the_best(after, layer, frame)
+  schedule.uses_the_best(after, layer, frame)  // The best is the same, since the new turn is last.
   prove every held: Footage {
     every chosen: Footage? {
       if held.is_finished()
