@@ -50,9 +50,9 @@ new list, since.
 | `/shots/:id/shows` | `revision`, `layer`, `shows`?, `frames`? | editor | Sets the layer's list on those frames, or on the whole shot |
 | `/shots/:id/notes` | `revision`, `frames`, `text` | reviewer, editor | Adds a note |
 | `/renders` | `shot_id`?, `layer`?, `max_frames`? | farm | Starts on the first job that fits, and says what to draw. It's 404 `no_job` if there's none |
-| `/renders/:id/finish` | `output` | farm | Records where the pictures are |
+| `/renders/:id/finish` | `output` | farm | Records where the pictures are, even if the render was canceled |
 | `/renders/:id/cancel` | | farm | Puts its frames back in the queue |
-| `/renders/:id/withdraw` | `frames`? | supervisor | Stops using those frames of a finished render, or all of them, and queues their pictures again |
+| `/renders/:id/withdraw` | `frames`? | supervisor | Stops using those frames of a finished render, or all of them, and queues those of their pictures that have no other render |
 | `/accounts` | `name`, `role` | supervisor | Adds a `reviewer`, `farm`, `editor` or `supervisor` |
 | `/accounts/:id/token` | | supervisor | Replaces the account's bearer token. Account 1 is refused, since its token is `ADMIN_TOKEN` |
 
@@ -76,7 +76,7 @@ counts only where they fit exactly. A new list gets 422 for a name that isn't am
 | `/shots/:id` | The revision, camera, characters and layers, each range with any `shows`, in order of name |
 | `/shots/:id/frames` | Every needed range. A finished one has its `output`, and its `render_frames`, which number its files |
 | `/shots/:id/notes`, `/sequences/:id/notes` | Notes, with their `author`'s name, and the frames that they were `written_on` and are `now_on` |
-| `/renders/:id` | A render, and the frames that it's `used_in`. If there are none, its machine may as well stop |
+| `/renders/:id` | A render, and the frames that it's `used_in`. If a running one has none, its machine may as well stop |
 
 Only supervisors may `GET /accounts`, which lists each account's `id`, `name` and `role`, by id.
 
@@ -84,8 +84,15 @@ A render's `sequence_id`, `shot_id`, `revision` and `frames` are those of the cu
 on, even if that shot has since been joined away. One that an older build saved has no `shot_id` or
 `revision`.
 
+A canceled render counts for nothing, but its machine can still finish it, and it then lands on the
+pictures that it drew, wherever they now are. It takes them over from a render that's still running.
+Where two finished renders fit a frame, the one that was finished first is used. Finishing or canceling
+a finished render gets 409 `already_finished`, and canceling a canceled one gets 409 `already_canceled`.
+**A render that was canceled before the upgrade that added this can't be finished,** and still gets 409
+`already_canceled`. Older builds won't start after that upgrade.
+
 A withdrawal is final. Its `frames` are in the render's own numbers, which are those of its files, and
-so are the ranges that the render shows as `withdrawn`. It gets 409 if the render is running or was
+so are the ranges that the render shows as `withdrawn`. It gets 409 if the render is running or
 canceled, and 422 if the range goes outside the render.
 
 A list is `{"items", "next"}`, and takes `?limit=` (up to 200) and `?after=NEXT`. Its pages have each
@@ -102,12 +109,19 @@ These hold for every shot in memory, by the claims in src/core, on `NewShot.chec
 - A layer's schedule has each needed frame exactly once, as finished, rendering or queued, at the
   layer's cost for that frame. It has no other frame.
 - A rendered frame is used only if its camera is the shot's, and its characters and their versions
-  are just those on screen that its layer shows there. No frame is queued if it has such a render.
-- Both are true of the rows that are made from a schedule too, and each row has the right frame
-  numbers for its render's files.
+  are just those on screen that its layer shows there. No frame is queued if it has such a render,
+  unless that's canceled. A canceled render is never used.
+- Of a frame's usable renders, a finished one is used before a running one, and the first to be
+  finished before any other.
+- Those three are true of the rows that are made from a schedule too, and each row has the right
+  frame numbers for its render's files.
+- Finishing a render, whether it was running or canceled, adds just the needed pictures that it fits
+  to the finished ones. If it's numbered as the last to finish, each frame that was finished already
+  comes from the same render as before. After a cancel, a needed frame is queued just if it has no
+  other usable render.
 - A trim, a split, a join or a change of versions leaves each surviving picture with just the notes,
-  layers, lists and rendered frames that it had, and the same characters. Its versions are those that
-  the editor chose, and any others stay as they were.
+  layers, lists and rendered frames that it had, canceled ones too, and the same characters. Its
+  versions are those that the editor chose, and any others stay as they were.
 - After any of those four, a layer's frame is finished, rendering or queued just as it was before,
   unless the camera or someone whom the layer shows there has a new version.
 - A trim, a split or a join leaves no note, layer, character or footage past a shot's last frame,
@@ -146,33 +160,35 @@ unless:
   frame's number in it agrees with where that render's pictures are recorded to be.
 - Notes and footage are inside their shots, and no layer or character goes past a shot's end.
 - A note is pinned to no more frames than it was written on, to none twice, and in its own sequence.
-- A render ends once, and its sequence, shot, revision, layer, frames and ingredients never change.
+- A finished render never changes, and a canceled one can only be finished. No render's sequence,
+  shot, revision, layer, frames or ingredients ever change.
 - No shot has a withdrawn frame, in use or remembered. Only a finished render's own frames are
   withdrawn, and they stay so.
 - A shot keeps its place in the order of the cut.
 
 Postgres can't tell one picture from another, so it wouldn't notice a note or a render's pictures
 that were dropped, or moved within those bounds. Nor does it check a frame's cost, that a recut kept
-a list, that a queued frame has no usable render, or a hand edit of the frames that a note was
-written on.
+a list, that a queued frame has no usable render, which of two usable renders is used, or a hand edit
+of the frames that a note was written on.
 
 **Only tested:** loading shots and saving them on the same pictures, finding a render's shots when it
-ends or is withdrawn, merging withdrawn ranges, that a withdrawal keeps each revision, recording the
+ends or is withdrawn, numbering renders in the order that they finish, which finishes and cancels are
+accepted, merging withdrawn ranges, that a finish or a withdrawal keeps each revision, recording the
 cut that a render starts on, the order of jobs, merging a layer's ranges, adding up frames and
 hours, what each reply shows, paging, limits, locking, retries and roles. The tests send good and bad
 requests to the server and to a model that has a picture for each frame, and compare the shots, work,
 notes, renders and totals after each. They also try to break each of Postgres's checks, inject
-crashes and lost replies, race notes, renders, lists and withdrawals against recuts, and race a farm
-against an editor and a supervisor on two real servers.
+crashes and lost replies, race notes, renders, late finishes, lists and withdrawals against recuts,
+and race a farm against an editor and a supervisor on two real servers.
 
 ## Size
 
-A recut rewrites a row for each render in the shot, including those of old versions, which are never
-forgotten. On four cores that took about 0.1 s for 2,000 renders, 1 s for 20,000 and 16 to 24 s for
-400,000. 10,000 notes add half a second. A request has 30 s, and a recut that takes longer gets 503
-and changes nothing. So a shot that will have more renders than that, over all of its layers and
-versions, should be rendered several frames at a time. Each gap that's withdrawn from the middle of a
-render counts as one more.
+A recut rewrites a row for each render in the shot, including canceled ones and those of old versions,
+which are never forgotten. On four cores that took about 0.1 s for 2,000 renders, 1 s for 20,000 and
+16 to 27 s for 400,000. 10,000 notes add half a second. A request has 30 s, and a recut that takes
+longer gets 503 and changes nothing. So a shot that will have more renders than that, over all of its
+layers and versions, should be rendered several frames at a time. Each gap that's withdrawn from the
+middle of a render counts as one more.
 
 A new list costs as much as a recut. With 200 layers, 200 characters who enter one by one and 40,000
 renders, either took 5 s, or 17 s if each layer had a different list. An old render is compared again
@@ -183,6 +199,8 @@ repeat gets 409 `already_done`.
 Starting or ending a render reads all of its layer's renders. That took 0.03 s with 2,000, 0.25 s
 with 20,000, and 3 s with 300,000 of a crowd of 200. A withdrawal does the same in each shot that has
 its frames. That took 0.2 s for a render with 10,000 gaps, and 2 s for one that lay in 2,000 shots.
+With 20,000 canceled renders of the same 19,000 frames, a start or a finish took 0.15 s, or 1.5 s if
+they had all been finished late.
 
 Writes to one sequence take turns, and each holds one of the `SQL_POOL` connections (16) while it
 waits. The farm gets only half of them, so that people can go on working however many machines wait.
