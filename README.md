@@ -101,54 +101,55 @@ NOTES.md has the limits and the other rules.
 
 ## What's proved
 
-These hold for every shot in memory, by the claims in src/core, on `NewShot.checked`, on
-`shot_store.work_of` and on `RenderRow.frames_to_withdraw`:
+The rules below are proved for every shot that the server holds in memory. The proofs don't cover
+reading a request, loading or saving a shot, or writing a reply, and they don't say that a request
+will be answered. Their claims are in src/core, and on `NewShot.checked`, `shot_store.work_of`,
+`RenderRow.frames_to_withdraw` and `progress.hours`.
+
+**Frames.** A render *fits* a picture if it drew that picture for that layer, with the shot's camera,
+and with just the characters and versions that the layer shows there. It's *usable* if it fits and
+isn't canceled, and that frame of it hasn't been withdrawn. A frame's *state* is finished, rendering
+or queued.
+
+- Each frame that a layer needs has exactly one state, and the layer's cost for that frame. No other
+  frame has any.
+- Only a usable render is used, and each frame is given its own number in that render's files.
+- A needed frame is queued if it has no usable render, and only then. That holds after a cancel or a
+  withdrawal too.
+- A finished render is used before a running one, and the first to be finished before any other.
+- Machine time is rounded up to the next hundredth of an hour.
+
+**Edits.** Here a *recut* is a trim, a split, a join or a change of versions.
 
 - A new shot, if it's accepted, has just the camera, characters, layers and lists that were given for
   each of its frames.
-- A layer's schedule has each needed frame exactly once, as finished, rendering or queued, at the
-  layer's cost for that frame. It has no other frame.
-- A rendered frame is used only if its camera is the shot's, and its characters and their versions
-  are just those on screen that its layer shows there. No frame is queued if it has such a render,
-  unless that's canceled. A canceled render is never used.
-- Of a frame's usable renders, a finished one is used before a running one, and the first to be
-  finished before any other.
-- Those three are true of the rows that are made from a schedule too, and each row has the right
-  frame numbers for its render's files.
-- Finishing a render, whether it was running or canceled, adds just the needed pictures that it fits
-  to the finished ones. If it's numbered as the last to finish, each frame that was finished already
-  comes from the same render as before. After a cancel, a needed frame is queued just if it has no
-  other usable render.
-- A trim, a split, a join or a change of versions leaves each surviving picture with just the notes,
-  layers, lists and rendered frames that it had, canceled ones too, and the same characters. Its
-  versions are those that the editor chose, and any others stay as they were.
-- After any of those four, a layer's frame is finished, rendering or queued just as it was before,
-  unless the camera or someone whom the layer shows there has a new version.
-- A trim, a split or a join leaves no note, layer, character or footage past a shot's last frame,
-  and a change of versions puts none there.
-- Those four are refused only for frames outside the shot, an empty half, too many frames, a
-  character who isn't in the shot, or a camera or a version that a join leaves unsettled.
+- A recut leaves each surviving picture with just the notes, layers, lists, characters and renders
+  that it had, canceled ones too. Only the versions that the editor chose are changed.
+- A recut keeps each frame's state, unless the camera or someone whom the layer shows there changes.
+- A recut puts no note, layer, character or render past a shot's last frame.
 - A new list goes on just those of the chosen frames that need that layer, and changes nothing else
-  in the shot. A frame whose ingredients stay the same is finished, rendering or queued as before.
-  It's refused just for frames outside the shot, a layer that none of them needs, or a character who
-  isn't in the shot.
-- A render is started with ingredients that match all of its frames. It takes the start of its job,
-  up to `max_frames`, and stops sooner only at a frame with other ingredients.
-- A withdrawal's range is accepted just if the render is finished and has all of those frames. With
+  in the shot. A frame whose ingredients stay the same keeps its state.
+- A recut is refused for frames outside the shot, an empty half, too many frames, a camera or a
+  version that a join leaves unsettled, or a version for a character who isn't in the shot (in a
+  split, the second shot). A new list is refused for frames outside the shot, a layer that none of
+  them needs, or a character who isn't in the shot. The only other refusals are the routes' own,
+  which are listed under "Only tested".
+
+**Renders.**
+
+- A new render takes the start of its job, up to `max_frames`, and stops sooner only at a frame with
+  other ingredients. It fits all of its frames.
+- Finishing a render, whether it was running or canceled, finishes the needed frames that it fits,
+  and no others. A frame that was finished already still comes from the same render.
+- A withdrawal is accepted if the render is finished and has all of those frames, and only then. With
   no range, it's the whole render.
-- A withdrawal takes those frames out of a shot, in use or not, and leaves every other rendered
-  frame on its picture. It changes nothing else in the shot. A needed picture with no other usable
-  render is then queued, and one that couldn't use those frames is finished, rendering or queued as
-  before.
-- Once a shot is without those frames, no schedule of it uses them. No trim, split, new list or
-  change of versions brings them back, nor does a join with another shot that's without them.
+- A withdrawal takes those frames out of a shot, in use or not, and changes nothing else in it. A
+  picture that couldn't use them keeps its state.
+- Once they're out of every shot, no recut or new list brings them back, and they're never used.
 
-Machine seconds are also proved to round up to the next hundredth of an hour.
-
-The proofs cover calls that return, and stop at the database. They don't say that a route loads the
-right shot, passes on what was asked for or saves the result. A route also refuses a stale revision,
-a name that's taken, a shot that isn't next, one that's over a quota, and a new shot whose list names
-someone who isn't in it, which is only tested.
+The rules about finishing and canceling take it for granted that the database records the render's
+new state, keeps it on its pictures, and numbers finishes in the order that they happen. Those three
+jobs aren't proved, so neither is which render really finished first.
 
 **Checked as it runs.** Every new or joined shot is checked for a character in two versions, and a
 new one for a range past its end. Postgres refuses to save a shot, a render, a withdrawal or a note
@@ -171,15 +172,22 @@ that were dropped, or moved within those bounds. Nor does it check a frame's cos
 a list, that a queued frame has no usable render, which of two usable renders is used, or a hand edit
 of the frames that a note was written on.
 
-**Only tested:** loading shots and saving them on the same pictures, finding a render's shots when it
-ends or is withdrawn, numbering renders in the order that they finish, which finishes and cancels are
-accepted, merging withdrawn ranges, that a finish or a withdrawal keeps each revision, recording the
-cut that a render starts on, the order of jobs, merging a layer's ranges, adding up frames and
-hours, what each reply shows, paging, limits, locking, retries and roles. The tests send good and bad
-requests to the server and to a model that has a picture for each frame, and compare the shots, work,
-notes, renders and totals after each. They also try to break each of Postgres's checks, inject
-crashes and lost replies, race notes, renders, late finishes, lists and withdrawals against recuts,
-and race a farm against an editor and a supervisor on two real servers.
+**Only tested:**
+
+- Loading the right shot, passing on what was asked for, and saving the result on the same pictures.
+- Refusing a stale revision, a name that's taken, a shot that isn't next, one that's over a quota, or
+  a new shot whose list names someone who isn't in it.
+- Making one job of neighboring queued frames, the order of jobs, choosing the job that a machine
+  asked for, and recording the cut that its render starts on.
+- Which finishes and cancels are accepted, and numbering finishes in order.
+- Finding all of a render's shots when it ends or is withdrawn, and leaving their revisions alone.
+- Merging withdrawn ranges and a layer's ranges, and adding up missing frames and machine hours.
+- What each reply shows, paging, limits, locking, retries and roles.
+
+The tests send good and bad requests to the server and to a model that has a picture for each frame,
+and compare the shots, work, notes, renders and totals after each. They also try to break each of
+Postgres's checks, inject crashes and lost replies, race notes, renders, late finishes, lists and
+withdrawals against recuts, and race a farm against an editor and a supervisor on two real servers.
 
 ## Size
 
