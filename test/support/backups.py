@@ -1,0 +1,26 @@
+"""Backs up a script's database, and restores it as README.md says."""
+import os
+import shutil
+import subprocess
+import sys
+from pathlib import Path
+
+URL = os.environ["DATABASE_URL"]
+
+
+def skip_without_tools():
+    for tool in ["psql", "pg_dump", "pg_restore"]:
+        if not shutil.which(tool):
+            Path(os.environ["SKIP_FILE"]).write_text(f"{tool} isn't installed")
+            sys.exit()
+
+
+def take():
+    return subprocess.check_output(["pg_dump", "-Fc", URL])
+
+
+def restore(backup):
+    """The server has to be stopped. A script may not create a database, so this empties its own."""
+    empty = "set client_min_messages = warning; drop schema public cascade; create schema public"
+    subprocess.run(["psql", URL, "-qc", empty], check=True)
+    subprocess.run(["pg_restore", "--single-transaction", "-d", URL], input=backup, check=True)
