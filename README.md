@@ -33,6 +33,33 @@ that it answers to. Several copies can share a database. Stop the old ones befor
     api /renders/1/withdraw '{"frames": {"first": 57, "last": 58}}'   # Queues 7 to 8 of 015 again.
     api /shots/2/shows '{"revision": 1, "layer": "beauty", "shows": []}'   # Queues 1 to 10, with no fox.
 
+## Backups
+
+Take one with Postgres's own tools. The server can keep running.
+
+    pg_dump -Fc -f recut.dump "$DATABASE_URL"
+
+To restore it, stop every copy of the server, and point `DATABASE_URL` at a new, empty database. Then
+run these, and start the server only once both have succeeded.
+
+    pg_restore --single-transaction -d "$DATABASE_URL" recut.dump
+    tmp/main after-restore
+
+**Run `after-restore` after every restore,** even of a backup that was restored before. Run it too
+after anything else that loses recent writes, such as going back to a snapshot or failing over to a
+standby that was behind. Otherwise the lost renders' ids are given out again. A machine that still has
+one can then finish or cancel someone else's render, so that a shot counts as finished with another
+shot's files, and nothing warns of it.
+
+The command needs only `DATABASE_URL`, and upgrades a backup from an older build. Saved renders keep
+their ids, and a machine whose render was lost gets 404. New ids count on from Postgres's clock, in
+microseconds since 1970, so they have 16 digits and are below 2^53. **That clock has to be right.** The
+command fails if it's behind the backup's last id, but can't compare it with the ids that were lost.
+
+Everything else goes back to how it was at the backup. So repeat any later withdrawals and changes of
+tokens, and finish or cancel each render that's `rendering` again. The ids of lost sequences, shots,
+notes and accounts are given out again, so have people reload what they have open.
+
 ## The API
 
 A shot's frames are numbered from 1, and a range is `{"first", "last"}`, including both. A recut or a

@@ -292,5 +292,8 @@ pub Migrations is db.Schema {
         """,
     ),
     db_rules.drop("a_render_only_ends"),
+
+    // A restore takes ids from the clock, and clients may round a number of 2^53 or more.
+    db.step("limit_render_ids", "alter sequence render_id_seq maxvalue 9007199254740991"),
   ]
 }

@@ -41,8 +41,34 @@ fn add_routes(edit router: http.Router<Text>) {
   })
 }
 
-// HOSTS lists the names that the server answers to, and DATABASE_URL names the database.
+// DATABASE_URL names the database.
 fn main() {
+  match Env.args() {
+    [] => serve()
+    [word] if word == "after-restore" => after_restore()
+    else => fail config.invalid("arguments", "give none to serve, or just after-restore")
+  }
+}
+
+fn open_database() -> db.Database {
+  var opened = db.open_from_settings(db.all_read_committed())
+
+  // Scheduling a large shot looks idle to Postgres. But so does a server that has crashed, whose
+  // locks last this long, so the limit is little more than it has to be.
+  opened.idle_transaction_timeout = cpu_limit + 5s
+  opened.migrate<database.Migrations>()
+  opened
+}
+
+fn after_restore() {
+  with Db = open_database() {
+    next_id = db.transaction(tx => renders.skip_lost_ids(edit tx))
+    Console.print("The next render will be {next_id}. You can start the server.")
+  }
+}
+
+// HOSTS lists the names that the server answers to.
+fn serve() {
   host = settings.host("HOST") else "127.0.0.1"
   port = settings.port("PORT") else 8080
   admin_token = Keys.get("ADMIN_TOKEN") else fail config.invalid("ADMIN_TOKEN", "it isn't set")
@@ -62,13 +88,7 @@ fn main() {
   // Check the settings first, since a migration can't be undone.
   http_config.validate(host)
 
-  var opened = db.open_from_settings(db.all_read_committed())
-
-  // Scheduling a large shot looks idle to Postgres. But so does a server that has crashed, whose
-  // locks last this long, so the limit is little more than it has to be.
-  opened.idle_transaction_timeout = cpu_limit + 5s
-  opened.migrate<database.Migrations>()
-
+  opened = open_database()
   cores.each(config.core_count(port), _ => {
     with Db = opened {
       http.serve(

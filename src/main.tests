@@ -1589,6 +1589,65 @@ test "a note from before an upgrade shows its author" {
   })
 }
 
+// ## After a restore
+
+// The scripts in test/ restore real backups. These tests are of the command that follows.
+
+fn start_server() {
+  scenarios.start([])
+  expect scenarios.becomes_true(10s, () => anonymous().get("/healthz").end is :status(200))
+}
+
+fn run_after_restore() -> scenarios.CommandResult {
+  scenarios.send_sigterm()
+  ran = scenarios.run_command("after-restore")
+  start_server()
+  ran
+}
+
+test "after-restore works on a backup from an older build, whose renders keep their ids" {
+  test_db.run(
+    main,
+    database.Migrations.steps[..20],
+    autostart: false,
+    inserts: [earlier_work],
+    () => {
+      ran = scenarios.run_command("after-restore")
+      expect ran.exit_code == 0
+
+      start_server()
+      expect cancel_render(1).status() == 200
+      id = start_render().int_at("id")
+      expect id > 10.pow(15)
+      expect ran.stdout == "The next render will be {id}. You can start the server.\n"
+      expect used_in(finish_render(id)) == ["shot 1 1-10"]
+      expect used_in(withdraw(id, 1, 5)) == ["shot 1 6-10"]
+    },
+  )
+}
+
+test "after-restore fails if the clock has gone back, or would give one of 2^53" {
+  with_chase(() => {
+    expect run_after_restore().exit_code == 0
+    id = start_render().int_at("id")
+
+    (wrong_by, reason) = each((-1h, "clock is behind"), (24h * 365 * 230, "a value is invalid"))
+    scenarios.move_clock(wrong_by)
+    ran = run_after_restore()
+    expect ran.exit_code == 1
+    expect ran.stderr.contains(reason)
+    expect start_render().int_at("id") == id + 2  // The command used one up.
+  })
+}
+
+test "a misspelled after-restore is refused, and doesn't start a server" {
+  test_db.run(main, database.Migrations.steps, autostart: false, () => {
+    ran = scenarios.run_command(each("after_restore", "--after-restore", "after-restore now"))
+    expect ran.exit_code == 2
+    expect ran.stderr.contains("just after-restore")
+  })
+}
+
 // ## Races, failures and roles
 
 const readable_paths: List<Text> = [

@@ -24,3 +24,4 @@ def restore(backup):
     empty = "set client_min_messages = warning; drop schema public cascade; create schema public"
     subprocess.run(["psql", URL, "-qc", empty], check=True)
     subprocess.run(["pg_restore", "--single-transaction", "-d", URL], input=backup, check=True)
+    subprocess.run([os.environ["PROGRAM"], "after-restore"], check=True, timeout=60)
