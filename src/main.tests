@@ -989,6 +989,52 @@ test "a withdrawn frame comes from another usable render, and is queued only if 
   })
 }
 
+// ## Withdrawing a canceled render
+
+// Shots 010 and 020 each have 100 frames of background.
+fn with_backgrounds(scene: fn()) {
+  with_server(() => {
+    _ = admin().post("/sequences", `{"name":"forest"}`)
+    for name in ["010", "020"] {
+      _ = admin().post("/sequences/1/shots", background.replace("010", name))
+    }
+
+    scene()
+  })
+}
+
+test "a canceled render can be withdrawn, whole or in part, and its finish leaves those frames out" {
+  with_backgrounds(() => {
+    expect take_frames(100) == "#1 1-100"
+    _ = cancel_render(1)
+    var render = admin().post("/renders/1/withdraw", `{}`)
+    expect render.status() == 200
+    expect render.text_at("state") == "canceled"
+    expect withdrawn(render) == ["1-100"]
+
+    expect take_frames(100) == "#2 1-100"
+    expect refusal(admin().post("/renders/2/withdraw", `{}`)) == "409 not_finished"
+    render = finish_render(1)
+    expect (render.status(), render.text_at("state")) == (200, "finished")
+    expect used_in(render).is_empty()
+    expect sources() == ["1-100 rendering #2 1-100"]
+    _ = finish_render(2)
+    expect sources() == ["1-100 finished #2 1-100"]
+
+    // The rest of a render stays on its pictures, in both halves of a split.
+    expect take_frames(100) == "#3 1-100"
+    _ = cancel_render(3)
+    _ = admin().post("/shots/2/split", `{"revision":1,"at":51,"name":"025"}`)
+    expect refusal(withdraw(3, 90, 101)) == "422 outside_render"
+    expect withdraw(3, 41, 60).status() == 200
+    expect job_lines() == ["020 bg 1-50", "025 bg 1-50"]
+    expect used_in(finish_render(3)) == ["shot 2 1-40", "shot 3 11-50"]
+    expect sources(3) == ["1-10 queued", "11-50 finished #3 61-100"]
+    expect job_lines() == ["020 bg 41-50", "025 bg 1-10"]
+    expect work_left() == "20 frames, 2.00 hours"
+  })
+}
+
 // ## Notes
 
 const wing_note: Str = `{"revision":1,"frames":{"first":45,"last":55},"text":"The wing pops."}`
