@@ -11,7 +11,8 @@ None.
 4. A review note stays on the same picture despite renumbering.
 5. A render that ends after a recut lands on the pictures that it drew.
 6. A supervisor's missing frames and machine hours are those of the work that's really left.
-7. A withdrawn frame is never used again, and withdrawing it takes nothing else out of use.
+7. A withdrawn frame is never used again, whether it was withdrawn before or after its render
+   finished, and withdrawing it takes nothing else out of use.
 8. After any withdrawal, even one that races a recut, rule 3 still holds.
 9. A render's sequence, shot, revision and frames are always those of the cut that it was started on.
 10. A character's new version never changes the state of a frame whose layer doesn't show that
@@ -39,8 +40,8 @@ The owner has settled these:
 - A name stays in a layer's list even when that character is no longer in the shot.
 - Changing a list changes no estimate, no note, and no frame's need for the layer. A frame whose
   ingredients stay the same keeps its state.
-- A supervisor may withdraw any frames of a finished render, even ones that no shot uses now. That
-  changes no shot's revision, and moves no note.
+- A supervisor may withdraw any frames of a finished or a canceled render, even ones that no shot
+  uses now. That changes no shot's revision, and moves no note.
 - A render saved before the service recorded shots and revisions shows neither. They aren't guessed.
 - A note shows its author's name to every role, but only supervisors may list the accounts.
 
@@ -65,7 +66,7 @@ And these follow from the program's design:
   `output`.
 - A canceled render can be finished however late it is, even if all of its pictures are trimmed away.
 - A withdrawn frame's picture is queued only if it has no other usable render, finished or running.
-- A withdrawal from a render that isn't finished gets 409, even if its range is outside it too.
+- A withdrawal from a render that's still running gets 409, even if its range is outside it too.
 - To withdraw a whole render takes a body of `{}`, or `frames` of null. An empty body gets 400.
 - Two accounts may have the same name, so only `author_id` tells their notes apart.
 - A sequence's name is unique, and so is a shot's within its sequence. Nothing can be renamed,

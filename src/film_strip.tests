@@ -491,11 +491,11 @@ data Withdrawal is Json { frames: Range? }
 
 // The drawings stay on their pictures, and are only marked as bad.
 fn Model.withdraw(edit self) {
-  may_be_unfinished = @one_in(5)
-  choices = @renders.values().filter(render => may_be_unfinished or render.state == "finished")
+  may_be_running = @one_in(5)
+  choices = @renders.values().filter(render => may_be_running or render.state != "rendering")
   Render { id, state, frames, .. } = @dice.choice(choices) else return
   var faults = List<Text>()
-  if state != "finished" { faults.push("409 not_finished") }
+  if state == "rendering" { faults.push("409 not_finished") }
 
   first = frames.first + @dice.below(frames.last - frames.first + 1)
   var bad = Range { first, last: first + @dice.below(min(frames.last - first + 1, 3)) }
@@ -523,6 +523,7 @@ fn Model.fate_of(self, id: Int, number: Int) -> Text {
     for index, picture in strip.pictures {
       drawing = picture.drawings.first_where(held => held.render_id == id and held.number == number)
         else continue
+      if @renders[id].state == "canceled" { return "a canceled" }
       fitting = @fitting(strip, picture, drawing.layer)
       if not fitting.has(drawing) { return "an outdated" }
       if @usable(strip, picture, drawing.layer)?.render_id != id { return "a spare" }

@@ -1226,6 +1226,7 @@ test "the model's steps reach every kind of edit and refusal" {
     "finish late a moved frame",
     "finish late a spare frame",
     "finish late a trimmed frame",
+    "finish late a withdrawn frame",
     "finish late an outdated frame",
     "finish late an unmoved frame",
     "finish late another rendering render's frame",
@@ -1267,6 +1268,7 @@ test "the model's steps reach every kind of edit and refusal" {
     "withdraw",
     "withdraw 409 not_finished",
     "withdraw 422 outside_render",
+    "withdraw a canceled frame",
     "withdraw a moved frame",
     "withdraw a spare frame",
     "withdraw a trimmed frame",

@@ -196,7 +196,7 @@ fn withdraw(_: Staff<Text>, edit tx: Tx, id: Int, asked: Withdrawal) -> RenderVi
 
 fn RenderRow.frames_to_withdraw(self, asked: AskedSpan?) -> Span {
   claim succeeds
-    == (@state == :finished
+    == (@state is :finished | :canceled
       and if asked is some(range) { @first_frame <= range.first and range.last <= @last_frame })
 
   claim if succeeds {
