@@ -79,7 +79,7 @@ new list, since.
 | `/renders` | `shot_id`?, `layer`?, `max_frames`? | farm | Starts on the first job that fits, and says what to draw. It's 404 `no_job` if there's none |
 | `/renders/:id/finish` | `output` | farm | Records where the pictures are, even if the render was canceled |
 | `/renders/:id/cancel` | | farm | Puts its frames back in the queue |
-| `/renders/:id/withdraw` | `frames`? | supervisor | Stops using those frames of a finished render, or all of them, and queues those of their pictures that have no other render |
+| `/renders/:id/withdraw` | `frames`? | supervisor | Stops using those frames of a finished or canceled render, or all of them, and queues those of their pictures that have no other render |
 | `/accounts` | `name`, `role` | supervisor | Adds a `reviewer`, `farm`, `editor` or `supervisor` |
 | `/accounts/:id/token` | | supervisor | Replaces the account's bearer token. Account 1 is refused, since its token is `ADMIN_TOKEN` |
 
@@ -119,8 +119,10 @@ a finished render gets 409 `already_finished`, and canceling a canceled one gets
 `already_canceled`. Older builds won't start after that upgrade.
 
 A withdrawal is final. Its `frames` are in the render's own numbers, which are those of its files, and
-so are the ranges that the render shows as `withdrawn`. It gets 409 if the render is running or
-canceled, and 422 if the range goes outside the render.
+so are the ranges that the render shows as `withdrawn`. It gets 409 `not_finished` if the render is
+running, and 422 if the range goes outside the render. To keep a bad running render out, cancel it and
+then withdraw it. It stays `canceled`, and no frame changes state. If it's finished later, its
+withdrawn frames are never used.
 
 A list is `{"items", "next"}`, and takes `?limit=` (up to 200) and `?after=NEXT`. Its pages have each
 item once, unless that item changes between them. A refusal is `{"error"}`, usually with a `code`.

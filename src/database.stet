@@ -6,6 +6,7 @@ import server/idempotency_sql
 
 pub type Migrations {}
 
+const check_ended_withdrawals: Sql = embed "check_ended_withdrawals.sql"
 const check_footage: Sql = embed "check_footage.sql"
 const check_pins: Sql = embed "check_pins.sql"
 const check_shown_characters: Sql = embed "check_shown_characters.sql"
@@ -295,5 +296,6 @@ pub Migrations is db.Schema {
 
     // A restore takes ids from the clock, and clients may round a number of 2^53 or more.
     db.step("limit_render_ids", "alter sequence render_id_seq maxvalue 9007199254740991"),
+    db.step("check_ended_withdrawals", check_ended_withdrawals),
   ]
 }

@@ -455,11 +455,9 @@ test "a refused withdrawal changes nothing" {
       expect refusal(withdraw(1, first, last)) == "422 outside_render"
     }
 
-    for id in [2, 3] {
-      expect refusal(withdraw(id, 1, 1)) == "409 not_finished"
-      expect refusal(withdraw(id, 1, 99)) == "409 not_finished"
-    }
-
+    expect refusal(withdraw(2, 1, 99)) == "422 outside_render"
+    expect refusal(withdraw(3, 1, 1)) == "409 not_finished"
+    expect refusal(withdraw(3, 1, 99)) == "409 not_finished"
     expect withdraw(4, 1, 1).status() == 404
     expect withdraw(1, 50, 49).status() == 400
 
@@ -544,7 +542,7 @@ test "the withdrawal ticket's cases, in order" {
     expect cut_of(start_render()) == "sequence 1 shot 1 revision 3 39-40"
     expect admin().post("/renders/3/withdraw", `{}`).status() == 409
     _ = admin().post("/renders/3/cancel", "")
-    expect admin().post("/renders/3/withdraw", `{}`).status() == 409
+    expect withdraw(3, 39, 41).status() == 422
     expect withdraw(1, 99, 101).status() == 422
     for role in ["editor", "reviewer", "farm"] {
       expect add_account(role).post("/renders/1/withdraw", `{}`).status() == 403
@@ -896,7 +894,6 @@ test "the late finish ticket's cases, in order" {
     expect take_frames(30) == "#2 41-70"
     expect cancel_render(2).status() == 200
     expect refusal(cancel_render(2)) == "409 already_canceled"
-    expect refusal(admin().post("/renders/2/withdraw", `{}`)) == "409 not_finished"
     expect take_frames(10) == "#3 41-50"
     expect finish_render(3).status() == 200
     expect take_frames(10) == "#4 51-60"
@@ -1003,7 +1000,7 @@ fn with_backgrounds(scene: fn()) {
   })
 }
 
-test "a canceled render can be withdrawn, whole or in part, and its finish leaves those frames out" {
+test "a canceled render can be withdrawn, whole or in part, and a finish leaves those frames out" {
   with_backgrounds(() => {
     expect take_frames(100) == "#1 1-100"
     _ = cancel_render(1)
@@ -1439,6 +1436,7 @@ test "the database refuses to put a withdrawn frame back, or to withdraw one tha
   with_renders(() => {
     rule = "withdrawn_frames_are_in_no_shot"
     expect_refused(rule, ["insert into withdrawal values (1, int4multirange(int4range(40, 41)))"])
+    expect_refused(rule, ["insert into withdrawal values (2, int4multirange(int4range(41, 42)))"])
 
     _ = admin().post("/shots/1/trim", `{"revision":1,"keep":{"first":6,"last":100}}`)
     expect withdraw(1, 11, 12).status() == 200
@@ -1452,7 +1450,7 @@ test "the database refuses to put a withdrawn frame back, or to withdraw one tha
   })
 }
 
-test "the database refuses to undo a withdrawal, or to record one of frames that weren't made" {
+test "the database refuses to undo a withdrawal, or to record one outside an ended render" {
   with_renders(() => {
     expect withdraw(1, 39, 40).status() == 200
     expect_refused("a_withdrawal_is_final", ["delete from withdrawal"])
@@ -1460,9 +1458,9 @@ test "the database refuses to undo a withdrawal, or to record one of frames that
       "update withdrawal set frames = int4multirange(int4range(40, 41))",
     ])
 
-    rule = "withdrawn_frames_were_finished"
+    rule = "withdrawn_frames_have_ended"
     expect_refused(rule, ["update withdrawal set frames = int4multirange(int4range(39, 42))"])
-    expect_refused(rule, ["insert into withdrawal values (2, int4multirange(int4range(41, 42)))"])
+    expect_refused(rule, ["insert into withdrawal values (2, int4multirange(int4range(40, 41)))"])
     expect_refused(rule, ["insert into withdrawal values (3, int4multirange(int4range(41, 42)))"])
   })
 }
@@ -1600,6 +1598,19 @@ test "a render can be finished late only if it was canceled after the upgrade" {
 
       expect listed("/jobs") == ["010 beauty 1-10 queued"]
       expect used_in(finish_render(1)) == ["shot 1 1-10"]
+    },
+  )
+}
+
+test "a render that was canceled before the upgrade can be withdrawn, and still can't be finished" {
+  test_db.run(
+    main,
+    database.Migrations.steps[..28],
+    inserts: [earlier_work, earlier_cancel],
+    () => {
+      expect withdrawn(withdraw(2, 4, 5)) == ["4-5"]
+      expect refusal(finish_render(2)) == "409 already_canceled"
+      expect sources() == ["1-10 rendering #1 1-10"]
     },
   )
 }

@@ -204,8 +204,8 @@ fn RenderRow.frames_to_withdraw(self, asked: AskedSpan?) -> Span {
       and result.last == (asked?.last else @last_frame)
   }
 
-  if @state != :finished {
-    fail error.conflict("Only a finished render can be withdrawn.", code: "not_finished")
+  if @state == :rendering {
+    fail error.conflict("A running render can't be withdrawn.", code: "not_finished")
   }
 
   AskedSpan { first, last } = asked else return Span { first: @first_frame, last: @last_frame }

@@ -119,10 +119,12 @@ pub fn load(edit tx: Tx, stored: ShotRow) -> Shot {
   shot
 }
 
-// Loads a shot without its notes, and with the footage of just one layer's uncanceled renders.
-fn load_layer(edit tx: Tx, stored: ShotRow, layer: Name) -> Shot {
+// Loads a shot without its notes, and with the footage of just this render, in any state, and the
+// uncanceled renders of its layer.
+fn load_layer_of(edit tx: Tx, stored: ShotRow, render: RenderRow) -> Shot {
   var shot = load_outline(edit tx, stored)
-  among = renders.rows().where("layer = {layer} and state <> 'canceled'")
+  among =
+    renders.rows().where("layer = {render.layer} and (state <> 'canceled' or id = {render.id})")
   shot.placements = load_placements(edit tx, stored.id, among)
   shot
 }
@@ -257,7 +259,7 @@ pub fn place_render(edit tx: Tx, locked: LockedShot, render: RenderRow) {
     render_frame: render.first_frame,
   })
 
-  reschedule(edit tx, locked.row, render.layer)
+  reschedule(edit tx, locked.row, render)
 }
 
 // Reschedules each shot that has some of the pictures of a render that has just ended.
@@ -267,7 +269,7 @@ pub fn settle_render(edit tx: Tx, sequence: LockedSequence, render: RenderRow) {
       select placement.shot_id from {PlacementRow.rows()} where placement.render_id = {render.id})
     """)
 
-  for stored in holders { reschedule(edit tx, stored, render.layer) }
+  for stored in holders { reschedule(edit tx, stored, render) }
 }
 
 // Takes the `bad` frames of a render out of each shot that has any of them, in use or not.
@@ -281,7 +283,7 @@ pub fn withdraw(edit tx: Tx, sequence: LockedSequence, render: RenderRow, bad: S
     """)
 
   for stored in holders {
-    shot = withdrawal.withdraw(load_layer(edit tx, stored, render.layer), render.id, bad)
+    shot = withdrawal.withdraw(load_layer_of(edit tx, stored, render), render.id, bad)
     remaining = shot.placements.filter(placed => placed.footage.render_id == render.id)
     tx.execute("delete from {of_render} where shot_id = {stored.id}")
     insert_placements(edit tx, stored.id, remaining)
@@ -290,9 +292,9 @@ pub fn withdraw(edit tx: Tx, sequence: LockedSequence, render: RenderRow, bad: S
 }
 
 // This runs twice for every render, so it reads one layer, and writes only the rows that differ.
-fn reschedule(edit tx: Tx, stored: ShotRow, layer: Name) {
-  shot = load_layer(edit tx, stored, layer)
-  save_schedule(edit tx, stored.id, shot, layer)
+fn reschedule(edit tx: Tx, stored: ShotRow, render: RenderRow) {
+  shot = load_layer_of(edit tx, stored, render)
+  save_schedule(edit tx, stored.id, shot, render.layer)
 }
 
 fn save_schedule(edit tx: Tx, id: Int, shot: Shot, layer: Name) {
