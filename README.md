@@ -170,11 +170,12 @@ or queued.
   other ingredients. It fits all of its frames.
 - Finishing a render, whether it was running or canceled, finishes the needed frames that it fits,
   and no others. A frame that was finished already still comes from the same render.
-- A withdrawal is accepted if the render is finished and has all of those frames, and only then. With
-  no range, it's the whole render.
+- A withdrawal is accepted if the render is finished or canceled and has all of those frames, and only
+  then. With no range, it's the whole render.
 - A withdrawal takes those frames out of a shot, in use or not, and changes nothing else in it. A
-  picture that couldn't use them keeps its state.
-- Once they're out of every shot, no recut or new list brings them back, and they're never used.
+  picture that couldn't use them keeps its state, as every picture does if the render is canceled.
+- Once they're out of every shot, no recut, new list, finish or cancel brings them back, and they're
+  never used.
 
 The rules about finishing and canceling take it for granted that the database records the render's
 new state, keeps it on its pictures, and numbers finishes in the order that they happen. Those three

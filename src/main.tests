@@ -1944,6 +1944,24 @@ test "a late finish during a split lands in both halves" {
   })
 }
 
+test "frames that are withdrawn as their render is finished late stay out, whichever comes first" {
+  with_quiet_machine(() => {
+    finish = `{"output":"r1"}`
+    (bad, late) = race(("/renders/1/withdraw", frames_body(11, 40)), ("/renders/1/finish", finish))
+    expect (bad.status(), late.status()) == (200, 200)
+    expect sources() == ["1-10 finished #1 1-10", "11-100 queued"]
+  })
+}
+
+test "a canceled render's frames that are withdrawn during a split stay out of both halves" {
+  with_quiet_machine(() => {
+    split = `{"revision":1,"at":21,"name":"015"}`
+    (bad, halves) = race(("/renders/1/withdraw", frames_body(11, 30)), ("/shots/1/split", split))
+    expect (bad.status(), halves.status()) == (200, 200)
+    expect used_in(finish_render(1)) == ["shot 1 1-10", "shot 2 11-20"]
+  })
+}
+
 // Runs `f` while sequence 1 is locked, as it is all through a long recut.
 fn with_sequence_locked(f: fn()) {
   var patient = test_db.of_scene()

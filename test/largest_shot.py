@@ -61,6 +61,13 @@ with running() as service:
         service.call(f"/renders/{id}/finish", {"output": "o" * 1000})
     assert service.call("/sequences/1")["missing_frames"] == 0
 
+    service.call(f"/renders/{quiet[0]}/withdraw", {})
+    bad = service.call("/renders", {})["id"]
+    service.call(f"/renders/{bad}/cancel", {})
+    service.call(f"/renders/{bad}/withdraw", {"frames": {"first": 2, "last": FRAMES - 2}})
+    service.call(f"/renders/{bad}/finish", {"output": "o" * 1000})
+    assert service.call("/sequences/1")["missing_frames"] == FRAMES - 3
+
     last = {**shot, "name": "last", "frame_count": 1, "characters": [], "layers": extra_layer["layers"][-1:]}
     following = {"id": service.call("/sequences/1/shots", last)["id"], "revision": 1}
     assert service.send("/shots/1/join", {"revision": 8, "next": following})[1]["code"] == "over_quota"

@@ -1,9 +1,10 @@
 // What finishing or canceling a render does to a schedule. A route saves the render's new stage and
 // loads its shots again, so these lemmas compare a shot as it's loaded before and after.
 import /src/names { Name }
-import ./frames { Frame }
+import ./frames { Frame, Span }
 import ./schedule { is_best, is_finished, is_needed, is_queued, is_usable, of_layer }
 import ./shots { Footage, Placement, Shot, Stage, matches }
+import ./withdrawal { is_free_of }
 
 // The two shots differ only in that this render is now at `stage`.
 spec fn has_ended(after: Shot, before: Shot, render_id: Int, stage: Stage) -> Bool {
@@ -104,4 +105,18 @@ pub proof fn cancel_queues_its_frames(
     })
 
   schedule.state_follows_footage(after, layer, frame)
+}
+
+// No finish or cancel brings back a withdrawn frame, even the finish of that frame's own render.
+pub proof fn withdrawn_frames_stay_out(
+  after: Shot,
+  before: Shot,
+  ended_id: Int,
+  stage: Stage,
+  withdrawn_id: Int,
+  bad: Span,
+) {
+  require has_ended(after, before, ended_id, stage), is_free_of(before, withdrawn_id, bad)
+
+  claim is_free_of(after, withdrawn_id, bad)
 }

@@ -101,6 +101,28 @@ pub proof fn queues_just_the_bad(shot: Shot, render_id: Int, bad: Span, layer: N
   schedule.state_follows_footage(withdraw(shot, render_id, bad), layer, frame)
 }
 
+// A canceled render is used nowhere, so withdrawing it leaves every frame as it was.
+pub proof fn canceled_changes_no_state(
+  shot: Shot,
+  render_id: Int,
+  bad: Span,
+  layer: Name,
+  frame: Frame,
+) {
+  require every placed in shot.placements {
+    if placed.footage.render_id == render_id { placed.footage.stage == :canceled }
+  }
+
+  claim continuity.has_same_state(
+    of_layer(withdraw(shot, render_id, bad), layer),
+    frame,
+    of_layer(shot, layer),
+    frame,
+  )
+
+  queues_just_the_bad(shot, render_id, bad, layer, frame)
+}
+
 // Nobody is pointed to a withdrawn file.
 pub proof fn is_never_scheduled(shot: Shot, render_id: Int, bad: Span, layer: Name) {
   require is_free_of(shot, render_id, bad)
