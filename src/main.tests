@@ -1179,6 +1179,26 @@ test "names that differ by case are different, and odd ones survive the database
   })
 }
 
+// ## Query parameters
+
+test "a range or a limit that's put in a POST's query is refused, and a GET still takes one" {
+  with_backgrounds(() => {
+    _ = finish_render(start_render().int_at("id"))
+    _ = admin().post("/shots/2/split", `{"revision":1,"at":51,"name":"025"}`)
+
+    expect admin().post("/renders/1/withdraw?frames=1-2", `{}`).status() == 400
+    expect withdrawn(admin().get("/renders/1")).is_empty()
+    expect admin().post("/renders?max_frames=5", `{}`).status() == 400
+    expect job_lines() == ["020 bg 1-50", "025 bg 1-50"]
+    expect admin().post("/shots/1/shows?frames=1-2", shows_body(1, "bg", "[]")).status() == 400
+    expect admin().get("/shots/1").int_at("revision") == 1
+
+    expect listed("/jobs?limit=1") == ["020 bg 1-50 queued"]
+    next = admin().get("/jobs?limit=1").text_at("next")
+    expect listed("/jobs?after={next}&unknown=1") == ["025 bg 1-50 queued"]
+  })
+}
+
 // ## Everything together
 
 const model_steps = 66
