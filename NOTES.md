@@ -22,6 +22,7 @@ None.
 13. Finishing a render never changes which render an already finished frame comes from.
 14. A finished render stays finished, with the same output.
 15. No two renders are ever given the same id, even across a restore that's done as README.md says.
+16. A POST that has a query parameter changes nothing.
 
 ## Other rules
 The owner has settled these:

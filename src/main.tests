@@ -1199,6 +1199,49 @@ test "a range or a limit that's put in a POST's query is refused, and a GET stil
   })
 }
 
+// Each is a route, its :id and a body. Sent in order to an empty database, they all succeed.
+const every_post: List<(Str, Int, Str)> = [
+  ("/accounts", 0, `{"name":"ann","role":"farm"}`),
+  ("/accounts/:id/token", 2, ""),
+  ("/sequences", 0, `{"name":"forest"}`),
+  ("/sequences/:id/shots", 1, chase),
+  ("/shots/:id/notes", 1, wing_note),
+  ("/shots/:id/split", 1, split_in_half),
+  ("/shots/:id/join", 1, join_halves),
+  ("/shots/:id/trim", 1, `{"revision":3,"keep":{"first":1,"last":90}}`),
+  ("/shots/:id/versions", 1, `{"revision":4,"versions":{"characters":{"fox":4}}}`),
+  ("/shots/:id/shows", 1, `{"revision":5,"layer":"dust","shows":[]}`),
+  ("/renders", 0, `{}`),
+  ("/renders/:id/cancel", 1, ""),
+  ("/renders/:id/finish", 1, `{"output":"r1"}`),
+  ("/renders/:id/withdraw", 1, `{}`),
+]
+
+test "every POST gets 400 for any query parameter, and changes no row" {
+  with_server(() => {
+    // A new route has to be added to the list.
+    served = scenarios.served_routes().filter(route => route.0 == "POST").map(route => route.1)
+    expect served.sorted().join(" ") == every_post.map(post => post.0).sorted().join(" ")
+
+    no_query = each("", "?")
+    for at, (route, id, body) in every_post {
+      path = route.replace(":id", "{id}")
+      client = admin().with_header("idempotency-key", "post-{at}")
+      before = test_db.read_rows()
+      for query in ["frames=1-2", "limit=1", "id={id}", "a", "a=", "=1", "&a=1&a=2", "%ff", "?"] {
+        expect client.post("{path}?{query}", body).status() == 400
+      }
+
+      expect anonymous().post("{path}?a=1", body).status() == 401
+      expect test_db.read_rows() == before
+
+      // The query was all that was wrong, and the key hasn't been used up.
+      expect client.post("{path}{no_query}", body).status() is 200 | 201
+      expect test_db.read_rows() != before
+    }
+  })
+}
+
 // ## Everything together
 
 const model_steps = 66
