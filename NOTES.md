@@ -69,6 +69,8 @@ And these follow from the program's design:
 - A withdrawn frame's picture is queued only if it has no other usable render, finished or running.
 - A withdrawal from a render that's still running gets 409, even if its range is outside it too.
 - To withdraw a whole render takes a body of `{}`, or `frames` of null. An empty body gets 400.
+- A POST with a query gets 401 if it has no good token, and otherwise may get its 400 before a 403.
+  A `?` with nothing after it isn't a query.
 - Two accounts may have the same name, so only `author_id` tells their notes apart.
 - A sequence's name is unique, and so is a shot's within its sequence. Nothing can be renamed,
   reordered or deleted, and a shot's layers and cast are given when it's added. Only what a layer

@@ -85,7 +85,8 @@ new list, since.
 
 `versions` looks like `{"camera": {"name": "wide", "version": 2}, "characters": {"fox": 4}}`, and
 whatever it leaves out stays as it is. A supervisor, as `ADMIN_TOKEN` is, may use every route. Send an
-`Idempotency-Key` header to make a retry safe, above all with `POST /renders`.
+`Idempotency-Key` header to make a retry safe, above all with `POST /renders`. A POST that has a query
+parameter gets 400 and changes nothing.
 
 A range of a shot's `layers` may have `shows`, a list of the shot's characters, such as `["fox"]`. An
 empty list shows nobody, and no list, or null, shows everyone. A layer's frame is made from the camera,

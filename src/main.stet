@@ -2,6 +2,7 @@
 // share the database. NOTES.md lists the rules that must always hold.
 
 import cores
+import error
 import keys
 import settings
 import server/config
@@ -39,6 +40,27 @@ fn add_routes(edit router: http.Router<Text>) {
     // A time limit of their own makes these the long calls, which main limits.
     group.with(http.Options { time_limit: 30s }, farm => renders.add_farm_routes(edit farm))
   })
+}
+
+// The library's usual order of refusals, with one more. No POST reads its query, and ignoring a
+// range or a limit that's put there would do more than the caller asked.
+data NoQueryInPost {}
+
+NoQueryInPost is http.Order<Text> {
+  fn answer(self, edit arrived: http.Arrived<Text>, steps: http.OrderSteps<Text>) -> http.Response {
+    arrived.require_path()
+    route = arrived.require_route()
+    if is_post_with_query(arrived.request()) {
+      arrived.require_caller()
+      fail error.bad_request("A POST takes no query parameters. Put them in its body.")
+    }
+
+    arrived.run(steps, route)
+  }
+}
+
+fn is_post_with_query(request: http.Request) -> Bool {
+  request.method == "POST" and request.target().cut('?').1 is some(query) and not query.is_empty()
 }
 
 // DATABASE_URL names the database.
@@ -98,6 +120,7 @@ fn serve() {
         request => accounts.sign_in(request, admin_token),
         http.json_errors,
         add_routes,
+        order: NoQueryInPost {},
       )
     }
   })
