@@ -1770,6 +1770,31 @@ test "a misspelled after-restore is refused, and doesn't start a server" {
   })
 }
 
+// ## Postgres's version
+
+// This hides Postgres's own current_setting, if public comes first in the search path.
+const version_stand_in: Sql = """
+  create function public.current_setting(name text) returns text language sql as $$
+    select pg_catalog.current_setting(replace(name, 'server_version_num', 'stand_in.version'))
+  $$
+  """
+
+// The database has had these steps, and reports this version. The server hasn't been started.
+fn with_postgres(version: Int, steps: [db.Step], scene: fn()) {
+  options = "-c%20search_path%3Dpublic,pg_catalog%20-c%20stand_in.version%3D{version}"
+  url = "DATABASE_URL={test_db.url}&options={options}"
+  test_db.run(main, steps, autostart: false, settings: [url], inserts: [version_stand_in], scene)
+}
+
+test "the server refuses to start on Postgres 14" {
+  with_postgres(140_012, [], () => {
+    server = scenarios.start_command("")
+    scenarios.wait(1m)
+    expect server.exit_code() == 2
+    expect server.stderr().contains("Postgres 15 or later")
+  })
+}
+
 // ## Races, failures and roles
 
 const readable_paths: List<Text> = [
