@@ -1795,6 +1795,31 @@ test "the server refuses to start on Postgres 14" {
   })
 }
 
+const table_names: Sql =
+  "select relname from pg_class where relnamespace = 'public'::regnamespace order by 1"
+
+test "no command changes a database that's older than 15, whether it's empty, old or up to date" {
+  steps = database.Migrations.steps[..each(0, 20, database.Migrations.steps.size)]
+  with_postgres(each(90_624, 149_999), steps, () => {
+    before = (test_db.rows(table_names), test_db.read_rows())
+    program = scenarios.start_command(each("", "after-restore"))
+    scenarios.wait(1m)
+    expect (test_db.rows(table_names), test_db.read_rows()) == before
+    expect program.exit_code() == 2
+    expect program.stderr().contains("Postgres 15 or later")
+  })
+}
+
+test "the server starts on Postgres 15 or later, and waits for one that can't be reached" {
+  with_postgres(each(150_000, 180_001), database.Migrations.steps, () => {
+    scenarios.set_peer("sql", each(:down, :stall, :drop))
+    scenarios.start([])
+    scenarios.wait(10m)
+    scenarios.set_peer("sql", :ok)
+    expect scenarios.becomes_true(1m, () => admin().get("/jobs").end is :status(200))
+  })
+}
+
 // ## Races, failures and roles
 
 const readable_paths: List<Text> = [
