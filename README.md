@@ -7,7 +7,8 @@ see each sequence's missing frames and machine hours, and can withdraw bad frame
 
 ## Running it
 
-Build it with `stet build`. It needs Postgres 14 or later, and creates its own tables.
+Build it with `stet build`. It needs Postgres 15 or later, and creates its own tables. On an older
+Postgres it refuses to start, and changes nothing.
 
     export ADMIN_TOKEN=$(openssl rand -hex 16)
     kit/bin/with-database tmp/main &

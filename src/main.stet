@@ -12,6 +12,7 @@ import ./access { Role }
 import ./accounts
 import ./database
 import ./notes
+import ./postgres_version
 import ./progress
 import ./recut_routes
 import ./renders
@@ -78,6 +79,7 @@ fn open_database() -> db.Database {
   // Scheduling a large shot looks idle to Postgres. But so does a server that has crashed, whose
   // locks last this long, so the limit is little more than it has to be.
   opened.idle_transaction_timeout = cpu_limit + 5s
+  postgres_version.check(opened)
   opened.migrate<database.Migrations>()
   opened
 }
