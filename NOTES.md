@@ -31,6 +31,7 @@ The owner has settled these:
 - No render is given up on by the clock. Its frames count as queued until it's finished or canceled.
 - A canceled render can still be finished, unless a build from before that rule canceled it. It's
   then a finished render like any other. A finish changes no shot's revision.
+- A render that was canceled too long ago to be finished can still be withdrawn.
 - Of the usable renders of a frame, the first to be finished is used. One that's still running gives
   way to a finished one, and can still be finished or canceled.
 - Old footage is never forgotten, and counts again if its shot goes back to those ingredients,
@@ -45,6 +46,9 @@ The owner has settled these:
   uses now. That changes no shot's revision, and moves no note.
 - A render saved before the service recorded shots and revisions shows neither. They aren't guessed.
 - A note shows its author's name to every role, but only supervisors may list the accounts.
+- Machines that wait on a slow recut may hold up other sequences.
+- A shot that's past the size limit needs no way back.
+- Nothing stops an old copy that's left running after an upgrade.
 
 And these follow from the program's design:
 - A frame that a machine is working on counts as queued for rule 3, and as missing, at its full
@@ -71,6 +75,7 @@ And these follow from the program's design:
 - To withdraw a whole render takes a body of `{}`, or `frames` of null. An empty body gets 400.
 - A POST with a query gets 401 if it has no good token, and otherwise may get its 400 before a 403.
   A `?` with nothing after it isn't a query.
+- The program exits with 2 for any argument but `after-restore`, and on a Postgres older than 15.
 - Two accounts may have the same name, so only `author_id` tells their notes apart.
 - A sequence's name is unique, and so is a shot's within its sequence. Nothing can be renamed,
   reordered or deleted, and a shot's layers and cast are given when it's added. Only what a layer

@@ -105,13 +105,17 @@ counts only where they fit exactly. A new list gets 422 for a name that isn't am
 | `/shots/:id` | The revision, camera, characters and layers, each range with any `shows`, in order of name |
 | `/shots/:id/frames` | Every needed range. A finished one has its `output`, and its `render_frames`, which number its files |
 | `/shots/:id/notes`, `/sequences/:id/notes` | Notes, with their `author`'s name, and the frames that they were `written_on` and are `now_on` |
-| `/renders/:id` | A render, and the frames that it's `used_in`. If a running one has none, its machine may as well stop |
+| `/renders/:id` | A render, and the frames that it's `used_in`. If a running one has none, its machine may cancel it and stop |
 
 Only supervisors may `GET /accounts`, which lists each account's `id`, `name` and `role`, by id.
 
 A render's `sequence_id`, `shot_id`, `revision` and `frames` are those of the cut that it was started
 on, even if that shot has since been joined away. One that an older build saved has no `shot_id` or
 `revision`.
+
+**A machine that stops must cancel its render,** even one that's used nowhere. The service can't tell
+that it has stopped. So a withdrawal, or a change back to its ingredients, can give that render its
+frames again. They're then `rendering`, and no other machine gets them until someone cancels it.
 
 A canceled render counts for nothing, but its machine can still finish it, and it then lands on the
 pictures that it drew, wherever they now are. It takes them over from a render that's still running.
@@ -195,8 +199,8 @@ unless:
 - A note is pinned to no more frames than it was written on, to none twice, and in its own sequence.
 - A finished render never changes, and a canceled one can only be finished. No render's sequence,
   shot, revision, layer, frames or ingredients ever change.
-- No shot has a withdrawn frame, in use or remembered. Only a finished render's own frames are
-  withdrawn, and they stay so.
+- No shot has a withdrawn frame, in use or remembered. Only a finished or canceled render's own
+  frames are withdrawn, and they stay so.
 - A shot keeps its place in the order of the cut.
 
 Postgres can't tell one picture from another, so it wouldn't notice a note or a render's pictures
@@ -214,12 +218,15 @@ of the frames that a note was written on.
 - Which finishes and cancels are accepted, and numbering finishes in order.
 - Finding all of a render's shots when it ends or is withdrawn, and leaving their revisions alone.
 - Merging withdrawn ranges and a layer's ranges, and adding up missing frames and machine hours.
+- Giving no render's id twice across restores, and refusing a POST that has a query parameter.
+- Refusing an old Postgres. That's tried on a newer one that reports an older version.
 - What each reply shows, paging, limits, locking, retries and roles.
 
 The tests send good and bad requests to the server and to a model that has a picture for each frame,
 and compare the shots, work, notes, renders and totals after each. They also try to break each of
 Postgres's checks, inject crashes and lost replies, race notes, renders, late finishes, lists and
 withdrawals against recuts, and race a farm against an editor and a supervisor on two real servers.
+They restore real backups too, in random orders.
 
 ## Size
 

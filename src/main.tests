@@ -986,6 +986,32 @@ test "a withdrawn frame comes from another usable render, and is queued only if 
   })
 }
 
+test "frames go back to a render that was used nowhere, unless its machine has canceled it" {
+  with_quiet_machine(() => {
+    expect take_frames(40) == "#2 1-40"
+    (displace, bring_back) = each(
+      (("/renders/1/finish", `{"output":"r1"}`), ("/renders/1/withdraw", `{}`)),
+      (
+        ("/shots/1/versions", `{"revision":1,"versions":{"camera":{"name":"wide","version":2}}}`),
+        ("/shots/1/versions", `{"revision":2,"versions":{"camera":{"name":"wide","version":1}}}`),
+      ),
+    )
+
+    expect admin().post(displace.0, displace.1).status() == 200
+    expect used_in(admin().get("/renders/2")).is_empty()
+    has_canceled = each(true, false)
+    if has_canceled { expect cancel_render(2).status() == 200 }
+
+    expect admin().post(bring_back.0, bring_back.1).status() == 200
+    if not has_canceled {
+      expect sources() == ["1-40 rendering #2 1-40", "41-100 queued"]
+      expect cancel_render(2).status() == 200
+    }
+
+    expect take_frames(40) == "#3 1-40"
+  })
+}
+
 // ## Withdrawing a canceled render
 
 // Shots 010 and 020 each have 100 frames of background.
