@@ -1,6 +1,5 @@
 // These tests run the real server beside an empty database, on a simulated network and clock.
 import json
-import keys { FakeKeys }
 import sql
 import tasks
 import server/access_test { Customer }
@@ -10,15 +9,7 @@ import server/scenarios { Reply, TestClient, anonymous, as_user }
 import server/test_db
 import ./film_strip
 
-with scenarios
-
-const admin_token: Str = "the admin's token for tests"
-
-// The test database accepts any client, so its password is empty.
-with Keys, KeyChecks =
-  FakeKeys.with_keys([("DATABASE_URL", "".bytes), ("ADMIN_TOKEN", admin_token.bytes)])
-
-fn with_server(scene: fn()) { test_db.run(main, database.Migrations.steps, scene) }
+with main
 
 fn with_token(name: Str, token: Str) -> TestClient {
   as_user(name).with_header("authorization", "Bearer {token}")
@@ -33,50 +24,6 @@ fn add_person(name: Str, role: Str) -> TestClient {
   id = admin().post("/accounts", body).int_at("id")
   with_token(name, admin().post("/accounts/{id}/token", "").text_at("token"))
 }
-
-test "only a supervisor hands out tokens, and a new token ends the last one" {
-  with_server(() => {
-    editor = add_account("editor")
-    expect editor.post("/sequences", `{"name":"chase"}`).status() == 201
-    expect add_account("farm").post("/sequences", `{"name":"feast"}`).status() == 403
-    expect editor.post("/accounts/2/token", "").status() == 403
-    expect admin().post("/accounts/2/token", "").status() == 201
-    expect editor.post("/sequences", `{"name":"feast"}`).status() == 401
-  })
-}
-
-test "the admin's token is a setting, so a request to replace it is refused" {
-  with_server(() => {
-    reply = each(admin(), add_account("supervisor")).post("/accounts/1/token", "")
-    expect reply.status() == 409
-    expect reply.text_at("code") == "token_is_a_setting"
-  })
-}
-
-test "a supervisor pages through each account's id, name and role, and sees nothing else" {
-  with_server(() => {
-    _ = add_person("zoe", "farm")
-    supervisor = add_person("ann", "supervisor")
-    expect admin().post("/accounts/2/token", "").status() == 201  // This rewrites Zoe's row.
-
-    first = supervisor.get("/accounts?limit=2")
-    expect first.json_at("items")
-      == `[{"id":1,"name":"admin","role":"supervisor"},{"id":2,"name":"zoe","role":"farm"}]`
-    expect supervisor.get("/accounts?after={first.text_at("next")}").body
-      == `{"items":[{"id":3,"name":"ann","role":"supervisor"}]}`
-  })
-}
-
-test "a sequence needs a token and a name of its own" {
-  with_server(() => {
-    expect anonymous().post("/sequences", `{"name":"chase"}`).status() == 401
-    expect admin().post("/sequences", `{"name":"chase"}`).body == `{"id":1,"name":"chase"}`
-    expect admin().post("/sequences", `{"name":"chase"}`).status() == 409
-    expect admin().post("/sequences", `{"name":""}`).status() == 400
-  })
-}
-
-// ## Shots
 
 // A fox is chased off by an owl, and there's dust while both are on screen.
 const chase: Str = `
@@ -98,57 +45,6 @@ fn with_chase(scene: fn()) {
 
 fn refusal(reply: Reply) -> Text { "{reply.status()} {reply.text_at("code")}" }
 
-test "a new shot reads back, and its ranges default to all of it" {
-  with_chase(() => {
-    shot = admin().get("/shots/1")
-    expect shot.json_at("camera") == `{"name":"wide","version":1}`
-    expect shot.json_at("characters.1")
-      == `{"name":"owl","version":1,"frames":{"first":41,"last":100}}`
-    expect shot.json_at("layers.0.frames") == `{"first":1,"last":100}`
-    expect admin().get("/shots/2").status() == 404
-  })
-}
-
-test "a shot that contradicts itself or reuses a name is refused" {
-  with_chase(() => {
-    for (body, expected) in [
-      (chase.replace(`"last":100`, `"last":101`), "422 outside_shot"),
-      (chase.replace("dust", "beauty"), "422 overlap"),
-      (
-        chase.replace("owl", "fox").replace(`41,"last":100`, `61,"last":100`),
-        "422 version_conflict",
-      ),
-      (chase.replace("wide", "close"), "409 name_taken"),
-    ] {
-      expect refusal(admin().post("/sequences/1/shots", body)) == expected
-    }
-
-    expect admin().post("/sequences/1/shots", chase.replace("41", "61")).status() == 400
-    expect admin().post("/sequences/2/shots", chase).status() == 404
-  })
-}
-
-// ## Progress
-
-test "each sequence has its own missing frames and machine hours" {
-  with_chase(() => {
-    _ = admin().post("/sequences/1/shots", chase.replace("010", "020").replace("360", "1"))
-    _ = admin().post("/sequences", `{"name":"feast"}`)
-
-    forest =
-      `{"id":1,"name":"forest","needed_frames":240,"missing_frames":240,"machine_hours":11.03}`
-    feast = `{"id":2,"name":"feast","needed_frames":0,"missing_frames":0,"machine_hours":0.00}`
-    expect admin().get("/sequences/1").body == forest
-    expect admin().get("/sequences").json_at("items") == "[{forest},{feast}]"
-
-    first = admin().get("/sequences/1/shots?limit=1")
-    expect first.json_at("items.0.machine_hours") == "10.50"
-    expect admin().get("/sequences/1/shots?after={first.text_at("next")}").text_at("items.0.name")
-      == "020"
-    expect admin().get("/sequences/3/shots").status() == 404
-  })
-}
-
 // ## The queue
 
 // Returns a line for each range in a list of work.
@@ -162,20 +58,6 @@ fn listed(path: Str) -> List<Text> {
 
 fn range_at(reply: Reply, path: Str) -> Text {
   "{reply.int_at("{path}.first")}-{reply.int_at("{path}.last")}"
-}
-
-test "all of a new shot's needed frames are queued" {
-  with_chase(() => {
-    for path in ["/jobs", "/sequences/1/missing", "/shots/1/frames"] {
-      expect listed(path) == ["010 beauty 1-100 queued", "010 dust 41-60 queued"]
-    }
-
-    next = admin().get("/jobs?limit=1").text_at("next")
-    expect admin().get("/jobs?after={next}").json_at("items.0.machine_hours") == "0.50"
-
-    _ = admin().post("/sequences", `{"name":"feast"}`)
-    expect listed("/sequences/2/missing").is_empty()
-  })
 }
 
 // ## Recuts

@@ -1,0 +1,30 @@
+// Turns replies into short lines of text, so that a test can compare a whole list at once.
+import server/scenarios { Reply }
+import ./client { admin }
+
+// Returns the status and the code, as in "409 name_taken".
+pub fn refusal(reply: Reply) -> Text { "{reply.status()} {reply.text_at("code")}" }
+
+pub fn range_at(reply: Reply, path: Str) -> Text {
+  "{reply.int_at("{path}.first")}-{reply.int_at("{path}.last")}"
+}
+
+// Returns a line for each item of the array at `path`. `line` is given the item's own path.
+pub fn lines_at(reply: Reply, path: Str, line: fn(Str) -> Text) -> List<Text> {
+  List.filled_by(reply.int_at("{path}.size"), at => line("{path}.{at}"))
+}
+
+// ## Work
+
+// Gets a page of work. In "015 bg 5-9 finished #2 45-49", frames 5 to 9 of shot 015's layer bg are
+// render 2's frames 45 to 49. A queued range ends at its state.
+pub fn work(path: Str) -> List<Text> {
+  page = admin().get(path)
+  lines_at(page, "items", item => {
+    (shot, layer) = (page.text_at("{item}.shot"), page.text_at("{item}.layer"))
+    state = page.text_at("{item}.state")
+    line = "{shot} {layer} {range_at(page, "{item}.frames")} {state}"
+    if state == "queued" { return line }
+    "{line} #{page.int_at("{item}.render_id")} {range_at(page, "{item}.render_frames")}"
+  })
+}

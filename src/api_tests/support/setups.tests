@@ -1,0 +1,24 @@
+// The shots and the starting points that several files of tests share.
+import /src/main { with_server }
+import ./client { admin }
+
+// A fox is chased off by an owl, and there's dust while both are on screen.
+pub const chase: Str = `
+  {"name":"010","frame_count":100,"camera":{"name":"wide","version":1},
+  "characters":[{"name":"fox","version":3,"frames":{"first":1,"last":60}},
+    {"name":"owl","version":1,"frames":{"first":41,"last":100}}],
+  "layers":[{"name":"beauty","seconds_per_frame":360},
+    {"name":"dust","seconds_per_frame":90,"frames":{"first":41,"last":60}}]}
+  `
+
+// Each of the shots here is named 010.
+pub fn renamed(shot: Str, name: Str) -> Text { shot.replace("010", name) }
+
+// Starts with sequence 1, "forest", which has these shots. Their ids count from 1.
+pub fn with_shots(shots: [Str], scene: fn()) {
+  with_server(() => {
+    expect admin().add_sequence("forest").status() == 201
+    for shot in shots { expect admin().add_shot(shot).status() == 201 }
+    scene()
+  })
+}
