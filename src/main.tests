@@ -65,79 +65,6 @@ fn range_at(reply: Reply, path: Str) -> Text {
 const split_in_half: Str = `{"revision":1,"at":51,"name":"015"}`
 const join_halves: Str = `{"revision":2,"next":{"id":2,"revision":1}}`
 
-test "a split divides the jobs, and a join merges them again" {
-  with_chase(() => {
-    halves = admin().post("/shots/1/split", split_in_half)
-    expect range_at(halves, "tail.characters.0.frames") == "1-10"
-    expect listed("/jobs") == [
-      "010 beauty 1-50 queued",
-      "010 dust 41-50 queued",
-      "015 beauty 1-50 queued",
-      "015 dust 1-10 queued",
-    ]
-
-    expect admin().post("/shots/1/join", join_halves).int_at("revision") == 3
-    expect listed("/jobs") == ["010 beauty 1-100 queued", "010 dust 41-60 queued"]
-    expect admin().get("/shots/2").status() == 404
-  })
-}
-
-test "a trim shortens the jobs, and isn't made twice" {
-  with_chase(() => {
-    trim = `{"revision":1,"keep":{"first":11,"last":40}}`
-    expect admin().post("/shots/1/trim", trim).int_at("frame_count") == 30
-    expect refusal(admin().post("/shots/1/trim", trim)) == "409 stale_revision"
-    expect listed("/jobs") == ["010 beauty 1-30 queued"]
-  })
-}
-
-test "a split's second shot comes right after its first, and a refused recut changes nothing" {
-  with_chase(() => {
-    _ = admin().post("/sequences/1/shots", chase.replace("010", "020").replace("wide", "close"))
-    _ = admin().post("/shots/1/split", split_in_half)
-    before = listed("/jobs")
-    expect before.map(line => line.first_bytes(3)).join(" ") == "010 010 015 015 020 020"
-
-    for (path, body, expected) in [
-      ("1/split", `{"revision":2,"at":51,"name":"012"}`, "422 empty_half"),
-      ("1/split", `{"revision":2,"at":11,"name":"020"}`, "409 name_taken"),
-      ("1/trim", `{"revision":2,"keep":{"first":1,"last":51}}`, "422 outside_shot"),
-      ("1/join", `{"revision":2,"next":{"id":1,"revision":2}}`, "409 not_next"),
-      ("1/join", `{"revision":2,"next":{"id":2,"revision":1}}`, "409 not_next"),
-      ("1/join", `{"revision":2,"next":{"id":3,"revision":2}}`, "409 stale_revision"),
-      ("3/join", `{"revision":1,"next":{"id":2,"revision":1}}`, "422 camera_conflict"),
-      ("1/versions", `{"revision":2,"versions":{"characters":{"cat":1}}}`, "422 not_in_cast"),
-    ] {
-      expect refusal(admin().post("/shots/{path}", body)) == expected
-      expect listed("/jobs") == before
-    }
-  })
-}
-
-test "shots of different sequences can't be joined" {
-  with_chase(() => {
-    _ = admin().post("/sequences", `{"name":"feast"}`)
-    for name in ["010", "020"] {
-      _ = admin().post("/sequences/2/shots", chase.replace("010", name))
-    }
-
-    join = `{"revision":1,"next":{"id":3,"revision":1}}`
-    expect refusal(admin().post("/shots/1/join", join)) == "409 not_next"
-  })
-}
-
-test "a join between two pages of a list doesn't hide a later shot's frames" {
-  with_chase(() => {
-    _ = admin().post("/shots/1/split", split_in_half)
-    _ = admin().post("/sequences/1/shots", chase.replace("010", "020"))
-    (path, limit) = each(("/jobs", 5), ("/sequences/1/missing", 5), ("/shots/3/frames", 1))
-    next = admin().get("{path}?limit={limit}").text_at("next")
-
-    expect admin().post("/shots/1/join", join_halves).status() == 200
-    expect listed("{path}?after={next}") == ["020 dust 41-60 queued"]
-  })
-}
-
 test "when two editors cut one shot at once, only one does" {
   with_chase(() => {
     statuses = tasks.map_index(2, at => {
@@ -149,145 +76,15 @@ test "when two editors cut one shot at once, only one does" {
   })
 }
 
-// ## Renders
-
 fn start_render(wanted: Str = `{}`) -> Reply { admin().post("/renders", wanted) }
 
 fn finish_render(id: Int) -> Reply {
   admin().post("/renders/{id}/finish", json.object().put("output", "r{id}.####.exr").finish())
 }
 
-test "a render stops where the cast changes, and is missing until it's finished" {
-  with_chase(() => {
-    render = start_render()
-    expect range_at(render, "frames") == "1-40"
-    expect render.json_at("ingredients.characters") == `[{"name":"fox","version":3}]`
-    expect range_at(start_render(`{"layer":"dust","max_frames":5}`), "frames") == "41-45"
-    expect refusal(start_render(`{"shot_id":2}`)) == "404 no_job"
-    expect admin().get("/sequences/1").int_at("missing_frames") == 120
-
-    _ = finish_render(1)
-    expect admin().get("/sequences/1").json_at("machine_hours") == "6.50"
-    expect listed("/sequences/1/missing")
-      == ["010 beauty 41-100 queued", "010 dust 41-45 rendering", "010 dust 46-60 queued"]
-    expect listed("/jobs") == ["010 beauty 41-100 queued", "010 dust 46-60 queued"]
-  })
-}
-
-test "a render that ends after a split and a trim lands on the pictures that it drew" {
-  with_chase(() => {
-    _ = start_render()
-    _ = admin().post("/shots/1/split", `{"revision":1,"at":21,"name":"015"}`)
-    _ = admin().post("/shots/2/trim", `{"revision":1,"keep":{"first":6,"last":80}}`)
-    expect finish_render(1).json_at("used_in.1") == `{"shot_id":2,"frames":{"first":1,"last":15}}`
-
-    expect listed("/shots/1/frames") == ["010 beauty 1-20 finished"]
-    expect listed("/shots/2/frames")[0] == "015 beauty 1-15 finished"
-    tail = admin().get("/shots/2/frames")
-    expect range_at(tail, "items.0.render_frames") == "26-40"
-    expect tail.text_at("items.0.output") == "r1.####.exr"
-  })
-}
-
-test "a render of an old version counts only if the shot goes back to it" {
-  with_chase(() => {
-    _ = start_render()
-    _ = admin().post("/shots/1/versions", `{"revision":1,"versions":{"characters":{"fox":4}}}`)
-    expect finish_render(1).json_at("used_in") == "[]"
-    expect listed("/shots/1/frames")[0] == "010 beauty 1-100 queued"
-
-    _ = admin().post("/shots/1/versions", `{"revision":2,"versions":{"characters":{"fox":3}}}`)
-    expect listed("/shots/1/frames")[0] == "010 beauty 1-40 finished"
-  })
-}
-
-test "a split that gives the second shot a new camera keeps the first shot's frames" {
-  with_chase(() => {
-    _ = finish_render(start_render().int_at("id"))
-    split = `{"revision":1,"at":21,"name":"015","versions":{"camera":{"name":"close","version":1}}}`
-    expect admin().post("/shots/1/split", split).text_at("head.camera.name") == "wide"
-    expect listed("/sequences/1/missing") == ["015 beauty 1-80 queued", "015 dust 21-40 queued"]
-  })
-}
-
-test "frames of different costs stay separate jobs after a join, and a render takes one job" {
-  with_chase(() => {
-    _ = admin().post("/shots/1/trim", `{"revision":1,"keep":{"first":1,"last":10}}`)
-    _ = admin().post("/sequences/1/shots", chase.replace("010", "020").replace("360", "720"))
-    _ = admin().post("/shots/1/join", join_halves)
-    expect listed("/jobs")[..2] == ["010 beauty 1-10 queued", "010 beauty 11-110 queued"]
-    expect range_at(start_render(), "frames") == "1-10"
-  })
-}
-
-test "a character who's listed for two ranges that meet is on screen without a break" {
-  with_chase(() => {
-    body = chase.replace(
-      `"owl","version":1,"frames":{"first":41`,
-      `"fox","version":3,"frames":{"first":61`,
-    )
-    _ = admin().post("/sequences/1/shots", body.replace("010", "020"))
-    expect range_at(start_render(`{"shot_id":2}`), "frames") == "1-100"
-  })
-}
-
-test "a canceled render's frames rejoin their job until it's finished, and a finish is final" {
-  with_chase(() => {
-    _ = start_render()
-    expect admin().post("/renders/1/cancel", "").text_at("state") == "canceled"
-    expect refusal(admin().post("/renders/1/cancel", "")) == "409 already_canceled"
-    expect listed("/jobs")[0] == "010 beauty 1-100 queued"
-
-    expect finish_render(1).text_at("state") == "finished"
-    expect listed("/jobs")[0] == "010 beauty 41-100 queued"
-
-    _ = finish_render(start_render().int_at("id"))
-    for id in [1, 2] {
-      expect refusal(finish_render(id)) == "409 already_finished"
-      expect refusal(admin().post("/renders/{id}/cancel", "")) == "409 already_finished"
-    }
-  })
-}
-
-test "a canceled render is remembered through a recut, and still counts for nothing" {
-  with_chase(() => {
-    _ = start_render()
-    _ = admin().post("/renders/1/cancel", "")
-    _ = admin().post("/shots/1/split", `{"revision":1,"at":21,"name":"015"}`)
-    expect test_db.rows("select shot_id from placement where render_id = 1").size == 2
-    expect used_in(admin().get("/renders/1")).is_empty()
-    expect listed("/jobs")
-      == ["010 beauty 1-20 queued", "015 beauty 1-80 queued", "015 dust 21-40 queued"]
-  })
-}
-
 fn cut_of(render: Reply) -> Text {
   (sequence, shot) = (render.int_at("sequence_id"), render.int_at("shot_id"))
   "sequence {sequence} shot {shot} revision {render.int_at("revision")} {range_at(render, "frames")}"
-}
-
-test "a render shows the cut that it was started on, even once its shot is joined away" {
-  with_chase(() => {
-    _ = admin().post("/shots/1/split", split_in_half)
-    _ = admin().post("/shots/2/trim", `{"revision":1,"keep":{"first":3,"last":50}}`)
-    _ = admin().post("/shots/2/trim", `{"revision":2,"keep":{"first":3,"last":48}}`)
-    farm = admin().with_header("idempotency-key", "start")
-    started_on = "sequence 1 shot 2 revision 3 1-6"
-    expect cut_of(farm.post("/renders", `{"shot_id":2}`)) == started_on
-
-    expect admin().post("/shots/1/join", `{"revision":2,"next":{"id":2,"revision":3}}`).status()
-      == 200
-    expect cut_of(farm.post("/renders", `{"shot_id":2}`)) == started_on
-    expect cut_of(finish_render(1)) == started_on
-    expect cut_of(admin().get("/renders/1")) == started_on
-  })
-}
-
-test "renders from the same ingredients share one copy of them" {
-  with_chase(() => {
-    for _ in 0..3 { _ = start_render(`{"max_frames":20}`) }
-    expect test_db.rows("select id from recipe").size == 2
-  })
 }
 
 // ## Withdrawals

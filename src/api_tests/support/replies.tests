@@ -28,3 +28,25 @@ pub fn work(path: Str) -> List<Text> {
     "{line} #{page.int_at("{item}.render_id")} {range_at(page, "{item}.render_frames")}"
   })
 }
+
+// Returns what sequence 1 is missing, as in "2 frames, 0.20 hours".
+pub fn work_left() -> Text {
+  totals = admin().get("/sequences/1")
+  "{totals.int_at("missing_frames")} frames, {totals.json_at("machine_hours")} hours"
+}
+
+// ## Renders
+
+// Returns the cut that a render was started on.
+pub fn cut_of(render: Reply) -> Text {
+  (sequence, shot) = (render.int_at("sequence_id"), render.int_at("shot_id"))
+  "sequence {sequence} shot {shot} revision {render.int_at("revision")} {range_at(render, "frames")}"
+}
+
+pub fn used_in(render: Reply) -> List<Text> { places_at(render, "used_in") }
+
+fn places_at(reply: Reply, path: Str) -> List<Text> {
+  lines_at(reply, path, place => {
+    "shot {reply.int_at("{place}.shot_id")} {range_at(reply, "{place}.frames")}"
+  })
+}
