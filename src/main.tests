@@ -515,8 +515,6 @@ test "the layer ticket's cases, in order" {
   })
 }
 
-// ## Late finishes
-
 fn cancel_render(id: Int) -> Reply { admin().post("/renders/{id}/cancel", "") }
 
 // Starts a render, and returns its id and its frames.
@@ -549,145 +547,6 @@ fn with_quiet_machine(scene: fn()) {
     expect take_frames(40) == "#1 1-40"
     expect cancel_render(1).text_at("state") == "canceled"
     scene()
-  })
-}
-
-test "the late finish ticket's cases, in order" {
-  with_quiet_machine(() => {
-    // 1. A canceled render counts once it's finished.
-    expect used_in(admin().get("/renders/1")).is_empty()
-    expect job_lines() == ["010 bg 1-100"]
-    var render = admin().post("/renders/1/finish", `{"output":"a"}`)
-    expect (render.status(), render.text_at("state")) == (200, "finished")
-    expect used_in(render) == ["shot 1 1-40"]
-    expect job_lines() == ["010 bg 41-100"]
-    expect work_left() == "60 frames, 6.00 hours"
-    expect admin().get("/shots/1").int_at("revision") == 1
-
-    // 2. Then it's final.
-    expect refusal(admin().post("/renders/1/finish", `{"output":"z"}`)) == "409 already_finished"
-    expect refusal(cancel_render(1)) == "409 already_finished"
-    expect admin().get("/renders/1").text_at("output") == "a"
-
-    // 3. It takes frames from a running render, but not from a finished one.
-    expect take_frames(30) == "#2 41-70"
-    expect cancel_render(2).status() == 200
-    expect refusal(cancel_render(2)) == "409 already_canceled"
-    expect take_frames(10) == "#3 41-50"
-    expect finish_render(3).status() == 200
-    expect take_frames(10) == "#4 51-60"
-    expect finish_render(2).status() == 200
-    expect sources()[1..] == ["41-50 finished #3 41-50", "51-70 finished #2 51-70", "71-100 queued"]
-    render = admin().get("/renders/4")
-    expect render.text_at("state") == "rendering"
-    expect used_in(render).is_empty()
-    expect job_lines() == ["010 bg 71-100"]
-    expect work_left() == "30 frames, 3.00 hours"
-
-    // 4. The running render can still be finished.
-    render = finish_render(4)
-    expect render.status() == 200
-    expect used_in(render).is_empty()
-
-    // 5. Or canceled, which queues only the frames that it still had.
-    expect take_frames(10) == "#5 71-80"
-    expect cancel_render(5).status() == 200
-    expect take_frames(30) == "#6 71-100"
-    expect finish_render(5).status() == 200
-    expect sources()[3..] == ["71-80 finished #5 71-80", "81-100 rendering #6 81-100"]
-    expect job_lines().is_empty()
-    expect work_left() == "20 frames, 2.00 hours"
-    expect cancel_render(6).status() == 200
-    expect job_lines() == ["010 bg 81-100"]
-
-    // 6. A late finish has the same body and accounts as any other, and can be withdrawn.
-    path = "/renders/6/finish"
-    expect admin().post(path, `{"output":""}`).status() == 400
-    expect add_account("reviewer").post(path, `{"output":"f"}`).status() == 403
-    expect admin().get("/renders/6").text_at("state") == "canceled"
-    render = add_account("farm").post(path, `{"output":"f"}`)
-    expect (render.text_at("output"), work_left()) == ("f", "0 frames, 0.00 hours")
-    expect used_in(render) == ["shot 1 81-100"]
-    expect withdraw(6, 90, 90).status() == 200
-    expect job_lines() == ["010 bg 90-90"]
-  })
-}
-
-test "a late finish lands on the pictures that it drew, whatever was recut since its cancel" {
-  with_quiet_machine(() => {
-    _ = admin().post("/shots/1/split", `{"revision":1,"at":21,"name":"015"}`)
-    _ = admin().post("/shots/2/trim", `{"revision":1,"keep":{"first":6,"last":80}}`)
-    _ = admin().post("/shots/1/trim", `{"revision":2,"keep":{"first":11,"last":20}}`)
-    _ = admin().post("/shots/1/join", `{"revision":3,"next":{"id":2,"revision":2}}`)
-    split = `{"revision":4,"at":21,"name":"017","versions":{"camera":{"name":"wide","version":2}}}`
-    _ = admin().post("/shots/1/split", split)
-
-    expect finish_render(1).status() == 200
-    expect sources(1) == ["1-10 finished #1 11-20", "11-20 finished #1 26-35"]
-    expect sources(3) == ["1-65 queued"]
-
-    back = `{"revision":1,"versions":{"camera":{"name":"wide","version":1}}}`
-    _ = admin().post("/shots/3/versions", back)
-    expect sources(3) == ["1-5 finished #1 36-40", "6-65 queued"]
-  })
-}
-
-test "a late finish is accepted even if all of its pictures are trimmed away" {
-  with_quiet_machine(() => {
-    _ = admin().post("/shots/1/trim", `{"revision":1,"keep":{"first":41,"last":100}}`)
-    expect finish_render(1).text_at("state") == "finished"
-    expect sources() == ["1-60 queued"]
-  })
-}
-
-test "the first render to be finished stays in use through recuts, whichever was started first" {
-  with_quiet_machine(() => {
-    expect take_frames(40) == "#2 1-40"
-    (first, second) = each((1, 2), (2, 1))
-    for id in [first, second] { expect finish_render(id).status() == 200 }
-
-    _ = admin().post("/shots/1/split", `{"revision":1,"at":21,"name":"015"}`)
-    _ = admin().post("/shots/1/join", join_halves)
-    expect sources() == ["1-40 finished #{first} 1-40", "41-100 queued"]
-  })
-}
-
-test "a withdrawn frame comes from another usable render, and is queued only if there's none" {
-  with_quiet_machine(() => {
-    expect take_frames(40) == "#2 1-40"
-    _ = finish_render(1)
-    _ = withdraw(1, 31, 40)
-    expect sources()[..2] == ["1-30 finished #1 1-30", "31-40 rendering #2 31-40"]
-
-    _ = finish_render(2)
-    _ = withdraw(2, 1, 35)
-    expect sources()[..3] == ["1-30 finished #1 1-30", "31-35 queued", "36-40 finished #2 36-40"]
-  })
-}
-
-test "frames go back to a render that was used nowhere, unless its machine has canceled it" {
-  with_quiet_machine(() => {
-    expect take_frames(40) == "#2 1-40"
-    (displace, bring_back) = each(
-      (("/renders/1/finish", `{"output":"r1"}`), ("/renders/1/withdraw", `{}`)),
-      (
-        ("/shots/1/versions", `{"revision":1,"versions":{"camera":{"name":"wide","version":2}}}`),
-        ("/shots/1/versions", `{"revision":2,"versions":{"camera":{"name":"wide","version":1}}}`),
-      ),
-    )
-
-    expect admin().post(displace.0, displace.1).status() == 200
-    expect used_in(admin().get("/renders/2")).is_empty()
-    has_canceled = each(true, false)
-    if has_canceled { expect cancel_render(2).status() == 200 }
-
-    expect admin().post(bring_back.0, bring_back.1).status() == 200
-    if not has_canceled {
-      expect sources() == ["1-40 rendering #2 1-40", "41-100 queued"]
-      expect cancel_render(2).status() == 200
-    }
-
-    expect take_frames(40) == "#3 1-40"
   })
 }
 

@@ -114,3 +114,9 @@ pub fn Client.start_and_finish(self, shot_id: Int? = none, layer: Text? = none) 
 }
 
 pub fn Client.cancel(self, id: Int) -> Reply { @post("/renders/{id}/cancel", "") }
+
+data Withdrawal is Json { frames: Range? }
+
+pub fn Client.withdraw(self, id: Int, frames: (Int, Int)? = none) -> Reply {
+  @post("/renders/{id}/withdraw", json.encode(Withdrawal { frames: frames.map(range) }))
+}

@@ -37,6 +37,11 @@ pub fn work_left() -> Text {
 
 // ## Renders
 
+// Returns a render's id and its frames, as in "#2 41-70".
+pub fn id_and_frames(render: Reply) -> Text {
+  "#{render.int_at("id")} {range_at(render, "frames")}"
+}
+
 // Returns the cut that a render was started on.
 pub fn cut_of(render: Reply) -> Text {
   (sequence, shot) = (render.int_at("sequence_id"), render.int_at("shot_id"))

@@ -1,6 +1,7 @@
 // The shots and the starting points that several files of tests share.
 import /src/main { with_server }
 import ./client { admin }
+import ./replies { id_and_frames }
 
 // A fox is chased off by an owl, and there's dust while both are on screen.
 pub const chase: Str = `
@@ -11,6 +12,12 @@ pub const chase: Str = `
     {"name":"dust","seconds_per_frame":90,"frames":{"first":41,"last":60}}]}
   `
 
+// One layer, and nobody in it.
+pub const background: Str = `
+  {"name":"010","frame_count":100,"camera":{"name":"wide","version":1},
+  "characters":[],"layers":[{"name":"bg","seconds_per_frame":360}]}
+  `
+
 // Each of the shots here is named 010.
 pub fn renamed(shot: Str, name: Str) -> Text { shot.replace("010", name) }
 
@@ -19,6 +26,15 @@ pub fn with_shots(shots: [Str], scene: fn()) {
   with_server(() => {
     expect admin().add_sequence("forest").status() == 201
     for shot in shots { expect admin().add_shot(shot).status() == 201 }
+    scene()
+  })
+}
+
+// Render 1 took frames 1 to 40 of the background, and has been canceled.
+pub fn with_canceled_render(scene: fn()) {
+  with_shots([background], () => {
+    expect id_and_frames(admin().start(max_frames: 40)) == "#1 1-40"
+    expect admin().cancel(1).text_at("state") == "canceled"
     scene()
   })
 }
