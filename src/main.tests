@@ -87,8 +87,6 @@ fn cut_of(render: Reply) -> Text {
   "sequence {sequence} shot {shot} revision {render.int_at("revision")} {range_at(render, "frames")}"
 }
 
-// ## Withdrawals
-
 fn frames_body(first: Int, last: Int) -> Text {
   json.object().object("frames", json.object().put("first", first).put("last", last)).finish()
 }
@@ -99,55 +97,6 @@ fn withdraw(id: Int, first: Int, last: Int) -> Reply {
 
 fn withdrawn(render: Reply) -> List<Text> {
   List.filled_by(render.int_at("withdrawn.size"), at => range_at(render, "withdrawn.{at}"))
-}
-
-test "withdrawn frames are queued again, and shown in order, with those that meet merged" {
-  with_chase(() => {
-    expect withdrawn(start_render()).is_empty()
-    _ = finish_render(1)
-    for (first, last) in [(40, 40), (10, 12), (1, 1), (12, 14), (3, 3), (15, 15), (11, 11)] {
-      expect withdraw(1, first, last).status() == 200
-    }
-
-    expect withdrawn(admin().get("/renders/1")) == ["1-1", "3-3", "10-15", "40-40"]
-    expect listed("/jobs") == [
-      "010 beauty 1-1 queued",
-      "010 beauty 3-3 queued",
-      "010 beauty 10-15 queued",
-      "010 beauty 40-100 queued",
-      "010 dust 41-60 queued",
-    ]
-
-    expect withdrawn(admin().post("/renders/1/withdraw", `{}`)) == ["1-40"]
-    expect listed("/jobs") == ["010 beauty 1-100 queued", "010 dust 41-60 queued"]
-  })
-}
-
-test "a refused withdrawal changes nothing" {
-  with_chase(() => {
-    _ = finish_render(start_render(`{"layer":"dust"}`).int_at("id"))
-    _ = admin().post("/renders/{start_render().int_at("id")}/cancel", "")
-    _ = start_render()
-    before = admin().get("/shots/1/frames").body
-
-    for (first, last) in [(40, 41), (60, 61), (1, 20), (0, 50), (50, Int.max_value())] {
-      expect refusal(withdraw(1, first, last)) == "422 outside_render"
-    }
-
-    expect refusal(withdraw(2, 1, 99)) == "422 outside_render"
-    expect refusal(withdraw(3, 1, 1)) == "409 not_finished"
-    expect refusal(withdraw(3, 1, 99)) == "409 not_finished"
-    expect withdraw(4, 1, 1).status() == 404
-    expect withdraw(1, 50, 49).status() == 400
-
-    // A slip in the body mustn't be taken for the whole render.
-    for body in [`{"frame":{"first":50,"last":50}}`, `{"first":50,"last":50}`, `{"frames":{}}`] {
-      expect admin().post("/renders/1/withdraw", body).status() == 400
-    }
-
-    expect admin().get("/shots/1/frames").body == before
-    for id in 1..=3 { expect withdrawn(admin().get("/renders/{id}")).is_empty() }
-  })
 }
 
 // The withdrawal ticket's shot.
@@ -167,96 +116,6 @@ fn places_at(reply: Reply, path: Str) -> List<Text> {
 fn work_left() -> Text {
   totals = admin().get("/sequences/1")
   "{totals.int_at("missing_frames")} frames, {totals.json_at("machine_hours")} hours"
-}
-
-// Returns the second range of a shot's work, with the files that it comes from.
-fn second_range(shot_id: Int) -> Text {
-  work = admin().get("/shots/{shot_id}/frames")
-  "{range_at(work, "items.1.frames")} from {work.text_at("items.1.output")}"
-}
-
-test "the withdrawal ticket's cases, in order" {
-  with_server(() => {
-    _ = admin().post("/sequences", `{"name":"forest"}`)
-    _ = admin().post("/sequences/1/shots", lone_fox)
-    expect range_at(start_render(), "frames") == "1-100"
-    _ = admin().post("/renders/1/finish", `{"output":"a"}`)
-
-    // 1. Two bad frames are queued again.
-    var render = withdraw(1, 57, 58)
-    expect (render.status(), render.text_at("state"), render.text_at("output"))
-      == (200, "finished", "a")
-    expect withdrawn(render) == ["57-58"]
-    expect used_in(render) == ["shot 1 1-56", "shot 1 59-100"]
-    expect listed("/jobs") == ["010 beauty 57-58 queued"]
-    expect work_left() == "2 frames, 0.20 hours"
-    expect admin().get("/shots/1").int_at("revision") == 1
-
-    // 2. Withdrawing them again leaves their replacements alone.
-    expect range_at(start_render(), "frames") == "57-58"
-    _ = admin().post("/renders/2/finish", `{"output":"b"}`)
-    expect withdraw(1, 57, 58).body == render.body
-    expect work_left() == "0 frames, 0.00 hours"
-    expect second_range(1) == "57-58 from b"
-
-    // 3. A withdrawal finds its pictures after a trim and a split.
-    _ = admin().post("/shots/1/trim", `{"revision":1,"keep":{"first":11,"last":100}}`)
-    _ = admin().post("/shots/1/split", `{"revision":2,"at":41,"name":"015"}`)
-    render = withdraw(1, 49, 56)
-    expect listed("/jobs") == ["010 beauty 39-40 queued", "015 beauty 1-6 queued"]
-    expect work_left() == "8 frames, 0.80 hours"
-    expect withdrawn(render) == ["49-58"]
-    expect cut_of(render) == "sequence 1 shot 1 revision 1 1-100"
-
-    // 4. Frames of an old version, and those that were trimmed away, can be withdrawn too.
-    _ = admin().post("/shots/2/versions", `{"revision":1,"versions":{"characters":{"fox":4}}}`)
-    expect (withdraw(1, 100, 100).status(), withdraw(1, 1, 10).status()) == (200, 200)
-    _ = admin().post("/shots/2/versions", `{"revision":2,"versions":{"characters":{"fox":3}}}`)
-    expect listed("/jobs")[1..] == ["015 beauty 1-6 queued", "015 beauty 50-50 queued"]
-    expect second_range(2) == "7-8 from b"
-    expect work_left() == "9 frames, 0.90 hours"
-    expect withdrawn(admin().get("/renders/1")) == ["1-10", "49-58", "100-100"]
-
-    // 5. Refusals change nothing.
-    expect cut_of(start_render()) == "sequence 1 shot 1 revision 3 39-40"
-    expect admin().post("/renders/3/withdraw", `{}`).status() == 409
-    _ = admin().post("/renders/3/cancel", "")
-    expect withdraw(3, 39, 41).status() == 422
-    expect withdraw(1, 99, 101).status() == 422
-    for role in ["editor", "reviewer", "farm"] {
-      expect add_account(role).post("/renders/1/withdraw", `{}`).status() == 403
-    }
-
-    expect work_left() == "9 frames, 0.90 hours"
-
-    // 6. With no range, the whole render is withdrawn.
-    render = admin().post("/renders/2/withdraw", `{}`)
-    expect withdrawn(render) == ["57-58"]
-    expect used_in(render).is_empty()
-    expect listed("/jobs")[1..] == ["015 beauty 1-8 queued", "015 beauty 50-50 queued"]
-    expect work_left() == "11 frames, 1.10 hours"
-
-    // 7. A render remembers a shot that's joined away.
-    expect cut_of(start_render(`{"shot_id":2}`)) == "sequence 1 shot 2 revision 3 1-8"
-    _ = admin().post("/shots/1/join", `{"revision":3,"next":{"id":2,"revision":3}}`)
-    render = admin().get("/renders/4")
-    expect cut_of(render) == "sequence 1 shot 2 revision 3 1-8"
-    expect used_in(render) == ["shot 1 41-48"]
-
-    // 8. People have names.
-    ann = add_person("ann", "reviewer")
-    note = ann.post("/shots/1/notes", wing_note.replace(`"revision":1`, `"revision":4`))
-    expect author_at(note, "") == "5 ann"
-    for path in ["/shots/1/notes", "/sequences/1/notes"] {
-      expect author_at(ann.get(path), "items.0.") == "5 ann"
-    }
-
-    accounts = admin().get("/accounts")
-    expect accounts.int_at("items.size") == 5
-    expect accounts.json_at("items.0") == `{"id":1,"name":"admin","role":"supervisor"}`
-    expect accounts.json_at("items.4") == `{"id":5,"name":"ann","role":"reviewer"}`
-    expect ann.get("/accounts").status() == 403
-  })
 }
 
 // ## What a layer shows
@@ -550,8 +409,6 @@ fn with_quiet_machine(scene: fn()) {
   })
 }
 
-// ## Withdrawing a canceled render
-
 // Shots 010 and 020 each have 100 frames of background.
 fn with_backgrounds(scene: fn()) {
   with_server(() => {
@@ -564,117 +421,14 @@ fn with_backgrounds(scene: fn()) {
   })
 }
 
-test "a canceled render can be withdrawn, whole or in part, and a finish leaves those frames out" {
-  with_backgrounds(() => {
-    expect take_frames(100) == "#1 1-100"
-    _ = cancel_render(1)
-    var render = admin().post("/renders/1/withdraw", `{}`)
-    expect render.status() == 200
-    expect render.text_at("state") == "canceled"
-    expect withdrawn(render) == ["1-100"]
-
-    expect take_frames(100) == "#2 1-100"
-    expect refusal(admin().post("/renders/2/withdraw", `{}`)) == "409 not_finished"
-    render = finish_render(1)
-    expect (render.status(), render.text_at("state")) == (200, "finished")
-    expect used_in(render).is_empty()
-    expect sources() == ["1-100 rendering #2 1-100"]
-    _ = finish_render(2)
-    expect sources() == ["1-100 finished #2 1-100"]
-
-    // The rest of a render stays on its pictures, in both halves of a split.
-    expect take_frames(100) == "#3 1-100"
-    _ = cancel_render(3)
-    _ = admin().post("/shots/2/split", `{"revision":1,"at":51,"name":"025"}`)
-    expect refusal(withdraw(3, 90, 101)) == "422 outside_render"
-    expect withdraw(3, 41, 60).status() == 200
-    expect job_lines() == ["020 bg 1-50", "025 bg 1-50"]
-    expect used_in(finish_render(3)) == ["shot 2 1-40", "shot 3 11-50"]
-    expect sources(3) == ["1-10 queued", "11-50 finished #3 61-100"]
-    expect job_lines() == ["020 bg 41-50", "025 bg 1-10"]
-    expect work_left() == "20 frames, 2.00 hours"
-  })
-}
-
-// ## Notes
-
 const wing_note: Str = `{"revision":1,"frames":{"first":45,"last":55},"text":"The wing pops."}`
 
 fn places_of_note() -> List<Text> {
   places_at(admin().get("/sequences/1/notes"), "items.0.now_on")
 }
 
-test "a note follows its pictures through a split, a trim and a join, and outlives them" {
-  with_chase(() => {
-    expect add_account("reviewer").post("/shots/1/notes", wing_note).int_at("author_id") == 2
-    _ = admin().post("/shots/1/split", split_in_half)
-    expect places_of_note() == ["shot 1 45-50", "shot 2 1-5"]
-    expect admin().get("/shots/2/notes").text_at("items.0.text") == "The wing pops."
-
-    _ = admin().post("/shots/1/trim", `{"revision":2,"keep":{"first":41,"last":48}}`)
-    expect places_of_note() == ["shot 1 5-8", "shot 2 1-5"]
-    _ = admin().post("/shots/1/join", `{"revision":3,"next":{"id":2,"revision":1}}`)
-    expect places_of_note() == ["shot 1 5-13"]
-
-    _ = admin().post("/shots/1/trim", `{"revision":4,"keep":{"first":14,"last":20}}`)
-    expect places_of_note().is_empty()
-    expect admin().get("/shots/1/notes").int_at("items.size") == 0
-    expect range_at(admin().get("/sequences/1/notes"), "items.0.written_on.frames") == "45-55"
-  })
-}
-
 fn author_at(reply: Reply, path: Str) -> Text {
   "{reply.int_at("{path}author_id")} {reply.text_at("{path}author")}"
-}
-
-test "a note shows its own author's name, to any role" {
-  with_chase(() => {
-    (ann, bob) = (add_person("ann", "reviewer"), add_person("bob", "editor"))
-    authors: List<Text> = ["3 bob", "2 ann", "1 admin", "2 ann"]
-    expect [bob, ann, admin(), ann].map(who => author_at(who.post("/shots/1/notes", wing_note), ""))
-      == authors
-
-    farm = add_account("farm")
-    for path in ["/shots/1/notes", "/sequences/1/notes"] {
-      notes = farm.get(path)
-      expect [0, 1, 2, 3].map(at => author_at(notes, "items.{at}.")) == authors
-    }
-  })
-}
-
-test "a note's places and a render's are in the order of the cut, not of the shots' ids" {
-  with_chase(() => {
-    _ = admin().post("/shots/1/notes", wing_note)
-    _ = start_render(`{"layer":"dust"}`)
-    _ = admin().post("/shots/1/split", split_in_half)
-    _ = admin().post("/shots/1/split", `{"revision":2,"at":48,"name":"012"}`)
-    expect places_of_note() == ["shot 1 45-47", "shot 3 1-3", "shot 2 1-5"]
-    render = admin().get("/renders/1")
-    expect [0, 1, 2].map(at => render.int_at("used_in.{at}.shot_id")) == [1, 3, 2]
-  })
-}
-
-test "a note is refused if its frame numbers are from an earlier cut, or past the end" {
-  with_chase(() => {
-    _ = admin().post("/shots/1/trim", `{"revision":1,"keep":{"first":47,"last":100}}`)
-    expect refusal(admin().post("/shots/1/notes", wing_note)) == "409 stale_revision"
-    current = wing_note.replace(`"revision":1`, `"revision":2`)
-    expect refusal(admin().post("/shots/1/notes", current)) == "422 outside_shot"
-  })
-}
-
-test "a sequence holds 10,000 notes" {
-  with_chase(() => {
-    with db.Pool = db.new_pool(), db.Db = test_db.of_scene() {
-      _ = db.execute("""
-        insert into note (sequence_id, author_id, text, shot_name, first_frame, last_frame)
-        select 1, 1, 'Too dark.', '010', 1, 1 from generate_series(1, 9999)
-        """)
-    }
-
-    expect admin().post("/shots/1/notes", wing_note).status() == 201
-    expect refusal(admin().post("/shots/1/notes", wing_note)) == "422 over_quota"
-  })
 }
 
 // ## Limits

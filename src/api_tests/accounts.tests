@@ -34,5 +34,10 @@ test "a supervisor pages through each account's id, name and role, and sees noth
       == `[{"id":1,"name":"admin","role":"supervisor"},{"id":2,"name":"zoe","role":"farm"}]`
     expect supervisor.get("/accounts?after={first.text_at("next")}").body
       == `{"items":[{"id":3,"name":"ann","role":"supervisor"}]}`
+
+    _ = add_account("reviewer", name: "bob")
+    whole = admin().get("/accounts")
+    expect whole.int_at("items.size") == 4
+    expect whole.json_at("items.3") == `{"id":4,"name":"bob","role":"reviewer"}`
   })
 }

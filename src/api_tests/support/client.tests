@@ -120,3 +120,12 @@ data Withdrawal is Json { frames: Range? }
 pub fn Client.withdraw(self, id: Int, frames: (Int, Int)? = none) -> Reply {
   @post("/renders/{id}/withdraw", json.encode(Withdrawal { frames: frames.map(range) }))
 }
+
+// ## Notes
+
+data NewNote is Json { revision: Int, frames: Range, text: Text }
+
+pub fn Client.add_note(self, target: ShotAt, frames: (Int, Int), text: Str = "Too dark.") -> Reply {
+  body = NewNote { revision: target.revision, frames: range(frames), text }
+  @post("/shots/{target.id}/notes", json.encode(body))
+}

@@ -50,8 +50,24 @@ pub fn cut_of(render: Reply) -> Text {
 
 pub fn used_in(render: Reply) -> List<Text> { places_at(render, "used_in") }
 
+pub fn withdrawn(render: Reply) -> List<Text> {
+  lines_at(render, "withdrawn", range => range_at(render, range))
+}
+
 fn places_at(reply: Reply, path: Str) -> List<Text> {
   lines_at(reply, path, place => {
     "shot {reply.int_at("{place}.shot_id")} {range_at(reply, "{place}.frames")}"
   })
+}
+
+// ## Notes
+
+// Gets the places of sequence 1's first note.
+pub fn places_of_note() -> List<Text> {
+  places_at(admin().get("/sequences/1/notes"), "items.0.now_on")
+}
+
+// Returns the id and the name of a note's author. `prefix` is the note's path, with a dot after it.
+pub fn author_of(reply: Reply, prefix: Str = "") -> Text {
+  "{reply.int_at("{prefix}author_id")} {reply.text_at("{prefix}author")}"
 }
