@@ -99,12 +99,6 @@ fn withdrawn(render: Reply) -> List<Text> {
   List.filled_by(render.int_at("withdrawn.size"), at => range_at(render, "withdrawn.{at}"))
 }
 
-// The withdrawal ticket's shot.
-const lone_fox: Str = `
-  {"name":"010","frame_count":100,"camera":{"name":"wide","version":1},
-  "characters":[{"name":"fox","version":3}],"layers":[{"name":"beauty","seconds_per_frame":360}]}
-  `
-
 fn used_in(render: Reply) -> List<Text> { places_at(render, "used_in") }
 
 fn places_at(reply: Reply, path: Str) -> List<Text> {
@@ -117,8 +111,6 @@ fn work_left() -> Text {
   totals = admin().get("/sequences/1")
   "{totals.int_at("missing_frames")} frames, {totals.json_at("machine_hours")} hours"
 }
-
-// ## What a layer shows
 
 // The chase, with a background that shows nobody, the fox's fur, and everyone's shadow.
 const layered: Str = `
@@ -157,47 +149,6 @@ fn drawing(render: Reply) -> Text {
   "{render.text_at("layer")} {range_at(render, "frames")} [{characters.join(", ")}]"
 }
 
-test "a new shot's lists are shown in order, and ranges are one only if their lists are the same" {
-  with_layered(() => {
-    shot = admin().post(
-      "/sequences/1/shots",
-      `
-        {"name":"020","frame_count":5,"camera":{"name":"wide","version":1},
-        "characters":[{"name":"fox","version":3},{"name":"Owl","version":1}],
-        "layers":[
-          {"name":"bg","seconds_per_frame":9,"frames":{"first":1,"last":1},"shows":["fox","Owl"]},
-          {"name":"bg","seconds_per_frame":9,"frames":{"first":2,"last":2},"shows":["Owl","fox","Owl"]},
-          {"name":"bg","seconds_per_frame":9,"frames":{"first":3,"last":3},"shows":null},
-          {"name":"bg","seconds_per_frame":9,"frames":{"first":4,"last":4}},
-          {"name":"bg","seconds_per_frame":9,"frames":{"first":5,"last":5},"shows":[]}]}
-        `,
-    )
-
-    expect layers_of(shot) == ["bg 1-2 [Owl,fox]", "bg 3-4", "bg 5-5 []"]
-    expect admin().get("/shots/2").body == shot.body
-    expect listed("/shots/2/frames") == ["020 bg 1-5 queued"]
-    expect drawing(start_render(`{"shot_id":2}`)) == "bg 1-4 [Owl 1, fox 3]"
-  })
-}
-
-test "a new shot's list may name only its own characters" {
-  with_layered(() => {
-    body = layered.replace("010", "020").replace(`["fox"]`, each(`["Fox"]`, `["fox","wide"]`))
-    expect refusal(admin().post("/sequences/1/shots", body)) == "422 unknown_character"
-    expect admin().get("/sequences/1/shots").int_at("items.size") == 1
-  })
-}
-
-test "odd names in a list survive the database and its checks" {
-  with_layered(() => {
-    odd = each("NULL", "fox ", "a,b", "\{owl}", `\"f\\ox'`, "狐")
-    shot = admin().post("/sequences/1/shots", layered.replace("010", "020").replace("fox", odd))
-    expect shot.json_at("layers.1.shows") == "[\"{odd}\"]"
-    render = start_render(`{"shot_id":2,"layer":"fur"}`)
-    expect render.json_at("ingredients.characters.0.name") == "\"{odd}\""
-  })
-}
-
 // `names` is JSON.
 fn shows_body(revision: Int, layer: Str, names: Str, range: (Int, Int)? = none) -> Text {
   frames = range.map(((first, last)) => ",\"frames\":\{\"first\":{first},\"last\":{last}}") else ""
@@ -210,68 +161,6 @@ fn set_shows(layer: Str, names: Str, range: (Int, Int)? = none) -> Reply {
   admin().post("/shots/1/shows", shows_body(revision, layer, names, range))
 }
 
-test "a new list leaves notes and estimates alone, and a render that still fits goes on" {
-  with_chase(() => {
-    _ = admin().post("/shots/1/notes", wing_note)
-    _ = start_render()
-    totals = admin().get("/sequences/1").body
-
-    _ = set_shows("beauty", `["fox"]`)
-    shot = set_shows("dust", `["owl"]`, (1, 50))
-    expect shot.int_at("revision") == 3
-    expect layers_of(shot) == ["beauty 1-100 [fox]", "dust 41-50 [owl]", "dust 51-60"]
-    expect listed("/shots/1/frames")
-      == ["010 beauty 1-40 rendering", "010 beauty 41-100 queued", "010 dust 41-60 queued"]
-    expect admin().get("/sequences/1").body == totals
-    expect places_of_note() == ["shot 1 45-55"]
-  })
-}
-
-test "a list keeps the name of someone who's trimmed away, but a new list can't have it" {
-  with_layered(() => {
-    trimmed = admin().post("/shots/1/trim", `{"revision":1,"keep":{"first":61,"last":100}}`)
-    expect layers_of(trimmed) == ["bg 1-40 []", "fur 1-40 [fox]", "shadow 1-40"]
-    expect refusal(set_shows("fur", `["fox"]`)) == "422 unknown_character"
-    expect layers_of(set_shows("fur", `["owl"]`, (2, 40)))[1..3]
-      == ["fur 1-1 [fox]", "fur 2-40 [owl]"]
-  })
-}
-
-test "a refused list changes nothing" {
-  with_chase(() => {
-    before = admin().get("/shots/1").body
-    for range in [(100, 101), (0, 1), (1, 20_001), (Int.min_value(), Int.max_value())] {
-      expect refusal(set_shows("beauty", "[]", range)) == "422 outside_shot"
-    }
-
-    expect refusal(set_shows("dust", "[]", (61, 100))) == "422 layer_not_needed"
-    expect refusal(set_shows("Dust", "[]")) == "422 layer_not_needed"
-    expect refusal(set_shows("dust", `["fox","cat"]`)) == "422 unknown_character"
-    expect refusal(admin().post("/shots/1/shows", shows_body(2, "rain", "[]", (0, 1))))
-      == "409 stale_revision"
-    expect admin().post("/shots/2/shows", shows_body(1, "dust", "[]")).status() == 404
-    expect set_shows("dust", "[]", (50, 49)).status() == 400
-
-    // A slip in the body mustn't be taken for everyone.
-    expect admin().post("/shots/1/shows", `{"revision":1,"layer":"dust","show":[]}`).status() == 400
-    expect admin().get("/shots/1").body == before
-  })
-}
-
-test "a new list may leave up to 200 ranges of layers, counted after they're healed" {
-  with_server(() => {
-    _ = admin().post("/sequences", `{"name":"forest"}`)
-    others = List.filled_by(196, at => "\{\"name\":\"{at}\",\"seconds_per_frame\":1},").join("")
-    _ = admin().post("/sequences/1/shots", chase.replace(`"layers":[`, `"layers":[` + others))
-    expect set_shows("beauty", "[]", (11, 20)).int_at("layers.size") == 200
-    expect set_shows("beauty", "[]", (21, 30)).int_at("layers.size") == 200
-
-    before = admin().get("/shots/1").body
-    expect refusal(set_shows("beauty", "[]", (100, 100))) == "422 over_quota"
-    expect admin().get("/shots/1").body == before
-  })
-}
-
 fn job_lines() -> List<Text> { listed("/jobs").map(job => job.replace(" queued", "")) }
 
 fn set_fox(version: Int) {
@@ -279,99 +168,6 @@ fn set_fox(version: Int) {
   versions = json.object().object("characters", json.object().put("fox", version))
   body = json.object().put("revision", revision).object("versions", versions).finish()
   expect admin().post("/shots/1/versions", body).status() == 200
-}
-
-test "the layer ticket's cases, in order" {
-  with_layered(() => {
-    // 1. Each render has just the characters that its layer shows.
-    expect work_left() == "300 frames, 61.00 hours"
-    expect List.filled_by(6, _ => drawing(start_render())) == [
-      "bg 1-100 []",
-      "fur 1-60 [fox 3]",
-      "fur 61-100 []",
-      "shadow 1-40 [fox 3]",
-      "shadow 41-60 [fox 3, owl 1]",
-      "shadow 61-100 [owl 1]",
-    ]
-
-    expect refusal(start_render()) == "404 no_job"
-    for id in 1..=6 { expect finish_render(id).status() == 200 }
-
-    // 2. A new fox spoils only the frames that show him.
-    set_fox(4)
-    expect job_lines() == ["010 fur 1-60", "010 shadow 1-60"]
-    expect work_left() == "120 frames, 6.60 hours"
-    set_fox(3)
-    expect work_left() == "0 frames, 0.00 hours"
-
-    // 3. So does a new owl in a split, and the lists outlast it.
-    split = `{"revision":3,"at":71,"name":"015","versions":{"characters":{"owl":2}}}`
-    expect admin().post("/shots/1/split", split).status() == 200
-    expect job_lines() == ["015 shadow 1-30"]
-    expect work_left() == "30 frames, 0.30 hours"
-    expect layers_of(admin().get("/shots/2"))[1] == "fur 1-30 [fox]"
-    fur = admin().get("/shots/2/frames")
-    expect (fur.int_at("items.1.render_id"), range_at(fur, "items.1.render_frames"))
-      == (3, "71-100")
-
-    join = `{"revision":4,"next":{"id":2,"revision":1},"versions":{"characters":{"owl":1}}}`
-    expect layers_of(admin().post("/shots/1/join", join))
-      == ["bg 1-100 []", "fur 1-100 [fox]", "shadow 1-100"]
-    expect work_left() == "0 frames, 0.00 hours"
-
-    // 4. A new list queues the frames whose ingredients it changes.
-    var shot = set_shows("bg", `["fox"]`, (51, 80))
-    expect (shot.status(), shot.int_at("revision")) == (200, 6)
-    expect layers_of(shot)[..3] == ["bg 1-50 []", "bg 51-80 [fox]", "bg 81-100 []"]
-    expect job_lines() == ["010 bg 51-60"]
-    expect work_left() == "10 frames, 5.00 hours"
-    expect drawing(start_render()) == "bg 51-60 [fox 3]"
-
-    // 5. A render that no longer fits counts again when it does, apart from what's withdrawn.
-    _ = set_shows("bg", "[]")
-    expect work_left() == "0 frames, 0.00 hours"
-    expect used_in(admin().get("/renders/7")).is_empty()
-    expect (finish_render(7).status(), withdraw(7, 55, 55).status()) == (200, 200)
-    _ = set_shows("bg", `["fox"]`, (51, 80))
-    expect job_lines() == ["010 bg 55-55"]
-    expect used_in(admin().get("/renders/7")) == ["shot 1 51-54", "shot 1 56-60"]
-    expect used_in(admin().get("/renders/1")) == ["shot 1 1-50", "shot 1 61-100"]
-
-    // 6. A repeated name counts once, and no list means everyone.
-    expect layers_of(set_shows("shadow", `["owl","owl"]`))[4] == "shadow 1-100 [owl]"
-    expect job_lines() == ["010 bg 55-55", "010 shadow 1-60"]
-    expect work_left() == "61 frames, 1.10 hours"
-    expect drawing(start_render(`{"layer":"shadow"}`)) == "shadow 1-40 []"
-    shot = admin().post("/shots/1/shows", `{"revision":9,"layer":"shadow"}`)
-    expect layers_of(shot)[4] == "shadow 1-100"
-    expect listed("/sequences/1/missing") == ["010 bg 55-55 queued"]
-    expect used_in(admin().get("/renders/8")).is_empty()
-
-    // 7. A join needn't settle differing lists.
-    short = lone_fox.replace("010", "020").replace("100", "10").replace("beauty", "bg")
-    expect admin().post("/sequences/1/shots", short.replace("360", "1800")).int_at("id") == 3
-    _ = finish_render(start_render(`{"shot_id":3}`).int_at("id"))
-    shot = admin().post("/shots/1/join", `{"revision":10,"next":{"id":3,"revision":1}}`)
-    expect layers_of(shot)[3] == "bg 101-110"
-    expect listed("/sequences/1/missing") == ["010 bg 55-55 queued"]
-    set_fox(4)
-    expect job_lines() == ["010 bg 51-60", "010 bg 101-110", "010 fur 1-60", "010 shadow 1-60"]
-    expect work_left() == "140 frames, 16.60 hours"
-
-    // 8. Refusals change nothing.
-    before = (admin().get("/shots/1").body, job_lines())
-    misspelled = layered.replace("010", "030").replace(`["fox"]`, `["fxo"]`)
-    expect admin().post("/sequences/1/shots", misspelled).status() == 422
-    expect set_shows("bg", `["fxo"]`).status() == 422
-    expect set_shows("fur", "[]", (101, 110)).status() == 422
-    expect set_shows("bg", "[]", (100, 111)).status() == 422
-    expect admin().post("/shots/1/shows", shows_body(1, "bg", "[]")).status() == 409
-    for role in ["reviewer", "farm"] {
-      expect add_account(role).post("/shots/1/shows", shows_body(12, "bg", "[]")).status() == 403
-    }
-
-    expect (admin().get("/shots/1").body, job_lines()) == before
-  })
 }
 
 fn cancel_render(id: Int) -> Reply { admin().post("/renders/{id}/cancel", "") }

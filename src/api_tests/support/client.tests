@@ -41,7 +41,7 @@ pub fn Client.add_shot(self, body: Str, sequence_id: Int = 1) -> Reply {
   @post("/sequences/{sequence_id}/shots", body)
 }
 
-// ## Recuts
+// ## Recuts and character lists
 
 // A shot as a request names it.
 pub data ShotAt { id: Int, revision: Int }
@@ -88,6 +88,19 @@ data NewVersions is Json { revision: Int, versions: Versions }
 pub fn Client.set_versions(self, target: ShotAt, versions: Versions) -> Reply {
   body = NewVersions { revision: target.revision, versions }
   @post("/shots/{target.id}/versions", json.encode(body))
+}
+
+data NewShows is Json { revision: Int, layer: Text, shows: List<Text>?, frames: Range? }
+
+pub fn Client.set_shows(
+  self,
+  target: ShotAt,
+  layer: Str,
+  shows: List<Text>?,
+  frames: (Int, Int)? = none,
+) -> Reply {
+  body = NewShows { revision: target.revision, layer, shows, frames: frames.map(range) }
+  @post("/shots/{target.id}/shows", json.encode(body))
 }
 
 // ## Renders

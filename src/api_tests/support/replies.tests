@@ -14,6 +14,17 @@ pub fn lines_at(reply: Reply, path: Str, line: fn(Str) -> Text) -> List<Text> {
   List.filled_by(reply.int_at("{path}.size"), at => line("{path}.{at}"))
 }
 
+// ## Shots
+
+// Returns a line for each range of a shot's layers, with its list if it has one.
+pub fn layers_of(shot: Reply) -> List<Text> {
+  lines_at(shot, "layers", layer => {
+    range = "{shot.text_at("{layer}.name")} {range_at(shot, "{layer}.frames")}"
+    if not shot.json_at(layer).contains("shows") { return range }
+    "{range} {shot.json_at("{layer}.shows").replace(`"`, "")}"
+  })
+}
+
 // ## Work
 
 // Gets a page of work. In "015 bg 5-9 finished #2 45-49", frames 5 to 9 of shot 015's layer bg are
@@ -46,6 +57,15 @@ pub fn id_and_frames(render: Reply) -> Text {
 pub fn cut_of(render: Reply) -> Text {
   (sequence, shot) = (render.int_at("sequence_id"), render.int_at("shot_id"))
   "sequence {sequence} shot {shot} revision {render.int_at("revision")} {range_at(render, "frames")}"
+}
+
+// Returns a render's layer, frames and characters, as in "shadow 41-60 [fox 3, owl 1]".
+pub fn drawing(render: Reply) -> Text {
+  characters = lines_at(render, "ingredients.characters", character => {
+    "{render.text_at("{character}.name")} {render.int_at("{character}.version")}"
+  })
+
+  "{render.text_at("layer")} {range_at(render, "frames")} [{characters.join(", ")}]"
 }
 
 pub fn used_in(render: Reply) -> List<Text> { places_at(render, "used_in") }

@@ -12,6 +12,16 @@ pub const chase: Str = `
     {"name":"dust","seconds_per_frame":90,"frames":{"first":41,"last":60}}]}
   `
 
+// The chase, with a background that shows nobody, the fox's fur, and everyone's shadow.
+pub const layered: Str = `
+  {"name":"010","frame_count":100,"camera":{"name":"wide","version":1},
+  "characters":[{"name":"fox","version":3,"frames":{"first":1,"last":60}},
+    {"name":"owl","version":1,"frames":{"first":41,"last":100}}],
+  "layers":[{"name":"bg","seconds_per_frame":1800,"shows":[]},
+    {"name":"fur","seconds_per_frame":360,"shows":["fox"]},
+    {"name":"shadow","seconds_per_frame":36}]}
+  `
+
 // One layer, and nobody in it.
 pub const background: Str = `
   {"name":"010","frame_count":100,"camera":{"name":"wide","version":1},
