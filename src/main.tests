@@ -2,12 +2,9 @@
 import json
 import sql
 import tasks
-import server/access_test { Customer }
 import server/db { Schema }
-import server/request_search
 import server/scenarios { Reply, TestClient, anonymous, as_user }
 import server/test_db
-import ./film_strip
 
 with main
 
@@ -16,14 +13,6 @@ fn with_token(name: Str, token: Str) -> TestClient {
 }
 
 fn admin() -> TestClient { with_token("admin", admin_token) }
-
-fn add_account(role: Str) -> TestClient { add_person(role, role) }
-
-fn add_person(name: Str, role: Str) -> TestClient {
-  body = json.object().put("name", name).put("role", role).finish()
-  id = admin().post("/accounts", body).int_at("id")
-  with_token(name, admin().post("/accounts/{id}/token", "").text_at("token"))
-}
 
 // A fox is chased off by an owl, and there's dust while both are on screen.
 const chase: Str = `
@@ -205,18 +194,6 @@ fn with_quiet_machine(scene: fn()) {
   })
 }
 
-// Shots 010 and 020 each have 100 frames of background.
-fn with_backgrounds(scene: fn()) {
-  with_server(() => {
-    _ = admin().post("/sequences", `{"name":"forest"}`)
-    for name in ["010", "020"] {
-      _ = admin().post("/sequences/1/shots", background.replace("010", name))
-    }
-
-    scene()
-  })
-}
-
 const wing_note: Str = `{"revision":1,"frames":{"first":45,"last":55},"text":"The wing pops."}`
 
 fn places_of_note() -> List<Text> {
@@ -225,233 +202,6 @@ fn places_of_note() -> List<Text> {
 
 fn author_at(reply: Reply, path: Str) -> Text {
   "{reply.int_at("{path}author_id")} {reply.text_at("{path}author")}"
-}
-
-// ## Limits
-
-test "a name, a note, an output, an estimate and a request stop just at their limits" {
-  with_chase(() => {
-    _ = start_render()
-    for (path, body, most) in [
-      ("/sequences", `{"name":"*"}`, 100),
-      ("/shots/1/notes", wing_note.replace("The wing pops.", "*")[..], 10_000),
-      ("/renders/1/finish", `{"output":"*"}`, 1000),
-    ] {
-      longest = "é".repeat(most / 2)
-      expect admin().post(path, body.replace("*", "")).status() == 400
-      expect admin().post(path, body.replace("*", "{longest}x")).status() == 400
-      expect admin().post(path, body.replace("*", longest)).status() is 200 | 201
-    }
-
-    for (seconds, status) in [(0, 400), (2_592_001, 400), (2_592_000, 201)] {
-      body = chase.replace("010", "020").replace("360", "{seconds}")
-      expect admin().post("/sequences/1/shots", body).status() == status
-    }
-
-    expect admin().post("/sequences", `{"name":"a"}`.pad_end(256 * 1024 + 1)).status() == 413
-    expect admin().post("/sequences", `{"name":"a"}`.pad_end(256 * 1024)).status() == 201
-  })
-}
-
-// Each extra is on screen for the whole shot.
-fn crowd(name: Str, first_extra: Int, count: Int) -> Text {
-  extras = List.filled_by(count, at => "\{\"name\":\"{first_extra + at}\",\"version\":1}")
-  `{"name":"NAME","frame_count":1,"camera":{"name":"wide","version":1},"characters":[*],"layers":[]}`
-    .replace("NAME", name)
-    .replace("*", extras.join(","))
-}
-
-test "a shot has up to 200 ranges of characters, counted after a join has healed them" {
-  with_server(() => {
-    _ = admin().post("/sequences", `{"name":"forest"}`)
-    expect refusal(admin().post("/sequences/1/shots", crowd("010", 0, 201))) == "422 over_quota"
-    for body in [crowd("010", 0, 200), crowd("020", 0, 200), crowd("030", 200, 1)] {
-      expect admin().post("/sequences/1/shots", body).status() == 201
-    }
-
-    joined = admin().post("/shots/1/join", `{"revision":1,"next":{"id":2,"revision":1}}`)
-    expect joined.int_at("characters.size") == 200
-    expect refusal(admin().post("/shots/1/join", `{"revision":2,"next":{"id":3,"revision":1}}`))
-      == "422 over_quota"
-  })
-}
-
-test "names that differ by case are different, and odd ones survive the database's checks" {
-  with_server(() => {
-    _ = admin().post("/sequences", `{"name":"forest"}`)
-    odd = each("Fox", "fox ", "1 fox", `\"f\\ox'`, "狐")
-    body = chase.replace("owl", odd).replace("wide", odd).replace("dust", odd)
-    expect admin().post("/sequences/1/shots", body).status() == 201
-    for _ in 0..4 { _ = finish_render(start_render().int_at("id")) }
-    expect admin().post("/shots/1/split", split_in_half).status() == 200
-    expect admin().get("/sequences/1").int_at("missing_frames") == 0
-
-    expect admin()
-        .post("/sequences/1/shots", chase.replace("owl", `\u0000`).replace("010", "020"))
-        .status()
-      == 400
-  })
-}
-
-// ## Query parameters
-
-test "a range or a limit that's put in a POST's query is refused, and a GET still takes one" {
-  with_backgrounds(() => {
-    _ = finish_render(start_render().int_at("id"))
-    _ = admin().post("/shots/2/split", `{"revision":1,"at":51,"name":"025"}`)
-
-    expect admin().post("/renders/1/withdraw?frames=1-2", `{}`).status() == 400
-    expect withdrawn(admin().get("/renders/1")).is_empty()
-    expect admin().post("/renders?max_frames=5", `{}`).status() == 400
-    expect job_lines() == ["020 bg 1-50", "025 bg 1-50"]
-    expect admin().post("/shots/1/shows?frames=1-2", shows_body(1, "bg", "[]")).status() == 400
-    expect admin().get("/shots/1").int_at("revision") == 1
-
-    expect listed("/jobs?limit=1") == ["020 bg 1-50 queued"]
-    next = admin().get("/jobs?limit=1").text_at("next")
-    expect listed("/jobs?after={next}&unknown=1") == ["025 bg 1-50 queued"]
-  })
-}
-
-// Each is a route, its :id and a body. Sent in order to an empty database, they all succeed.
-const every_post: List<(Str, Int, Str)> = [
-  ("/accounts", 0, `{"name":"ann","role":"farm"}`),
-  ("/accounts/:id/token", 2, ""),
-  ("/sequences", 0, `{"name":"forest"}`),
-  ("/sequences/:id/shots", 1, chase),
-  ("/shots/:id/notes", 1, wing_note),
-  ("/shots/:id/split", 1, split_in_half),
-  ("/shots/:id/join", 1, join_halves),
-  ("/shots/:id/trim", 1, `{"revision":3,"keep":{"first":1,"last":90}}`),
-  ("/shots/:id/versions", 1, `{"revision":4,"versions":{"characters":{"fox":4}}}`),
-  ("/shots/:id/shows", 1, `{"revision":5,"layer":"dust","shows":[]}`),
-  ("/renders", 0, `{}`),
-  ("/renders/:id/cancel", 1, ""),
-  ("/renders/:id/finish", 1, `{"output":"r1"}`),
-  ("/renders/:id/withdraw", 1, `{}`),
-]
-
-test "every POST gets 400 for any query parameter, and changes no row" {
-  with_server(() => {
-    // A new route has to be added to the list.
-    served = scenarios.served_routes().filter(route => route.0 == "POST").map(route => route.1)
-    expect served.sorted().join(" ") == every_post.map(post => post.0).sorted().join(" ")
-
-    no_query = each("", "?")
-    for at, (route, id, body) in every_post {
-      path = route.replace(":id", "{id}")
-      client = admin().with_header("idempotency-key", "post-{at}")
-      before = test_db.read_rows()
-      for query in ["frames=1-2", "limit=1", "id={id}", "a", "a=", "=1", "&a=1&a=2", "%ff", "?"] {
-        expect client.post("{path}?{query}", body).status() == 400
-      }
-
-      expect anonymous().post("{path}?a=1", body).status() == 401
-      expect test_db.read_rows() == before
-
-      // The query was all that was wrong, and the key hasn't been used up.
-      expect client.post("{path}{no_query}", body).status() is 200 | 201
-      expect test_db.read_rows() != before
-    }
-  })
-}
-
-// ## Everything together
-
-const model_steps = 66
-
-test "the server agrees with a strip of pictures after every step" (seed: u64) {
-  set_time_limit(5m)
-  with_server(() => {
-    var model = film_strip.Model(admin(), seed)
-    for _ in 0..model_steps {
-      model.step()
-      model.compare()
-    }
-  })
-}
-
-test "a list's pages have each item once, unless it changes between them" (seed: u64) {
-  set_time_limit(5m)
-  with_server(() => {
-    var model = film_strip.Model(admin(), seed)
-    for _ in 0..30 { model.step_between_pages() }
-  })
-}
-
-// A change to the model's odds could otherwise leave it agreeing about very little.
-test "the model's steps reach every kind of edit and refusal" {
-  set_time_limit(5m)
-  var outcomes = Set<Text>()
-  for seed in 0..40 {
-    with_server(() => {
-      var model = film_strip.Model(admin(), u64(seed))
-      for _ in 0..model_steps { model.step() }
-      outcomes.add_all(model.outcomes)
-    })
-  }
-
-  expect outcomes.keys().sorted() == [
-    "cancel",
-    "cancel 409 already_canceled",
-    "cancel 409 already_finished",
-    "finish",
-    "finish 409 already_finished",
-    "finish late a moved frame",
-    "finish late a spare frame",
-    "finish late a trimmed frame",
-    "finish late a withdrawn frame",
-    "finish late an outdated frame",
-    "finish late an unmoved frame",
-    "finish late another rendering render's frame",
-    "join",
-    "join 409 not_next",
-    "join 409 stale_revision",
-    "join 422 camera_conflict",
-    "join 422 not_in_cast",
-    "join 422 version_conflict",
-    "join with versions",
-    "join without versions",
-    "notes",
-    "notes 409 stale_revision",
-    "notes 422 outside_shot",
-    "renders",
-    "renders 404 no_job",
-    "sequences",
-    "shots",
-    "shows",
-    "shows 409 stale_revision",
-    "shows 422 layer_not_needed",
-    "shows 422 outside_shot",
-    "shows 422 unknown_character",
-    "shows that bring a frame back",
-    "shows that spoil a frame",
-    "split",
-    "split 409 name_taken",
-    "split 409 stale_revision",
-    "split 422 empty_half",
-    "split 422 not_in_cast",
-    "split with versions",
-    "trim",
-    "trim 409 stale_revision",
-    "trim 422 outside_shot",
-    "trim off a note",
-    "versions",
-    "versions 409 stale_revision",
-    "versions 422 not_in_cast",
-    "withdraw",
-    "withdraw 409 not_finished",
-    "withdraw 422 outside_render",
-    "withdraw a canceled frame",
-    "withdraw a moved frame",
-    "withdraw a spare frame",
-    "withdraw a trimmed frame",
-    "withdraw a withdrawn frame",
-    "withdraw an outdated frame",
-    "withdraw an unmoved frame",
-    "withdraw another finished render's frame",
-    "withdraw another rendering render's frame",
-  ]
 }
 
 // ## What the database checks
@@ -1349,74 +1099,4 @@ test "a retry outwaits the locks of a server that crashed behind a stalled conne
     expect farm.post("/renders", `{}`).status() == 201
     expect editor.post("/shots/1/split", split_in_half).status() == 200
   })
-}
-
-test "each role may use just its own routes" {
-  with_chase(() => {
-    clients = ["reviewer", "farm", "editor", "supervisor"].map(role => (role, add_account(role)))
-    for (path, allowed) in [
-      ("/accounts", "supervisor"),
-      ("/accounts/9/token", "supervisor"),
-      ("/sequences", "editor supervisor"),
-      ("/sequences/9/shots", "editor supervisor"),
-      ("/shots/9/trim", "editor supervisor"),
-      ("/shots/9/split", "editor supervisor"),
-      ("/shots/9/join", "editor supervisor"),
-      ("/shots/9/versions", "editor supervisor"),
-      ("/shots/9/shows", "editor supervisor"),
-      ("/shots/9/notes", "reviewer editor supervisor"),
-      ("/renders", "farm supervisor"),
-      ("/renders/9/finish", "farm supervisor"),
-      ("/renders/9/cancel", "farm supervisor"),
-      ("/renders/9/withdraw", "supervisor"),
-    ] {
-      expect anonymous().post(path, `{}`).status() == 401
-      for (role, client) in clients {
-        expect (client.post(path, `{}`).status() != 403) == allowed.contains(role)
-      }
-    }
-
-    expect anonymous().get("/accounts").status() == 401
-    for (role, client) in clients {
-      expect client.get("/accounts").status() == if role == "supervisor" { 200 } else { 403 }
-    }
-
-    _ = start_render()
-    for path in readable_paths {
-      expect anonymous().get(path).status() == 401
-      for (_, client) in clients { expect client.get(path).status() == 200 }
-    }
-  })
-}
-
-fn set_up_studio(name: Str) -> Customer {
-  supervisor = add_account("supervisor")
-  sequence = supervisor.post("/sequences", json.object().put("name", name).finish()).int_at("id")
-  shot = supervisor.post("/sequences/{sequence}/shots", chase).int_at("id")
-  _ = supervisor.post("/shots/{shot}/notes", wing_note)
-  render = supervisor.post("/renders", `{"max_frames":5}`).int_at("id")
-  _ = supervisor.post("/renders/{render}/finish", `{"output":"r1"}`)
-  _ = supervisor.post("/renders/{render}/withdraw", frames_body(2, 3))
-  _ = supervisor.post("/renders", `{"max_frames":5}`)
-  tail = supervisor.post("/shots/{shot}/split", split_in_half).int_at("tail.id")
-  _ = supervisor.post("/shots/{shot}/join", join_halves.replace(`"id":2`, "\"id\":{tail}"))
-  _ = supervisor.post("/shots/{shot}/shows", shows_body(3, "dust", `["fox"]`, (45, 50)))
-  Customer { people: [supervisor] }
-}
-
-// The search finds an id in a request by its value, so a shot's mustn't look like a revision.
-fn with_long_shot_ids(scene: fn()) {
-  test_db.run(
-    main,
-    database.Migrations.steps,
-    inserts: ["select setval('shot_id_seq', 70000)"],
-    scene,
-  )
-}
-
-test "no generated request panics or breaks one of the database's rules" (
-  seed: request_search.Seed,
-) {
-  set_time_limit(5m)
-  request_search.run(with_long_shot_ids, seed, set_up_studio, requests: 150)
 }

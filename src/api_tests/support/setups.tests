@@ -48,3 +48,9 @@ pub fn with_canceled_render(scene: fn()) {
     scene()
   })
 }
+
+// One of each GET that any role may send, once there's a shot and a render.
+pub const readable_paths: List<Text> = [
+  "/jobs", "/sequences", "/sequences/1", "/sequences/1/shots", "/sequences/1/missing",
+  "/sequences/1/notes", "/shots/1", "/shots/1/frames", "/shots/1/notes", "/renders/1",
+]
