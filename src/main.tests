@@ -5,6 +5,7 @@ import tasks
 import server/db { Schema }
 import server/scenarios { Reply, TestClient, anonymous, as_user }
 import server/test_db
+import ./api_tests/support/older_builds { before_recorded_cuts }
 
 with main
 
@@ -193,223 +194,10 @@ fn places_of_note() -> List<Text> {
   places_at(admin().get("/sequences/1/notes"), "items.0.now_on")
 }
 
-fn author_at(reply: Reply, path: Str) -> Text {
-  "{reply.int_at("{path}author_id")} {reply.text_at("{path}author")}"
-}
-
-// ## Upgrades
-
-// Sends statements that no route would, in one transaction, and expects `check` to refuse it.
-fn expect_refused(check: Str, statements: [sql.Statement]) {
-  with db.Pool = db.new_pool(), db.Db = test_db.of_scene() {
-    db.transaction(tx => for statement in statements { tx.execute(statement) }) catch e {
-      expect "{e.detail()}".contains(check)
-      return
-    }
-  }
-
-  panic("the database accepted it")
-}
-
-const numbered_shots: Sql = """
-  insert into sequence (name) values ('forest'), ('feast');
-  insert into shot (sequence_id, position, name, frame_count, camera_name, camera_version) values
-    (1, 3, 'c', 5, 'wide', 1), (1, 1, 'a', 2, 'wide', 1), (1, 2, 'b', 1, 'wide', 1),
-    (2, 1, 'a', 9, 'wide', 1)
-  """
-
-test "shots that were numbered 1, 2, 3 keep their order in an upgrade, and can be recut" {
-  test_db.run(main, database.Migrations.steps[..17], inserts: [numbered_shots], () => {
-    expect admin().post("/shots/2/split", `{"revision":1,"at":2,"name":"a2"}`).status() == 200
-    expect admin().post("/sequences/1/shots", chase).status() == 201
-    expect admin().post("/shots/3/join", `{"revision":1,"next":{"id":1,"revision":1}}`).status()
-      == 200
-
-    shots = admin().get("/sequences/1/shots")
-    expect List.filled_by(shots.int_at("items.size"), at => shots.text_at("items.{at}.name"))
-      == ["a", "a2", "b", "010"]
-  })
-}
-
-const stored_tokens: Sql = """
-  update account set token_hash = sha256('second');
-  insert into account (name, role, token_hash) values ('ann', 'editor', sha256('ann'))
-  """
-
-test "an upgrade ends a token that was stored for the admin, and no other can be stored" {
-  test_db.run(main, database.Migrations.steps[..17], inserts: [stored_tokens], () => {
-    expect with_token("second", "second").get("/jobs").status() == 401
-    expect with_token("ann", "ann").get("/jobs").status() == 200
-    expect admin().get("/jobs").status() == 200
-    expect_refused("admin_has_no_stored_token", [
-      "update account set token_hash = 'x' where id = 1",
-    ])
-  })
-}
-
-// Render 1 is still working on all of shot 1, and Ann has written a note.
-const earlier_work: Sql = """
-  insert into sequence (name) values ('forest');
-  insert into shot (sequence_id, position, name, frame_count, camera_name, camera_version)
-    values (1, 1, '010', 10, 'wide', 1);
-  insert into recipe (ingredients)
-    values ('\{"camera":\{"name":"wide","version":1},"characters":[]}');
-  insert into render (sequence_id, shot_name, layer, first_frame, last_frame, recipe_id, state)
-    values (1, '010', 'beauty', 1, 10, 1, 'rendering');
-  insert into placement values (1, 1, 10, 1, 1);
-  with needed as (insert into layer values (1, 'beauty', 1, 10, 360))
-    insert into work values (1, 'beauty', 1, 10, 360, 'rendering', 1, 1);
-  insert into account (name, role) values ('ann', 'reviewer');
-  insert into note (sequence_id, author_id, text, shot_name, first_frame, last_frame)
-    values (1, 2, 'Too dark.', '010', 1, 1)
-  """
-
-// The server starts on a database from before renders recorded their shots.
-fn with_earlier_work(scene: fn()) {
-  test_db.run(main, database.Migrations.steps[..20], inserts: [earlier_work], scene)
-}
-
-test "a render from before an upgrade shows its sequence, and no shot's id or revision" {
-  with_earlier_work(() => {
-    for render in [admin().get("/renders/1"), finish_render(1)] {
-      expect render.body.starts_with(`{"id":1,"sequence_id":1,"shot":"010",`)
-      expect not render.contains("revision")
-    }
-  })
-}
-
-test "a render from before an upgrade can be withdrawn" {
-  with_earlier_work(() => {
-    expect withdrawn(finish_render(1)).is_empty()
-    expect withdrawn(withdraw(1, 4, 5)) == ["4-5"]
-    expect listed("/jobs") == ["010 beauty 4-5 queued"]
-  })
-}
-
-// Render 2 has been canceled, by a build that then forgot its pictures.
-const earlier_cancel: Sql = """
-  insert into render (sequence_id, shot_name, layer, first_frame, last_frame, recipe_id, state)
-    values (1, '010', 'beauty', 1, 10, 1, 'canceled')
-  """
-
-test "a render can be finished late only if it was canceled after the upgrade" {
-  test_db.run(
-    main,
-    database.Migrations.steps[..28],
-    inserts: [earlier_work, earlier_cancel],
-    () => {
-      expect admin().post("/renders/1/cancel", "").status() == 200
-      expect refusal(finish_render(2)) == "409 already_canceled"
-      expect refusal(admin().post("/renders/2/cancel", "")) == "409 already_canceled"
-      expect_refused("a_render_only_moves_on", [
-        "update render set state = 'finished', output = 'r2', end_turn = 9 where id = 2",
-      ])
-
-      expect listed("/jobs") == ["010 beauty 1-10 queued"]
-      expect used_in(finish_render(1)) == ["shot 1 1-10"]
-    },
-  )
-}
-
-test "a render that was canceled before the upgrade can be withdrawn, and still can't be finished" {
-  test_db.run(
-    main,
-    database.Migrations.steps[..28],
-    inserts: [earlier_work, earlier_cancel],
-    () => {
-      expect withdrawn(withdraw(2, 4, 5)) == ["4-5"]
-      expect refusal(finish_render(2)) == "409 already_canceled"
-      expect sources() == ["1-10 rendering #1 1-10"]
-    },
-  )
-}
-
-const earlier_fox: Sql = """
-  insert into sequence (name) values ('forest');
-  insert into shot (sequence_id, position, name, frame_count, camera_name, camera_version)
-    values (1, 1, '010', 10, 'wide', 1);
-  insert into appearance values (1, 'fox', 1, 10, 3);
-  insert into recipe (ingredients) values
-    ('\{"camera":\{"name":"wide","version":1},"characters":[\{"name":"fox","version":3}]}');
-  insert into render
-    (sequence_id, shot_name, layer, first_frame, last_frame, recipe_id, state, output)
-    values (1, '010', 'bg', 1, 10, 1, 'finished', 'r1');
-  insert into placement values (1, 1, 10, 1, 1);
-  with needed as (insert into layer values (1, 'bg', 1, 10, 360))
-    insert into work values (1, 'bg', 1, 10, 360, 'finished', 1, 1)
-  """
-
-test "a layer from before an upgrade shows everyone, and keeps its frames" {
-  test_db.run(main, database.Migrations.steps[..26], inserts: [earlier_fox], () => {
-    expect layers_of(admin().get("/shots/1")) == ["bg 1-10"]
-    expect drawing(admin().get("/renders/1")) == "bg 1-10 [fox 3]"
-    expect listed("/jobs").is_empty()
-
-    split = `{"revision":1,"at":6,"name":"015","versions":{"characters":{"fox":4}}}`
-    expect admin().post("/shots/1/split", split).status() == 200
-    expect listed("/jobs") == ["015 bg 1-5 queued"]
-  })
-}
-
-test "a note from before an upgrade shows its author" {
-  with_earlier_work(() => {
-    expect author_at(admin().get("/sequences/1/notes"), "items.0.") == "2 ann"
-  })
-}
-
-// ## After a restore
-
-// The scripts in test/ restore real backups. These tests are of the command that follows.
-
-fn start_server() {
-  scenarios.start([])
-  expect scenarios.becomes_true(10s, () => anonymous().get("/healthz").end is :status(200))
-}
-
-fn run_after_restore() -> scenarios.CommandResult {
-  scenarios.send_sigterm()
-  ran = scenarios.run_command("after-restore")
-  start_server()
-  ran
-}
-
-test "after-restore works on a backup from an older build, whose renders keep their ids" {
-  test_db.run(
-    main,
-    database.Migrations.steps[..20],
-    autostart: false,
-    inserts: [earlier_work],
-    () => {
-      ran = scenarios.run_command("after-restore")
-      expect ran.exit_code == 0
-
-      start_server()
-      expect cancel_render(1).status() == 200
-      id = start_render().int_at("id")
-      expect id > 10.pow(15)
-      expect ran.stdout == "The next render will be {id}. You can start the server.\n"
-      expect used_in(finish_render(id)) == ["shot 1 1-10"]
-      expect used_in(withdraw(id, 1, 5)) == ["shot 1 6-10"]
-    },
-  )
-}
-
-test "after-restore fails if the clock has gone back, or would give one of 2^53" {
-  with_chase(() => {
-    expect run_after_restore().exit_code == 0
-    id = start_render().int_at("id")
-
-    (wrong_by, reason) = each((-1h, "clock is behind"), (24h * 365 * 230, "a value is invalid"))
-    scenarios.move_clock(wrong_by)
-    ran = run_after_restore()
-    expect ran.exit_code == 1
-    expect ran.stderr.contains(reason)
-    expect start_render().int_at("id") == id + 2  // The command used one up.
-  })
-}
+// ## Arguments
 
 test "a misspelled after-restore is refused, and doesn't start a server" {
-  test_db.run(main, database.Migrations.steps, autostart: false, () => {
+  with_server(autostart: false, () => {
     ran = scenarios.run_command(each("after_restore", "--after-restore", "after-restore now"))
     expect ran.exit_code == 2
     expect ran.stderr.contains("just after-restore")
@@ -429,7 +217,7 @@ const version_stand_in: Sql = """
 fn with_postgres(version: Int, steps: [db.Step], scene: fn()) {
   options = "-c%20search_path%3Dpublic,pg_catalog%20-c%20stand_in.version%3D{version}"
   url = "DATABASE_URL={test_db.url}&options={options}"
-  test_db.run(main, steps, autostart: false, settings: [url], inserts: [version_stand_in], scene)
+  with_server(steps, inserts: [version_stand_in], settings: [url], autostart: false, scene)
 }
 
 test "the server refuses to start on Postgres 14" {
@@ -445,7 +233,7 @@ const table_names: Sql =
   "select relname from pg_class where relnamespace = 'public'::regnamespace order by 1"
 
 test "no command changes a database that's older than 15, whether it's empty, old or up to date" {
-  steps = database.Migrations.steps[..each(0, 20, database.Migrations.steps.size)]
+  steps = each<[db.Step]>([], before_recorded_cuts, database.Migrations.steps)
   with_postgres(each(90_624, 149_999), steps, () => {
     before = (test_db.rows(table_names), test_db.read_rows())
     program = scenarios.start_command(each("", "after-restore"))
