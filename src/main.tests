@@ -55,26 +55,10 @@ fn range_at(reply: Reply, path: Str) -> Text {
 const split_in_half: Str = `{"revision":1,"at":51,"name":"015"}`
 const join_halves: Str = `{"revision":2,"next":{"id":2,"revision":1}}`
 
-test "when two editors cut one shot at once, only one does" {
-  with_chase(() => {
-    statuses = tasks.map_index(2, at => {
-      admin().post("/shots/1/split", split_in_half.replace("015", "01{at + 1}")).status()
-    })
-
-    expect statuses.sorted() == [200, 409]
-    expect admin().get("/sequences/1").int_at("missing_frames") == 120
-  })
-}
-
 fn start_render(wanted: Str = `{}`) -> Reply { admin().post("/renders", wanted) }
 
 fn finish_render(id: Int) -> Reply {
   admin().post("/renders/{id}/finish", json.object().put("output", "r{id}.####.exr").finish())
-}
-
-fn cut_of(render: Reply) -> Text {
-  (sequence, shot) = (render.int_at("sequence_id"), render.int_at("shot_id"))
-  "sequence {sequence} shot {shot} revision {render.int_at("revision")} {range_at(render, "frames")}"
 }
 
 fn frames_body(first: Int, last: Int) -> Text {
@@ -89,8 +73,6 @@ fn withdrawn(render: Reply) -> List<Text> {
   List.filled_by(render.int_at("withdrawn.size"), at => range_at(render, "withdrawn.{at}"))
 }
 
-fn used_in(render: Reply) -> List<Text> { places_at(render, "used_in") }
-
 fn places_at(reply: Reply, path: Str) -> List<Text> {
   List.filled_by(reply.int_at("{path}.size"), at => {
     "shot {reply.int_at("{path}.{at}.shot_id")} {range_at(reply, "{path}.{at}.frames")}"
@@ -102,55 +84,6 @@ fn work_left() -> Text {
   "{totals.int_at("missing_frames")} frames, {totals.json_at("machine_hours")} hours"
 }
 
-// The chase, with a background that shows nobody, the fox's fur, and everyone's shadow.
-const layered: Str = `
-  {"name":"010","frame_count":100,"camera":{"name":"wide","version":1},
-  "characters":[{"name":"fox","version":3,"frames":{"first":1,"last":60}},
-    {"name":"owl","version":1,"frames":{"first":41,"last":100}}],
-  "layers":[{"name":"bg","seconds_per_frame":1800,"shows":[]},
-    {"name":"fur","seconds_per_frame":360,"shows":["fox"]},
-    {"name":"shadow","seconds_per_frame":36}]}
-  `
-
-fn with_layered(scene: fn()) {
-  with_server(() => {
-    expect admin().post("/sequences", `{"name":"forest"}`).status() == 201
-    expect admin().post("/sequences/1/shots", layered).status() == 201
-    scene()
-  })
-}
-
-// Returns a line for each range of a shot's layers, with its list if it has one.
-fn layers_of(shot: Reply) -> List<Text> {
-  List.filled_by(shot.int_at("layers.size"), at => {
-    range = "{shot.text_at("layers.{at}.name")} {range_at(shot, "layers.{at}.frames")}"
-    if not shot.json_at("layers.{at}").contains("shows") { return range }
-    "{range} {shot.json_at("layers.{at}.shows").replace(`"`, "")}"
-  })
-}
-
-// Returns a render's layer, frames and characters.
-fn drawing(render: Reply) -> Text {
-  path = "ingredients.characters"
-  characters = List.filled_by(render.int_at("{path}.size"), at => {
-    "{render.text_at("{path}.{at}.name")} {render.int_at("{path}.{at}.version")}"
-  })
-
-  "{render.text_at("layer")} {range_at(render, "frames")} [{characters.join(", ")}]"
-}
-
-// `names` is JSON.
-fn shows_body(revision: Int, layer: Str, names: Str, range: (Int, Int)? = none) -> Text {
-  frames = range.map(((first, last)) => ",\"frames\":\{\"first\":{first},\"last\":{last}}") else ""
-  "\{\"revision\":{revision},\"layer\":\"{layer}\",\"shows\":{names}{frames}}"
-}
-
-// Sets a list in shot 1, whatever its revision is.
-fn set_shows(layer: Str, names: Str, range: (Int, Int)? = none) -> Reply {
-  revision = admin().get("/shots/1").int_at("revision")
-  admin().post("/shots/1/shows", shows_body(revision, layer, names, range))
-}
-
 fn job_lines() -> List<Text> { listed("/jobs").map(job => job.replace(" queued", "")) }
 
 fn cancel_render(id: Int) -> Reply { admin().post("/renders/{id}/cancel", "") }
@@ -159,17 +92,6 @@ fn cancel_render(id: Int) -> Reply { admin().post("/renders/{id}/cancel", "") }
 fn take_frames(count: Int) -> Text {
   render = start_render(json.object().put("max_frames", count).finish())
   "#{render.int_at("id")} {range_at(render, "frames")}"
-}
-
-// In "5-9 finished #2 45-49", a shot's frames 5 to 9 are render 2's frames 45 to 49.
-fn sources(shot_id: Int = 1) -> List<Text> {
-  work = admin().get("/shots/{shot_id}/frames")
-  List.filled_by(work.int_at("items.size"), at => {
-    item = "items.{at}"
-    range = "{range_at(work, "{item}.frames")} {work.text_at("{item}.state")}"
-    if range.ends_with("queued") { return range }
-    "{range} #{work.int_at("{item}.render_id")} {range_at(work, "{item}.render_frames")}"
-  })
 }
 
 const background: Str = `
@@ -261,134 +183,6 @@ const readable_paths: List<Text> = [
   "/sequences/1/notes", "/shots/1", "/shots/1/frames", "/shots/1/notes", "/renders/1",
 ]
 
-test "machines that ask at once get different frames, even from the next sequence" {
-  with_chase(() => {
-    _ = admin().post("/sequences", `{"name":"feast"}`)
-    _ = admin().post("/sequences/2/shots", chase.replace("010", "020"))
-    given = tasks.map_index(5, _ => {
-      render = start_render(`{"layer":"beauty"}`)
-      "{render.text_at("shot")} {range_at(render, "frames")}"
-    })
-
-    expect given.sorted() == ["010 1-40", "010 41-60", "010 61-100", "020 1-40", "020 41-60"]
-  })
-}
-
-test "a render that finishes while its shot is being joined isn't lost" {
-  with_chase(() => {
-    _ = admin().post("/shots/1/split", split_in_half)
-    _ = start_render(`{"shot_id":2}`)
-    joiner = each(0, 1)
-    replies = tasks.map_index(2, at => {
-      if at == joiner { admin().post("/shots/1/join", join_halves) } else { finish_render(1) }
-    })
-
-    expect replies.all(reply => reply.status() == 200)
-    expect listed("/shots/1/frames") == [
-      "010 beauty 1-50 queued",
-      "010 beauty 51-60 finished",
-      "010 beauty 61-100 queued",
-      "010 dust 41-60 queued",
-    ]
-  })
-}
-
-// Sends two requests at once, with each of them in turn setting off first, and their tasks in many
-// orders.
-fn race(one: (Str, Str), other: (Str, Str)) -> (Reply, Reply) {
-  is_swapped = each(false, true)
-  requests = if is_swapped { [other, one] } else { [one, other] }
-  replies = simulate(only: [], () => {
-    tasks.map_index(2, at => admin().post(requests[at].0, requests[at].1))
-  })
-
-  if is_swapped { (replies[1], replies[0]) } else { (replies[0], replies[1]) }
-}
-
-test "a note that's written during a trim is on its own pictures, or is refused" {
-  with_chase(() => {
-    trim = `{"revision":1,"keep":{"first":41,"last":100}}`
-    (noted, trimmed) = race(("/shots/1/notes", wing_note), ("/shots/1/trim", trim))
-    expect trimmed.status() == 200
-    if noted.status() == 201 {
-      expect places_of_note() == ["shot 1 5-15"]
-    } else {
-      expect refusal(noted) == "409 stale_revision"
-      expect admin().get("/sequences/1/notes").int_at("items.size") == 0
-    }
-  })
-}
-
-test "a render that's finished and canceled at once ends up finished, and its frames follow" {
-  with_chase(() => {
-    _ = start_render()
-    (finished, canceled) = race(("/renders/1/finish", `{"output":"r1"}`), ("/renders/1/cancel", ""))
-    expect finished.status() == 200
-    if canceled.status() != 200 { expect refusal(canceled) == "409 already_finished" }
-    expect admin().get("/renders/1").text_at("state") == "finished"
-    expect listed("/shots/1/frames")[0] == "010 beauty 1-40 finished"
-  })
-}
-
-test "a render that starts during a change of version counts only if it has the new one" {
-  with_chase(() => {
-    newer_fox = `{"revision":1,"versions":{"characters":{"fox":4}}}`
-    (render, revised) = race(("/renders", `{}`), ("/shots/1/versions", newer_fox))
-    expect (render.status(), revised.status()) == (201, 200)
-    is_new = render.int_at("ingredients.characters.0.version") == 4
-    expect listed("/shots/1/frames")[0]
-      == if is_new { "010 beauty 1-40 rendering" } else { "010 beauty 1-100 queued" }
-  })
-}
-
-test "a render that starts during a trim shows the revision that its frames are numbered in" {
-  with_chase(() => {
-    trim = `{"revision":1,"keep":{"first":11,"last":100}}`
-    (render, trimmed) = race(("/renders", `{}`), ("/shots/1/trim", trim))
-    expect trimmed.status() == 200
-    expect cut_of(render) is "sequence 1 shot 1 revision 1 1-40"
-      | "sequence 1 shot 1 revision 2 1-30"
-    expect listed("/shots/1/frames")[0] == "010 beauty 1-30 rendering"
-  })
-}
-
-test "a render that starts as its layer gets a new list counts only if it fits that list" {
-  with_layered(() => {
-    (render, shot) = race(("/renders", `{}`), ("/shots/1/shows", shows_body(1, "bg", `["owl"]`)))
-    expect (render.status(), shot.status()) == (201, 200)
-    expect drawing(render)
-      == if render.int_at("revision") == 1 { "bg 1-100 []" } else { "bg 1-40 []" }
-    expect listed("/shots/1/frames")[..2] == ["010 bg 1-40 rendering", "010 bg 41-100 queued"]
-  })
-}
-
-test "a list that's set during a trim is on its own pictures, and one of the two is refused" {
-  with_layered(() => {
-    trim = `{"revision":1,"keep":{"first":41,"last":100}}`
-    list = shows_body(1, "bg", `["fox"]`, (1, 50))
-    (shot, trimmed) = race(("/shots/1/shows", list), ("/shots/1/trim", trim))
-    layers = layers_of(admin().get("/shots/1"))
-    if shot.status() == 200 {
-      expect refusal(trimmed) == "409 stale_revision"
-      expect layers == ["bg 1-50 [fox]", "bg 51-100 []", "fur 1-100 [fox]", "shadow 1-100"]
-    } else {
-      expect (refusal(shot), trimmed.status()) == ("409 stale_revision", 200)
-      expect layers == ["bg 1-60 []", "fur 1-60 [fox]", "shadow 1-60"]
-    }
-  })
-}
-
-test "frames that are withdrawn as their layer goes back to their list stay out" {
-  with_layered(() => {
-    _ = finish_render(start_render().int_at("id"))
-    _ = set_shows("bg", "null")
-    back = shows_body(2, "bg", "[]")
-    (bad, shot) = race(("/renders/1/withdraw", frames_body(53, 54)), ("/shots/1/shows", back))
-    expect (bad.status(), shot.status()) == (200, 200)
-    expect job_lines() == ["010 bg 53-54", "010 fur 1-100", "010 shadow 1-100"]
-  })
-}
-
 // Render 1 has finished all of the dust, which is 41-50 of shot 1 and 1-10 of shot 2.
 fn with_dust_in_two_shots(scene: fn()) {
   with_chase(() => {
@@ -400,113 +194,6 @@ fn with_dust_in_two_shots(scene: fn()) {
 
 fn dust_jobs() -> List<Text> {
   listed("/jobs").filter(job => job.contains("dust")).map(job => job.replace(" queued", ""))
-}
-
-test "frames that are withdrawn during a recut are queued once, wherever it puts them" {
-  with_dust_in_two_shots(() => {
-    (path, body, jobs, places) = each(
-      ("/shots/1/join", join_halves, "010 dust 49-54", "shot 1 41-48, shot 1 55-60"),
-      (
-        "/shots/2/split",
-        `{"revision":1,"at":3,"name":"017"}`,
-        "010 dust 49-50, 015 dust 1-2, 017 dust 1-2",
-        "shot 1 41-48, shot 3 3-8",
-      ),
-      (
-        "/shots/2/trim",
-        `{"revision":1,"keep":{"first":3,"last":50}}`,
-        "010 dust 49-50, 015 dust 1-2",
-        "shot 1 41-48, shot 2 3-8",
-      ),
-    )
-
-    (bad, recut) = race(("/renders/1/withdraw", frames_body(49, 54)), (path, body))
-    expect (bad.status(), recut.status()) == (200, 200)
-    expect dust_jobs().join(", ") == jobs
-    expect used_in(admin().get("/renders/1")).join(", ") == places
-  })
-}
-
-test "frames that are withdrawn as their shot goes back to their version stay out" {
-  with_dust_in_two_shots(() => {
-    _ = admin().post("/shots/2/versions", `{"revision":1,"versions":{"characters":{"fox":4}}}`)
-    back = `{"revision":2,"versions":{"characters":{"fox":3}}}`
-    (bad, revised) = race(("/renders/1/withdraw", frames_body(53, 54)), ("/shots/2/versions", back))
-    expect (bad.status(), revised.status()) == (200, 200)
-    expect dust_jobs() == ["015 dust 3-4"]
-  })
-}
-
-test "two withdrawals at once both count" {
-  with_dust_in_two_shots(() => {
-    path = "/renders/1/withdraw"
-    (one, other) = race((path, frames_body(45, 51)), (path, frames_body(50, 55)))
-    expect (one.status(), other.status()) == (200, 200)
-    expect withdrawn(admin().get("/renders/1")) == ["45-55"]
-    expect dust_jobs() == ["010 dust 45-50", "015 dust 1-5"]
-  })
-}
-
-test "a render that's withdrawn as it finishes is queued again, unless the withdrawal is refused" {
-  with_chase(() => {
-    _ = start_render()
-    (bad, finished) = race(("/renders/1/withdraw", `{}`), ("/renders/1/finish", `{"output":"r1"}`))
-    expect finished.status() == 200
-    if bad.status() == 200 {
-      expect listed("/shots/1/frames")[0] == "010 beauty 1-100 queued"
-    } else {
-      expect refusal(bad) == "409 not_finished"
-      expect listed("/shots/1/frames")[0] == "010 beauty 1-40 finished"
-    }
-  })
-}
-
-test "of two renders of the same frames that finish at once, one gets them and keeps them" {
-  with_quiet_machine(() => {
-    expect take_frames(40) == "#2 1-40"
-    body = `{"output":"r"}`
-    (late, other) = race(("/renders/1/finish", body), ("/renders/2/finish", body))
-    expect (late.status(), other.status()) == (200, 200)
-    expect used_in(late) + used_in(other) == ["shot 1 1-40"]
-    winner = if used_in(late).is_empty() { 2 } else { 1 }
-    expect sources() == ["1-40 finished #{winner} 1-40", "41-100 queued"]
-  })
-}
-
-test "a render that starts during a late finish keeps only the frames that are still missing" {
-  with_quiet_machine(() => {
-    (late, render) = race(("/renders/1/finish", `{"output":"r1"}`), ("/renders", `{}`))
-    expect (late.status(), render.status()) == (200, 201)
-    expect sources() == ["1-40 finished #1 1-40", "41-100 rendering #2 41-100"]
-  })
-}
-
-test "a late finish during a split lands in both halves" {
-  with_quiet_machine(() => {
-    split = `{"revision":1,"at":21,"name":"015"}`
-    (late, halves) = race(("/renders/1/finish", `{"output":"r1"}`), ("/shots/1/split", split))
-    expect (late.status(), halves.status()) == (200, 200)
-    expect sources(1) == ["1-20 finished #1 1-20"]
-    expect sources(2) == ["1-20 finished #1 21-40", "21-80 queued"]
-  })
-}
-
-test "frames that are withdrawn as their render is finished late stay out, whichever comes first" {
-  with_quiet_machine(() => {
-    finish = `{"output":"r1"}`
-    (bad, late) = race(("/renders/1/withdraw", frames_body(11, 40)), ("/renders/1/finish", finish))
-    expect (bad.status(), late.status()) == (200, 200)
-    expect sources() == ["1-10 finished #1 1-10", "11-100 queued"]
-  })
-}
-
-test "a canceled render's frames that are withdrawn during a split stay out of both halves" {
-  with_quiet_machine(() => {
-    split = `{"revision":1,"at":21,"name":"015"}`
-    (bad, halves) = race(("/renders/1/withdraw", frames_body(11, 30)), ("/shots/1/split", split))
-    expect (bad.status(), halves.status()) == (200, 200)
-    expect used_in(finish_render(1)) == ["shot 1 1-10", "shot 2 11-20"]
-  })
 }
 
 // Runs `f` while sequence 1 is locked, as it is all through a long recut.

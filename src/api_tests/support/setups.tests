@@ -1,6 +1,6 @@
 // The shots and the starting points that several files of tests share.
 import /src/main { with_server }
-import ./client { admin }
+import ./client { admin, shot }
 import ./replies { id_and_frames }
 
 // A fox is chased off by an owl, and there's dust while both are on screen.
@@ -29,13 +29,13 @@ pub const background: Str = `
   `
 
 // Each of the shots here is named 010.
-pub fn renamed(shot: Str, name: Str) -> Text { shot.replace("010", name) }
+pub fn renamed(body: Str, name: Str) -> Text { body.replace("010", name) }
 
 // Starts with sequence 1, "forest", which has these shots. Their ids count from 1.
 pub fn with_shots(shots: [Str], scene: fn()) {
   with_server(() => {
     expect admin().add_sequence("forest").status() == 201
-    for shot in shots { expect admin().add_shot(shot).status() == 201 }
+    for body in shots { expect admin().add_shot(body).status() == 201 }
     scene()
   })
 }
@@ -45,6 +45,15 @@ pub fn with_canceled_render(scene: fn()) {
   with_shots([background], () => {
     expect id_and_frames(admin().start(max_frames: 40)) == "#1 1-40"
     expect admin().cancel(1).text_at("state") == "canceled"
+    scene()
+  })
+}
+
+// Render 1 has finished all of the chase's dust, which is 41-50 of shot 1 and 1-10 of shot 2.
+pub fn with_dust_in_two_shots(scene: fn()) {
+  with_shots([chase], () => {
+    _ = admin().start_and_finish(layer: "dust")
+    _ = admin().split(shot(1), at: 51, "015")
     scene()
   })
 }
