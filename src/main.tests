@@ -1,4 +1,5 @@
 // How the program starts, and when it refuses to. The tests of its routes are in api_tests/.
+import keys { FakeKeys }
 import sql
 import server/db { Schema }
 import server/scenarios
@@ -8,7 +9,7 @@ import ./api_tests/support/older_builds { before_recorded_cuts }
 
 with main
 
-// ## Arguments
+// ## Arguments and settings
 
 test "a misspelled after-restore is refused, and doesn't start a server" {
   with_server(autostart: false, () => {
@@ -16,6 +17,23 @@ test "a misspelled after-restore is refused, and doesn't start a server" {
     expect ran.exit_code == 2
     expect ran.stderr.contains("just after-restore")
   })
+}
+
+const table_names: Sql =
+  "select relname from pg_class where relnamespace = 'public'::regnamespace order by 1"
+
+test "the server creates no table if ADMIN_TOKEN is missing, or is under 16 bytes" {
+  var secrets: List<(Str, [u8])> = [("DATABASE_URL", "".bytes)]
+  if each(false, true) { secrets.push(("ADMIN_TOKEN", "only 15 bytes..".bytes)) }
+
+  with Keys, KeyChecks = FakeKeys.with_keys(secrets) {
+    with_server(steps: [], autostart: false, () => {
+      ran = scenarios.run_command("")
+      expect ran.exit_code == 2
+      expect ran.stderr.contains("ADMIN_TOKEN")
+      expect test_db.rows(table_names).is_empty()
+    })
+  }
 }
 
 // ## Postgres's version
@@ -42,9 +60,6 @@ test "the server refuses to start on Postgres 14" {
     expect server.stderr().contains("Postgres 15 or later")
   })
 }
-
-const table_names: Sql =
-  "select relname from pg_class where relnamespace = 'public'::regnamespace order by 1"
 
 test "no command changes a database that's older than 15, whether it's empty, old or up to date" {
   steps = each<[db.Step]>([], before_recorded_cuts, database.Migrations.steps)

@@ -1,8 +1,8 @@
 // The largest and the oddest values that a request may have.
 import /src/main
 import ./support/client { admin, shot }
-import ./support/replies { refusal }
-import ./support/setups { chase, renamed, with_shots }
+import ./support/replies { refusal, work, work_left }
+import ./support/setups { background, chase, renamed, with_shots }
 
 with main
 
@@ -27,6 +27,19 @@ test "a name, a note, an output, an estimate and a request stop just at their li
 
     expect admin().post("/sequences", `{"name":"a"}`.pad_end(256 * 1024 + 1)).status() == 413
     expect admin().post("/sequences", `{"name":"a"}`.pad_end(256 * 1024)).status() == 201
+  })
+}
+
+test "a join may make a shot of 20,000 frames, and no more" {
+  with_shots([background, renamed(background, "020").replace("100", "19901")], () => {
+    _ = admin().start(max_frames: 10)
+    expect refusal(admin().join(shot(1), shot(2))) == "422 too_long"
+
+    _ = admin().trim(shot(2), keep: (1, 19_900))
+    joined = admin().join(shot(1), shot(2, revision: 2))
+    expect (joined.status(), joined.int_at("frame_count")) == (200, 20_000)
+    expect work("/shots/1/frames") == ["010 bg 1-10 rendering #1 1-10", "010 bg 11-20000 queued"]
+    expect work_left() == "20000 frames, 2000.00 hours"
   })
 }
 

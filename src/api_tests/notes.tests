@@ -54,6 +54,13 @@ test "a note shows its own author's name, to any role" {
   })
 }
 
+test "two authors of one name are told apart by their ids" {
+  with_shots([chase], () => {
+    authors = [add_account("reviewer", name: "ann"), add_account("reviewer", name: "ann")]
+    expect authors.map(who => author_of(who.add_note(shot(1), (5, 5)))) == ["2 ann", "3 ann"]
+  })
+}
+
 test "a note is refused if its frame numbers are from an earlier cut, or past the end" {
   with_shots([chase], () => {
     _ = admin().trim(shot(1), keep: (47, 100))

@@ -1,8 +1,8 @@
 // What trims, splits and joins do to shots and their jobs.
 import /src/main
-import ./support/client { admin, character, shot }
+import ./support/client { Versions, admin, character, shot }
 import ./support/replies { range_at, refusal, work }
-import ./support/setups { chase, renamed, with_shots }
+import ./support/setups { background, chase, renamed, with_shots }
 
 with main
 
@@ -28,6 +28,17 @@ test "a trim shortens the jobs, and isn't made twice" {
     expect admin().trim(shot(1), keep: (11, 40)).int_at("frame_count") == 30
     expect refusal(admin().trim(shot(1), keep: (11, 40))) == "409 stale_revision"
     expect work("/jobs") == ["010 beauty 1-30 queued"]
+  })
+}
+
+test "a recut that changes nothing still raises the revision, and keeps each frame's state" {
+  with_shots([background], () => {
+    _ = admin().start(max_frames: 10)
+    trimmed = admin().trim(shot(1), keep: (1, 100))
+    expect (trimmed.status(), trimmed.int_at("revision")) == (200, 2)
+    revised = admin().set_versions(shot(1, revision: 2), Versions {})
+    expect (revised.status(), revised.int_at("revision")) == (200, 3)
+    expect work("/shots/1/frames") == ["010 bg 1-10 rendering #1 1-10", "010 bg 11-100 queued"]
   })
 }
 

@@ -2,8 +2,8 @@
 import server/test_db
 import /src/main
 import ./support/client { admin, camera, character, shot }
-import ./support/replies { cut_of, range_at, refusal, used_in, work, work_left }
-import ./support/setups { chase, renamed, with_shots }
+import ./support/replies { cut_of, id_and_frames, range_at, refusal, used_in, work, work_left }
+import ./support/setups { background, chase, renamed, with_shots }
 
 with main
 
@@ -49,6 +49,18 @@ test "renders from the same ingredients share one copy of them" {
   with_shots([chase], () => {
     for _ in 0..3 { _ = admin().start(max_frames: 20) }
     expect test_db.rows("select id from recipe").size == 2
+  })
+}
+
+test "an idempotency key gives its first reply again, and is refused with another body" {
+  with_shots([background], () => {
+    farm = admin().with_key("start")
+    first_reply = farm.start(max_frames: 10)
+    expect id_and_frames(first_reply) == "#1 1-10"
+
+    expect refusal(farm.start(max_frames: 20)) == "409 key_reused"
+    expect work("/jobs") == ["010 bg 11-100 queued"]
+    expect farm.start(max_frames: 10).body == first_reply.body
   })
 }
 
@@ -135,5 +147,14 @@ test "a canceled render is remembered through a recut, and still counts for noth
     expect used_in(admin().get("/renders/1")).is_empty()
     expect work("/jobs")
       == ["010 beauty 1-20 queued", "015 beauty 1-80 queued", "015 dust 21-40 queued"]
+  })
+}
+
+test "a cancel ignores its body, and cancels the whole render" {
+  with_shots([background], () => {
+    expect id_and_frames(admin().start()) == "#1 1-100"
+    render = admin().post("/renders/1/cancel", `{"frames":{"first":1,"last":2}}`)
+    expect (render.status(), render.text_at("state")) == (200, "canceled")
+    expect work("/shots/1/frames") == ["010 bg 1-100 queued"]
   })
 }

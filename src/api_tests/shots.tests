@@ -2,8 +2,8 @@
 import server/scenarios { anonymous }
 import /src/main { with_server }
 import ./support/client { Client, admin }
-import ./support/replies { refusal, work }
-import ./support/setups { chase, renamed, with_shots }
+import ./support/replies { lines_at, refusal, work, work_left }
+import ./support/setups { background, chase, renamed, with_shots }
 
 with main
 
@@ -75,5 +75,15 @@ test "each sequence has its own missing frames and machine hours" {
     expect admin().get("/sequences/1/shots?after={first.text_at("next")}").text_at("items.0.name")
       == "020"
     expect admin().get("/sequences/3/shots").status() == 404
+  })
+}
+
+test "a sequence's seconds are added up before they're rounded to hours" {
+  quick = background.replace("100", "1").replace("360", "12")
+  with_shots([quick, renamed(quick, "020"), renamed(quick, "030")], () => {
+    shots = admin().get("/sequences/1/shots")
+    expect lines_at(shots, "items", item => shots.json_at("{item}.machine_hours"))
+      == ["0.01", "0.01", "0.01"]
+    expect work_left() == "3 frames, 0.01 hours"
   })
 }

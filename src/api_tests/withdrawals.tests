@@ -158,6 +158,19 @@ test "with no range, a whole render is withdrawn, and its frames join the job be
 
 // ## Canceled renders
 
+test "an empty body withdraws nothing, and frames of null withdraw the whole render" {
+  with_shots([background], () => {
+    _ = admin().start()
+    _ = admin().cancel(1)
+    expect admin().post("/renders/1/withdraw", "").status() == 400
+    expect withdrawn(admin().get("/renders/1")).is_empty()
+
+    render = admin().post("/renders/1/withdraw", `{"frames":null}`)
+    expect render.status() == 200
+    expect withdrawn(render) == ["1-100"]
+  })
+}
+
 test "a canceled render can be withdrawn whole, and its finish then takes no frame" {
   with_shots([background], () => {
     expect id_and_frames(admin().start()) == "#1 1-100"
