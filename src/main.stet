@@ -15,7 +15,8 @@ import ./notes
 import ./postgres_version
 import ./progress
 import ./recut_routes
-import ./renders
+import ./render_routes
+import ./restores
 import ./sequences
 import ./shot_routes
 import ./work_routes
@@ -29,17 +30,17 @@ fn add_routes(edit router: http.Router<Text>) {
   progress.add_routes(edit router)
   work_routes.add_routes(edit router)
   notes.add_routes(edit router)
-  renders.add_routes(edit router)
+  render_routes.add_routes(edit router)
   router.health("/healthz", () => true)
 
   // These schedule a shot, which may have a render for every frame of every layer.
   router.with(http.Options { cpu: cpu_limit, memory: 1 << 30 }, group => {
     shot_routes.add_routes(edit group)
     recut_routes.add_routes(edit group)
-    renders.add_supervisor_routes(edit group)
+    render_routes.add_supervisor_routes(edit group)
 
     // A time limit of their own makes these the long calls, which main limits.
-    group.with(http.Options { time_limit: 30s }, farm => renders.add_farm_routes(edit farm))
+    group.with(http.Options { time_limit: 30s }, farm => render_routes.add_farm_routes(edit farm))
   })
 }
 
@@ -86,7 +87,7 @@ fn open_database() -> db.Database {
 
 fn after_restore() {
   with Db = open_database() {
-    next_id = db.transaction(tx => renders.skip_lost_ids(edit tx))
+    next_id = db.transaction(tx => restores.skip_lost_ids(edit tx))
     Console.print("The next render will be {next_id}. You can start the server.")
   }
 }

@@ -15,7 +15,7 @@ import ./core/withdrawal
 import ./names { Name }
 import ./places { Place }
 import ./recipes
-import ./renders { RenderRow, RenderState }
+import ./render_store { RenderRow, RenderState }
 import ./sequences { LockedSequence }
 
 // ## Tables
@@ -115,7 +115,7 @@ pub fn load(edit tx: Tx, stored: ShotRow) -> Shot {
   var shot = load_outline(edit tx, stored)
   pins = tx.all<PinRow>("select * from {PinRow.rows()} where shot_id = {stored.id}")
   shot.notes = pins.map(pin => Clip { frames: pin.place.span(), value: pin.note_id })
-  shot.placements = load_placements(edit tx, stored.id, renders.rows())
+  shot.placements = load_placements(edit tx, stored.id, render_store.rows())
   shot
 }
 
@@ -123,8 +123,8 @@ pub fn load(edit tx: Tx, stored: ShotRow) -> Shot {
 // uncanceled renders of its layer.
 fn load_layer_of(edit tx: Tx, stored: ShotRow, render: RenderRow) -> Shot {
   var shot = load_outline(edit tx, stored)
-  among =
-    renders.rows().where("layer = {render.layer} and (state <> 'canceled' or id = {render.id})")
+  among = render_store.rows()
+    .where("layer = {render.layer} and (state <> 'canceled' or id = {render.id})")
   shot.placements = load_placements(edit tx, stored.id, among)
   shot
 }
@@ -168,14 +168,14 @@ fn load_placements(edit tx: Tx, id: Int, among: sql.Rows<RenderRow>) -> List<Pla
 // ## Locking
 
 // A shot as it was read after its sequence was locked.
-pub check LockedShot { pub row: ShotRow }
+pub check LockedShot { pub sequence: LockedSequence, pub row: ShotRow }
 
 pub fn lock(edit tx: Tx, id: Int) -> LockedShot {
   sequence_id = find(edit tx, id).sequence_id
-  _ = sequences.lock(edit tx, sequence_id)
+  sequence = sequences.lock(edit tx, sequence_id)
 
   // It may have been recut while we waited.
-  LockedShot { row: find(edit tx, id) }
+  LockedShot { sequence, row: find(edit tx, id) }
 }
 
 pub fn lock_revision(edit tx: Tx, id: Int, revision: Int) -> LockedShot {
@@ -196,7 +196,7 @@ pub fn lock_next(edit tx: Tx, locked: LockedShot, id: Int) -> LockedShot {
     fail error.conflict("That isn't the next shot in the sequence.", code: "not_next")
   }
 
-  LockedShot { row: next }
+  LockedShot { sequence: locked.sequence, row: next }
 }
 
 pub fn LockedShot.check_revision(self, revision: Int) {
@@ -254,7 +254,7 @@ pub fn pin_note(edit tx: Tx, locked: LockedShot, note_id: Int, span: Span) {
 
 pub fn place_render(edit tx: Tx, locked: LockedShot, render: RenderRow) {
   tx.insert(PlacementRow.rows(), PlacementRow {
-    place: Place(locked.row.id, Span { first: render.first_frame, last: render.last_frame }),
+    place: Place(locked.row.id, render.span()),
     render_id: render.id,
     render_frame: render.first_frame,
   })

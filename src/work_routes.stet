@@ -7,7 +7,7 @@ import server/verbs { Verbs }
 import ./core/frames { Span }
 import ./paging { Paging }
 import ./progress { Hours }
-import ./renders
+import ./render_store
 import ./sequences
 import ./shot_store { WorkRow, WorkState }
 
@@ -42,7 +42,7 @@ data ShotWork is Row {
 fn all_work() -> sql.Rows<ShotWork> {
   """
     select shot.sequence_id, shot.position, shot.name as shot_name, work.*,
-      (select render.output from {renders.rows()} where render.id = work.render_id) as output
+      (select render.output from {render_store.rows()} where render.id = work.render_id) as output
     from {shot_store.shot_rows()} join {shot_store.work_rows()} on work.shot_id = shot.id
     """
 }
