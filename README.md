@@ -138,7 +138,7 @@ NOTES.md has the limits and the other rules.
 
 The rules below are proved for every shot that the server holds in memory. The proofs don't cover
 reading a request, loading or saving a shot, or writing a reply, and they don't say that a request
-will be answered. Their claims are in src/core, and on `NewShot.checked`, `shot_store.work_of`,
+will be answered. Their claims are in src/core, and on `NewShot.checked`, `schedule_store.work_of`,
 `RenderRow.frames_to_withdraw` and `progress.hours`.
 
 **Frames.** A render *fits* a picture if it drew that picture for that layer, with the shot's camera,

@@ -7,6 +7,7 @@ import server/db { Page, Tx }
 import server/http { SignedIn }
 import server/verbs { Verbs }
 import ./paging { Paging }
+import ./schedule_store
 import ./sequences
 import ./shot_store
 
@@ -58,7 +59,7 @@ fn shot_totals() -> sql.Rows<ShotTotals> {
       from (
         select work.last_frame - work.first_frame + 1 as frames, work.seconds_per_frame as seconds,
           work.state <> 'finished' as is_missing
-        from {shot_store.work_rows()} where work.shot_id = shot.id) ranges) totals
+        from {schedule_store.work_rows()} where work.shot_id = shot.id) ranges) totals
     """
 }
 

@@ -14,6 +14,7 @@ import ./names { Name }
 import ./places { Place, PlaceView }
 import ./recipes
 import ./render_store { NewRender, RenderRow, RenderState }
+import ./schedule_store
 import ./sequences
 import ./shot_store
 
@@ -38,8 +39,8 @@ fn start(_: Farm, edit tx: Tx, wanted: Wanted) -> Created<RenderView> {
   job = lock_first_job(edit tx, wanted)
     else fail error.new(404, "No such job is queued.", code: "no_job")
   locked = shot_store.lock(edit tx, job.place.shot_id)
-  shot = shot_store.load_outline(edit tx, locked.row)
-  (span, ingredients) = shot.next_render(job.layer, job.place.span(), wanted.max_frames)
+  outline = shot_store.load_outline(edit tx, locked.row)
+  (span, ingredients) = outline.next_render(job.layer, job.place.span(), wanted.max_frames)
   recipe_id = recipes.find_or_add(edit tx, ingredients)
 
   render = render_store.add(edit tx, locked.sequence, NewRender {
@@ -51,7 +52,7 @@ fn start(_: Farm, edit tx: Tx, wanted: Wanted) -> Created<RenderView> {
     recipe_id,
   })
 
-  shot_store.place_render(edit tx, locked, render)
+  schedule_store.place(edit tx, locked.sequence, locked.row.id, outline, render)
   Created(view(edit tx, render))
 }
 
@@ -67,7 +68,7 @@ fn lock_first_job(edit tx: Tx, wanted: Wanted) -> Job? {
 }
 
 fn first_job_from(edit tx: Tx, sequence_id: Int, wanted: Wanted) -> Job? {
-  var jobs = shot_store.work_rows().where("state = 'queued'")
+  var jobs = schedule_store.work_rows().where("state = 'queued'")
   if wanted.shot_id is some(id) { jobs = jobs.where("shot_id = {id}") }
   if wanted.layer is some(layer) { jobs = jobs.where("layer = {layer}") }
   tx.one<Job>("""
@@ -93,7 +94,13 @@ fn cancel(_: Farm, edit tx: Tx, id: Int) -> RenderView { end(edit tx, id, :cance
 fn end(edit tx: Tx, id: Int, state: RenderState, output: Str?) -> RenderView {
   locked = render_store.lock(edit tx, id)
   ended = render_store.end(edit tx, locked, state, output)
-  shot_store.settle_render(edit tx, locked.sequence, ended)
+
+  // Recuts may have spread its pictures over several shots.
+  for stored in shot_store.find_with(edit tx, locked.sequence, schedule_store.placements_of(id)) {
+    outline = shot_store.load_outline(edit tx, stored)
+    schedule_store.reschedule(edit tx, locked.sequence, stored.id, outline, ended)
+  }
+
   view(edit tx, ended)
 }
 
@@ -107,7 +114,12 @@ data Withdrawal is Json { frames: AskedSpan? }
 fn withdraw(_: Staff<Text>, edit tx: Tx, id: Int, asked: Withdrawal) -> RenderView {
   locked = render_store.lock(edit tx, id)
   bad = locked.row.frames_to_withdraw(asked.frames)
-  shot_store.withdraw(edit tx, locked.sequence, locked.row, bad)
+  placements = schedule_store.placements_with(id, bad)
+  for stored in shot_store.find_with(edit tx, locked.sequence, placements) {
+    outline = shot_store.load_outline(edit tx, stored)
+    schedule_store.take_out(edit tx, locked.sequence, stored.id, outline, locked.row, bad)
+  }
+
   tx.execute("""
     insert into {Withdrawals.rows()} (render_id, frames)
     values ({id}, int4multirange(int4range({bad.first}::int, {bad.last}::int, '[]')))
@@ -158,7 +170,7 @@ fn show(_: SignedIn<Text>, edit tx: Tx, id: Int) -> RenderView {
 
 fn view(edit tx: Tx, render: RenderRow) -> RenderView {
   used_in = tx.all<Place>(
-    "select * from {shot_store.work_rows()} where render_id = {render.id} order by render_frame"
+    "select * from {schedule_store.work_rows()} where render_id = {render.id} order by render_frame"
   )
 
   RenderView {

@@ -1,21 +1,17 @@
-// Loads and saves shots. Only this module writes their tables, and it saves a shot's schedule along
-// with every change to it.
+// Loads and saves shots, with their characters, layers and notes' pins. Saving a shot also saves
+// its placements and its schedule, through schedule_store.stet.
 import error
-import json { Json }
 import sql { Row }
 import server/db { Tx }
 import server/row
 import server/row_ids
 import server/tables
 import ./core/frames { Frame, Span }
-import ./core/schedule
-import ./core/shots { Asset, Footage, Ingredients, Layer, Placement, Seconds, Shot, Stage, Version }
+import ./core/shots { Asset, Layer, Seconds, Shot, Version }
 import ./core/tracks { Clip }
-import ./core/withdrawal
 import ./names { Name }
 import ./places { Place }
-import ./recipes
-import ./render_store { RenderRow, RenderState }
+import ./schedule_store { PlacementRow }
 import ./sequences { LockedSequence }
 
 // ## Tables
@@ -54,37 +50,27 @@ LayerRow is tables.Shared { name = "layer" }
 pub data PinRow is Row { place: Place, note_id: Int }
 PinRow is tables.Shared { name = "pin" }
 
-// `render_frame` is the number that the first frame has in the render.
-data PlacementRow is Row { place: Place, render_id: Int, render_frame: Int }
-PlacementRow is tables.Shared { name = "placement" }
-
-pub type WorkState = queued | rendering | finished
-pub WorkState is Json
-pub WorkState is Row
-
-// The schedule. Its queued rows are the jobs.
-pub data WorkRow is Row {
-  place: Place,
-  layer: Name,
-  seconds_per_frame: Seconds,
-  state: WorkState,
-  render_id: Int?,
-  render_frame: Int?,
-}
-
-WorkRow is tables.Shared { name = "work" }
-
 pub fn shot_rows() -> sql.Rows<ShotRow> { ShotRow.rows().read_only() }
 
 pub fn pin_rows() -> sql.Rows<PinRow> { PinRow.rows().read_only() }
-
-pub fn work_rows() -> sql.Rows<WorkRow> { WorkRow.rows().read_only() }
 
 // ## Reading
 
 pub fn find(edit tx: Tx, id: Int) -> ShotRow { error.found(tx.find<ShotRow>(ShotRow.rows(), id)) }
 
-// Loads a shot without its notes and its footage.
+// Returns each shot that has any of these placements.
+pub fn find_with(
+  edit tx: Tx,
+  sequence: LockedSequence,
+  placements: sql.Rows<PlacementRow>,
+) -> List<ShotRow> {
+  tx.all<ShotRow>("""
+    select * from {ShotRow.rows()}
+    where sequence_id = {sequence.id} and id in (select placement.shot_id from {placements})
+    """)
+}
+
+// Loads a shot without its notes and its placements.
 pub fn load_outline(edit tx: Tx, stored: ShotRow) -> Shot {
   cast = tx.all<CastRow>(
     "select * from {CastRow.rows()} where shot_id = {stored.id} order by name, first_frame"
@@ -115,54 +101,8 @@ pub fn load(edit tx: Tx, stored: ShotRow) -> Shot {
   var shot = load_outline(edit tx, stored)
   pins = tx.all<PinRow>("select * from {PinRow.rows()} where shot_id = {stored.id}")
   shot.notes = pins.map(pin => Clip { frames: pin.place.span(), value: pin.note_id })
-  shot.placements = load_placements(edit tx, stored.id, render_store.rows())
+  shot.placements = schedule_store.load_placements(edit tx, stored.id)
   shot
-}
-
-// Loads a shot without its notes, and with the footage of just this render, in any state, and the
-// uncanceled renders of its layer.
-fn load_layer_of(edit tx: Tx, stored: ShotRow, render: RenderRow) -> Shot {
-  var shot = load_outline(edit tx, stored)
-  among = render_store.rows()
-    .where("layer = {render.layer} and (state <> 'canceled' or id = {render.id})")
-  shot.placements = load_placements(edit tx, stored.id, among)
-  shot
-}
-
-data PlacedRender is Row {
-  placed: PlacementRow,
-  layer: Name,
-  recipe_id: Int,
-  state: RenderState,
-  end_turn: Int?,
-}
-
-fn PlacedRender.stage(self) -> Stage {
-  match @state {
-    :rendering => :rendering
-    :finished => :finished(@end_turn else 0)  // One with no turn ended before any that has one.
-    :canceled => :canceled
-  }
-}
-
-fn load_placements(edit tx: Tx, id: Int, among: sql.Rows<RenderRow>) -> List<Placement> {
-  found = tx.all<PlacedRender>("""
-    select placement.*, render.layer, render.recipe_id, render.state, render.end_turn
-    from {PlacementRow.rows()} join {among} on render.id = placement.render_id
-    where placement.shot_id = {id} order by render.id, placement.first_frame
-    """)
-
-  ingredients = recipes.load_all(edit tx, Set.of(found.map(render => render.recipe_id)))
-  found.map(render => Placement {
-    frames: render.placed.place.span(),
-    layer: render.layer,
-    ingredients: ingredients.get(render.recipe_id) else panic("every render has a recipe"),
-    footage: Footage {
-      render_id: render.placed.render_id,
-      offset: render.placed.render_frame - render.placed.place.first_frame,
-      stage: render.stage(),
-    },
-  })
 }
 
 // ## Locking
@@ -213,7 +153,7 @@ pub fn append(edit tx: Tx, sequence: LockedSequence, name: Name, shot: Shot) -> 
     where sequence_id = {sequence.id}
     """))
 
-  insert(edit tx, sequence.id, position, name, shot)
+  insert(edit tx, sequence, position, name, shot)
 }
 
 // Saves the two halves of the locked shot. `name` is the second's.
@@ -225,7 +165,7 @@ pub fn split(
   name: Name,
 ) -> (ShotRow, ShotRow) {
   saved = replace(edit tx, locked, head)
-  (saved, insert(edit tx, saved.sequence_id, saved.position + saved.frame_count, name, tail))
+  (saved, insert(edit tx, locked.sequence, saved.position + saved.frame_count, name, tail))
 }
 
 pub fn replace(edit tx: Tx, locked: LockedShot, shot: Shot) -> ShotRow {
@@ -238,13 +178,13 @@ pub fn replace(edit tx: Tx, locked: LockedShot, shot: Shot) -> ShotRow {
   }
 
   tx.save(ShotRow.rows(), locked.row, saved)
-  delete_contents(edit tx, saved.id)
-  insert_contents(edit tx, saved.id, shot)
+  delete_contents(edit tx, locked)
+  insert_contents(edit tx, locked.sequence, saved.id, shot)
   saved
 }
 
 pub fn remove(edit tx: Tx, locked: LockedShot) {
-  delete_contents(edit tx, locked.row.id)
+  delete_contents(edit tx, locked)
   tx.delete(ShotRow.rows(), locked.row)
 }
 
@@ -252,84 +192,29 @@ pub fn pin_note(edit tx: Tx, locked: LockedShot, note_id: Int, span: Span) {
   tx.insert(PinRow.rows(), PinRow { place: Place(locked.row.id, span), note_id })
 }
 
-pub fn place_render(edit tx: Tx, locked: LockedShot, render: RenderRow) {
-  tx.insert(PlacementRow.rows(), PlacementRow {
-    place: Place(locked.row.id, render.span()),
-    render_id: render.id,
-    render_frame: render.first_frame,
-  })
-
-  reschedule(edit tx, locked.row, render)
-}
-
-// Reschedules each shot that has some of the pictures of a render that has just ended.
-pub fn settle_render(edit tx: Tx, sequence: LockedSequence, render: RenderRow) {
-  holders = tx.all<ShotRow>("""
-    select * from {ShotRow.rows()} where sequence_id = {sequence.id} and id in (
-      select placement.shot_id from {PlacementRow.rows()} where placement.render_id = {render.id})
-    """)
-
-  for stored in holders { reschedule(edit tx, stored, render) }
-}
-
-// Takes the `bad` frames of a render out of each shot that has any of them, in use or not.
-pub fn withdraw(edit tx: Tx, sequence: LockedSequence, render: RenderRow, bad: Span) {
-  of_render = PlacementRow.rows().where("render_id = {render.id}")
-  holders = tx.all<ShotRow>("""
-    select * from {ShotRow.rows()} where sequence_id = {sequence.id} and id in (
-      select placement.shot_id from {of_render}
-      where placement.render_frame <= {bad.last}
-        and placement.render_frame + placement.last_frame - placement.first_frame >= {bad.first})
-    """)
-
-  for stored in holders {
-    shot = withdrawal.withdraw(load_layer_of(edit tx, stored, render), render.id, bad)
-    remaining = shot.placements.filter(placed => placed.footage.render_id == render.id)
-    tx.execute("delete from {of_render} where shot_id = {stored.id}")
-    insert_placements(edit tx, stored.id, remaining)
-    save_schedule(edit tx, stored.id, shot, render.layer)
-  }
-}
-
-// This runs twice for every render, so it reads one layer, and writes only the rows that differ.
-fn reschedule(edit tx: Tx, stored: ShotRow, render: RenderRow) {
-  shot = load_layer_of(edit tx, stored, render)
-  save_schedule(edit tx, stored.id, shot, render.layer)
-}
-
-fn save_schedule(edit tx: Tx, id: Int, shot: Shot, layer: Name) {
-  of_layer = WorkRow.rows().where("shot_id = {id} and layer = {layer}")
-  before = Set.of(tx.all<WorkRow>("select * from {of_layer}"))
-  after = Set.of(work_of(id, shot, layer))
-
-  outdated = before.difference(after).map(work => Int(work.place.first_frame))
-  tx.execute("delete from {of_layer} where first_frame = any({outdated})")
-  _ = tx.insert_all(WorkRow.rows(), after.difference(before).into_list())
-}
-
-fn delete_contents(edit tx: Tx, id: Int) {
+fn delete_contents(edit tx: Tx, locked: LockedShot) {
+  id = locked.row.id
   tx.execute("delete from {CastRow.rows()} where shot_id = {id}")
   tx.execute("delete from {LayerRow.rows()} where shot_id = {id}")
   tx.execute("delete from {PinRow.rows()} where shot_id = {id}")
-  tx.execute("delete from {PlacementRow.rows()} where shot_id = {id}")
-  tx.execute("delete from {WorkRow.rows()} where shot_id = {id}")
+  schedule_store.delete(edit tx, locked.sequence, id)
 }
 
-fn insert(edit tx: Tx, sequence_id: Int, position: Int, name: Name, shot: Shot) -> ShotRow {
+fn insert(edit tx: Tx, sequence: LockedSequence, position: Int, name: Name, shot: Shot) -> ShotRow {
   added = tx.execute_one<ShotRow>("""
     insert into {ShotRow.rows()}
       (sequence_id, position, name, frame_count, camera_name, camera_version)
-    values ({sequence_id}, {position}, {name}, {shot.frame_count},
+    values ({sequence.id}, {position}, {name}, {shot.frame_count},
       {shot.camera.name}, {shot.camera.version})
     on conflict (sequence_id, name) do nothing returning *
     """)
     else fail error.conflict("Another shot in the sequence has that name.", code: "name_taken")
 
-  insert_contents(edit tx, added.id, shot)
+  insert_contents(edit tx, sequence, added.id, shot)
   added
 }
 
-fn insert_contents(edit tx: Tx, id: Int, shot: Shot) {
+fn insert_contents(edit tx: Tx, sequence: LockedSequence, id: Int, shot: Shot) {
   _ = tx.insert_all(
     CastRow.rows(),
     shot.cast.map(clip => CastRow {
@@ -352,69 +237,5 @@ fn insert_contents(edit tx: Tx, id: Int, shot: Shot) {
     shot.notes.map(clip => PinRow { place: Place(id, clip.frames), note_id: clip.value }),
   )
 
-  insert_placements(edit tx, id, shot.placements)
-  for layer in shot.layer_names() { _ = tx.insert_all(WorkRow.rows(), work_of(id, shot, layer)) }
-}
-
-fn insert_placements(edit tx: Tx, id: Int, placements: [Placement]) {
-  _ = tx.insert_all(
-    PlacementRow.rows(),
-    placements.map(placed => PlacementRow {
-      place: Place(id, placed.frames),
-      render_id: placed.footage.render_id,
-      render_frame: placed.frames.first + placed.footage.offset,
-    }),
-  )
-}
-
-// The row's state, its render and its number in that render are those of this footage.
-spec fn WorkRow.shows(self, footage: Footage) -> Bool {
-  @state == (if footage.is_finished() { WorkState.finished } else { WorkState.rendering })
-    and @render_id == some(footage.render_id)
-    and @render_frame is some(number)
-    and number == @place.first_frame + footage.offset
-}
-
-fn work_of(id: Int, shot: Shot, layer: Name) -> List<WorkRow> {
-  claim every work in result { work.place.shot_id == id and work.layer == layer }
-  claim every frame: Int {
-    result.count(work => work.place.first_frame <= frame <= work.place.last_frame)
-      == if schedule.is_needed(shot, layer, frame) { 1 } else { 0 }
-  }
-
-  claim every work in result {
-    every frame in work.place.first_frame..=work.place.last_frame {
-      schedule.has_cost(shot, layer, frame, work.seconds_per_frame)
-        and (work.state is :finished) == schedule.is_rendered(shot, layer, frame)
-        and (work.state is :queued) == not schedule.is_started(shot, layer, frame)
-    }
-  }
-
-  // Nobody is pointed to the files of another picture, of other versions or of a later render.
-  claim every work in result {
-    every frame in work.place.first_frame..=work.place.last_frame {
-      (work.state is :queued and work.render_id is none) or any placed in shot.placements {
-        schedule.is_usable(shot, placed, layer, frame)
-          and schedule.is_best(shot, layer, frame, placed.footage)
-          and work.shows(placed.footage)
-      }
-    }
-  }
-
-  schedule.of_layer(shot, layer).map(clip => {
-    footage = clip.value.footage
-    WorkRow {
-      place: Place(id, clip.frames),
-      layer,
-      seconds_per_frame: clip.value.seconds_per_frame,
-      state: match footage?.stage {
-        none => :queued
-        some(:rendering) => :rendering
-        some(:finished(_)) => :finished
-        some(:canceled) => panic("no schedule uses a canceled render")
-      },
-      render_id: footage?.render_id,
-      render_frame: footage.map(used => clip.frames.first + used.offset),
-    }
-  })
+  schedule_store.insert(edit tx, sequence, id, shot)
 }

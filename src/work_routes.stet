@@ -8,8 +8,9 @@ import ./core/frames { Span }
 import ./paging { Paging }
 import ./progress { Hours }
 import ./render_store
+import ./schedule_store { WorkRow, WorkState }
 import ./sequences
-import ./shot_store { WorkRow, WorkState }
+import ./shot_store
 
 pub fn add_routes(edit router: http.Router<Text>) {
   router.query("GET /jobs", list_jobs)
@@ -43,7 +44,7 @@ fn all_work() -> sql.Rows<ShotWork> {
   """
     select shot.sequence_id, shot.position, shot.name as shot_name, work.*,
       (select render.output from {render_store.rows()} where render.id = work.render_id) as output
-    from {shot_store.shot_rows()} join {shot_store.work_rows()} on work.shot_id = shot.id
+    from {shot_store.shot_rows()} join {schedule_store.work_rows()} on work.shot_id = shot.id
     """
 }
 
