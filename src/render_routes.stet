@@ -5,7 +5,6 @@ import sql { Row }
 import server/db { Tx }
 import server/http { Created, SignedIn, Staff }
 import server/row_ids { Id }
-import server/tables
 import server/verbs { Verbs }
 import ./access { Farm }
 import ./core/frames { AskedSpan, Frame, Span }
@@ -17,6 +16,7 @@ import ./render_store { NewRender, RenderRow, RenderState }
 import ./schedule_store
 import ./sequences
 import ./shot_store
+import ./withdrawal_store
 
 pub fn add_routes(edit router: http.Router<Text>) { router.query("GET /renders/:id", show) }
 
@@ -106,39 +106,13 @@ fn end(edit tx: Tx, id: Int, state: RenderState, output: Str?) -> RenderView {
 
 // ## Withdrawing
 
-type Withdrawals {}
-Withdrawals is tables.Shared { name = "withdrawal" }
-
 data Withdrawal is Json { frames: AskedSpan? }
 
 fn withdraw(_: Staff<Text>, edit tx: Tx, id: Int, asked: Withdrawal) -> RenderView {
   locked = render_store.lock(edit tx, id)
   bad = locked.row.frames_to_withdraw(asked.frames)
-  placements = schedule_store.placements_with(id, bad)
-  for stored in shot_store.find_with(edit tx, locked.sequence, placements) {
-    outline = shot_store.load_outline(edit tx, stored)
-    schedule_store.take_out(edit tx, locked.sequence, stored.id, outline, locked.row, bad)
-  }
-
-  tx.execute("""
-    insert into {Withdrawals.rows()} (render_id, frames)
-    values ({id}, int4multirange(int4range({bad.first}::int, {bad.last}::int, '[]')))
-    on conflict (render_id) do update set frames = withdrawal.frames + excluded.frames
-    """)
-
+  withdrawal_store.add(edit tx, locked, bad)
   view(edit tx, locked.row)
-}
-
-data WithdrawnRange is Row { first_frame: Frame, last_frame: Frame }
-
-fn withdrawn_frames(edit tx: Tx, id: Int) -> List<Span> {
-  found = tx.all<WithdrawnRange>("""
-    select lower(range) as first_frame, upper(range) - 1 as last_frame
-    from {Withdrawals.rows()}, unnest(withdrawal.frames) range
-    where withdrawal.render_id = {id} order by first_frame
-    """)
-
-  found.map(range => Span { first: range.first_frame, last: range.last_frame })
 }
 
 // ## Showing
@@ -185,7 +159,7 @@ fn view(edit tx: Tx, render: RenderRow) -> RenderView {
     started_at: render.started_at,
     state: render.state,
     output: render.output,
-    withdrawn: withdrawn_frames(edit tx, render.id),
+    withdrawn: withdrawal_store.frames_of(edit tx, render.id),
     used_in: used_in.map(place => place.view()),
   }
 }
