@@ -98,7 +98,7 @@ fn end(edit tx: Tx, id: Int, state: RenderState, output: Str?) -> RenderView {
   // Recuts may have spread its pictures over several shots.
   for stored in shot_store.find_with(edit tx, locked.sequence, schedule_store.placements_of(id)) {
     outline = shot_store.load_outline(edit tx, stored)
-    schedule_store.reschedule(edit tx, locked.sequence, stored.id, outline, ended)
+    schedule_store.reschedule(edit tx, locked.sequence, stored.id, outline, ended.layer)
   }
 
   view(edit tx, ended)

@@ -57,14 +57,6 @@ pub fn load_placements(edit tx: Tx, shot_id: Int) -> List<Placement> {
   load_among(edit tx, shot_id, render_store.rows())
 }
 
-// Gives an outline the placements of just this render, in any state, and of the uncanceled renders
-// of its layer.
-fn load_layer_of(edit tx: Tx, shot_id: Int, take outline: Shot, render: RenderRow) -> Shot {
-  among = render_store.rows()
-    .where("layer = {render.layer} and (state <> 'canceled' or id = {render.id})")
-  Shot { ..outline, placements: load_among(edit tx, shot_id, among) }
-}
-
 data PlacedRender is Row {
   placed: PlacementRow,
   layer: Name,
@@ -142,19 +134,15 @@ pub fn place(
     render_frame: render.first_frame,
   })
 
-  reschedule(edit tx, sequence, shot_id, outline, render)
+  reschedule(edit tx, sequence, shot_id, outline, render.layer)
 }
 
-// This runs twice for every render, so it reads one layer, and writes only the rows that differ.
-pub fn reschedule(
-  edit tx: Tx,
-  _: LockedSequence,
-  shot_id: Int,
-  take outline: Shot,
-  render: RenderRow,
-) {
-  shot = load_layer_of(edit tx, shot_id, outline, render)
-  save_schedule(edit tx, shot_id, shot, render.layer)
+// This runs twice for every render, so it reads one layer, and writes only the rows that differ. It
+// leaves out canceled renders, which no schedule uses.
+pub fn reschedule(edit tx: Tx, _: LockedSequence, shot_id: Int, take outline: Shot, layer: Name) {
+  among = render_store.rows().where("layer = {layer} and state <> 'canceled'")
+  shot = Shot { ..outline, placements: load_among(edit tx, shot_id, among) }
+  save_schedule(edit tx, shot_id, shot, layer)
 }
 
 // Takes the `bad` frames of a render out of a shot, in use or not.
@@ -166,7 +154,13 @@ pub fn take_out(
   render: RenderRow,
   bad: Span,
 ) {
-  shot = withdrawal.withdraw(load_layer_of(edit tx, shot_id, outline, render), render.id, bad)
+  // This render is loaded even if it's canceled, since its placements are saved again from what's
+  // loaded. Otherwise its good frames would be lost too, and a late finish couldn't use them.
+  among = render_store.rows()
+    .where("layer = {render.layer} and (state <> 'canceled' or id = {render.id})")
+  before = Shot { ..outline, placements: load_among(edit tx, shot_id, among) }
+
+  shot = withdrawal.withdraw(before, render.id, bad)
   remaining = shot.placements.filter(placed => placed.footage.render_id == render.id)
   tx.execute(
     "delete from {PlacementRow.rows()} where render_id = {render.id} and shot_id = {shot_id}"
