@@ -1,4 +1,41 @@
-// The tables.
+// The migrations, which create the tables and the checks that Postgres makes on them.
+//
+// They're a history, and a later step may replace a check that an earlier one made. A step that has
+// run can't be edited, and even a comment in its .sql file counts. So the replaced checks are still
+// here, and only this file can say which they are. Keep these two lists true when you add a step.
+//
+// Besides the tables' own keys and constraints, these are in force, by the names that errors give:
+//
+//   Table       Check                              Where it's written
+//   work        each_frame_is_scheduled_once       its step
+//               work_state_check                   the step tie_work_to_render
+//               work_render_id_fkey                the step tie_work_to_render
+//               footage_has_the_camera             check_shown_characters.sql
+//               footage_has_the_characters         check_shown_characters.sql
+//               footage_is_on_its_own_pictures     check_shown_characters.sql
+//   placement   footage_is_in_bounds               check_shown_characters.sql
+//               withdrawn_frames_are_in_no_shot    check_withdrawals.sql
+//   withdrawal  withdrawn_frames_are_in_no_shot    check_ended_withdrawals.sql
+//               withdrawn_frames_have_ended        check_ended_withdrawals.sql
+//               a_withdrawal_only_grows            its step
+//               a_withdrawal_is_final              its step
+//   render      a_render_keeps_its_task            its step
+//               a_render_keeps_its_cut             its step
+//               a_render_only_moves_on             its step
+//   recipe      a_recipe_is_final                  its step
+//   shot        ranges_are_in_their_shot           its step
+//               shots_never_overlap                the step space_out_shots
+//               a_shot_keeps_its_position          its step
+//   pin         a_note_never_spreads               check_pins.sql
+//   account     admin_has_no_stored_token          its step
+//
+// These have been replaced, so an up-to-date database doesn't have them:
+//
+//   Check                                          What replaced it
+//   broken_footage_rule in check_footage.sql       the one in check_shown_characters.sql
+//   check_withdrawal in check_withdrawals.sql      the one in check_ended_withdrawals.sql
+//   a_render_only_ends                             a_render_keeps_its_task, a_render_only_moves_on
+//   create_render's foreign key on work.render_id  work_render_id_fkey
 import sql
 import server/db
 import server/db_rules
@@ -6,11 +43,15 @@ import server/idempotency_sql
 
 pub type Migrations {}
 
-const check_ended_withdrawals: Sql = embed "check_ended_withdrawals.sql"
-const check_footage: Sql = embed "check_footage.sql"
-const check_pins: Sql = embed "check_pins.sql"
-const check_shown_characters: Sql = embed "check_shown_characters.sql"
-const check_withdrawals: Sql = embed "check_withdrawals.sql"
+// All that's in these is in force.
+const check_ended_withdrawals: Sql = embed "checks/check_ended_withdrawals.sql"
+const check_pins: Sql = embed "checks/check_pins.sql"
+const check_shown_characters: Sql = embed "checks/check_shown_characters.sql"
+
+// One function in each of these has been replaced. The rest is in force, including the triggers
+// that now lead to the new function.
+const check_footage: Sql = embed "checks/partly_replaced/check_footage.sql"
+const check_withdrawals: Sql = embed "checks/partly_replaced/check_withdrawals.sql"
 
 // At startup the server runs any of these that it hasn't run before. To change a table, add a step
 // at the end, and never edit one that has run.
@@ -166,7 +207,7 @@ pub Migrations is db.Schema {
         """,
     ),
 
-    // A machine has been told what to draw, so that can't be changed to fit a shot.
+    // No longer in force. A later step drops it, since it let no canceled render be finished.
     db_rules.on_update(
       "a_render_only_ends",
       "render",
@@ -178,6 +219,8 @@ pub Migrations is db.Schema {
         """,
     ),
     db_rules.on_update("a_recipe_is_final", "recipe", "false"),
+
+    // The step check_shown_characters replaces this one's broken_footage_rule.
     db.step("check_footage", check_footage),
     db.step("check_stored_footage", "select check_later(id, null, null) from shot"),
 
@@ -250,6 +293,8 @@ pub Migrations is db.Schema {
           frames int4multirange not null)
         """,
     ),
+
+    // The step check_ended_withdrawals replaces this one's check_withdrawal.
     db.step("check_withdrawals", check_withdrawals),
     db_rules.on_update(
       "a_withdrawal_only_grows",
@@ -260,6 +305,8 @@ pub Migrations is db.Schema {
 
     // Null shows everyone. An older build would drop the lists in a recut.
     db.step("add_layer_shows", "alter table layer add column shows text[]").block_rollback(),
+
+    // This has the broken_footage_rule that's in force.
     db.step("check_shown_characters", check_shown_characters),
 
     // Turns start at 1, and are null in renders that have already ended. Times could tie.
@@ -274,7 +321,8 @@ pub Migrations is db.Schema {
         """,
     ).block_rollback(),
 
-    // These two replace a_render_only_ends, which let no canceled render be finished.
+    // These two replace a_render_only_ends. A machine has been told what to draw, so that can't be
+    // changed to fit a shot.
     db_rules.on_update(
       "a_render_keeps_its_task",
       "render",
@@ -296,6 +344,8 @@ pub Migrations is db.Schema {
 
     // A restore takes ids from the clock, and clients may round a number of 2^53 or more.
     db.step("limit_render_ids", "alter sequence render_id_seq maxvalue 9007199254740991"),
+
+    // This has the check_withdrawal that's in force.
     db.step("check_ended_withdrawals", check_ended_withdrawals),
   ]
 }
