@@ -11,52 +11,39 @@ pub type Role = reviewer | farm | editor | supervisor
 pub Role is Json
 pub Role is Row
 
-// A caller who may add sequences and shots, and recut them.
-pub check Editor {}
+// A caller who may add sequences and shots, and change shots.
+pub type Editor = Allowed<Editing>
 
-const editing_roles: List<Role> = [:editor, :supervisor]
-
-pub Editor is verbs.Caller<Text> {
-  checks = refused_roles(editing_roles)
-
-  fn admit(take by: SignedIn<Text>, _given: (), edit _tx: verbs.NoDatabase) -> Editor {
-    check_role(by, editing_roles)
-    Editor {}
-  }
-}
+pub type Editing {}
+pub Editing is Duty { roles = [:editor, :supervisor] }
 
 // A caller who may start, finish and cancel renders.
-pub check Farm {}
+pub type Farm = Allowed<Rendering>
 
-const rendering_roles: List<Role> = [:farm, :supervisor]
-
-pub Farm is verbs.Caller<Text> {
-  checks = refused_roles(rendering_roles)
-
-  fn admit(take by: SignedIn<Text>, _given: (), edit _tx: verbs.NoDatabase) -> Farm {
-    check_role(by, rendering_roles)
-    Farm {}
-  }
-}
+pub type Rendering {}
+pub Rendering is Duty { roles = [:farm, :supervisor] }
 
 // A caller who may write notes.
-pub check Reviewer { pub account_id: Int }
+pub type Reviewer = Allowed<Reviewing>
 
-const reviewing_roles: List<Role> = [:reviewer, :editor, :supervisor]
+pub type Reviewing {}
+pub Reviewing is Duty { roles = [:reviewer, :editor, :supervisor] }
 
-pub Reviewer is verbs.Caller<Text> {
-  checks = refused_roles(reviewing_roles)
+// A kind of work, and the roles that may do it.
+pub trait Duty { const roles: List<Role> }
 
-  fn admit(take by: SignedIn<Text>, _given: (), edit _tx: verbs.NoDatabase) -> Reviewer {
-    check_role(by, reviewing_roles)
-    Reviewer {
+// A caller who has one of the duty's roles. A handler that takes one refuses the rest with 403.
+pub check Allowed<D: Duty> { pub account_id: Int }
+
+pub Allowed<D: Duty> is verbs.Caller<Text> {
+  checks = refused_roles(D.roles)
+
+  fn admit(take by: SignedIn<Text>, _given: (), edit _tx: verbs.NoDatabase) -> Allowed<D> {
+    if not D.roles.any(role => Int(role) == by.role) { fail error.forbidden() }
+    Allowed {
       account_id: by.id.to_int() else panic("sign_in names a caller by their account's id"),
     }
   }
-}
-
-fn check_role(caller: SignedIn<Text>, allowed: [Role]) {
-  if not allowed.any(role => Int(role) == caller.role) { fail error.forbidden() }
 }
 
 fn refused_roles(allowed: [Role]) -> List<Str> {
