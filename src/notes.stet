@@ -1,5 +1,4 @@
 // Review notes. A note belongs to its sequence, and is pinned to the pictures that it's about.
-import error
 import json { Json }
 import sql { Row }
 import server/db { Page, Tx }
@@ -14,8 +13,8 @@ import ./core/frames { Frame, Span }
 import ./names { Name }
 import ./paging { Paging }
 import ./places { PlaceView }
+import ./refusals { over_quota, refused }
 import ./sequences
-import ./shot_routes
 import ./shot_store { PinRow }
 
 pub fn add_routes(edit router: http.Router<Text>) {
@@ -84,11 +83,11 @@ data NewNote is Json { revision: Int, frames: Span, text: NoteText }
 // The revision shows that the frame numbers still mean the pictures that the reviewer saw.
 fn add_note(reviewer: Reviewer, edit tx: Tx, id: Int, new: NewNote) -> Created<NoteView> {
   locked = shot_store.lock_revision(edit tx, id, new.revision)
-  if new.frames.last > locked.row.frame_count { fail shot_routes.refused(:outside_shot) }
+  if new.frames.last > locked.row.frame_count { fail refused(:outside_shot) }
 
   siblings = NoteRow.rows().where("sequence_id = {locked.row.sequence_id}")
   if row.required(tx.one<Int>("select count(*) from {siblings}")) >= max_notes_per_sequence {
-    fail error.new(422, "The sequence has too many notes.", code: "over_quota")
+    fail over_quota("The sequence has too many notes.")
   }
 
   note = row.required(tx.execute_one<NoteRow>("""

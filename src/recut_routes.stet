@@ -9,7 +9,8 @@ import ./core/frames { AskedSpan, Frame, Span }
 import ./core/recut { Choices }
 import ./core/showing
 import ./names { Name }
-import ./shot_routes { ShotView, refused, view }
+import ./refusals { check_quotas, refused }
+import ./shot_routes { ShotView, view }
 import ./shot_store
 
 pub fn add_routes(edit router: http.Router<Text>) {
@@ -54,7 +55,7 @@ fn join(_: Editor, edit tx: Tx, id: Int, asked: Join) -> ShotView {
   head = shot_store.load(edit tx, locked.row)
   tail = shot_store.load(edit tx, next.row)
   joined = recut.join(head, tail, asked.versions) catch refusal { fail refused(refusal) }
-  shot_routes.check_quotas(joined)
+  check_quotas(joined)
 
   shot_store.remove(edit tx, next)
   saved = shot_store.replace(edit tx, locked, joined)
@@ -84,7 +85,7 @@ fn set_shows(_: Editor, edit tx: Tx, id: Int, asked: NewShows) -> ShotView {
 
   shows = asked.shows.map(names => Set.of(names))
   changed = showing.set(shot, asked.layer, span, shows) catch refusal { fail refused(refusal) }
-  shot_routes.check_quotas(changed)
+  check_quotas(changed)
 
   saved = shot_store.replace(edit tx, locked, changed)
   view(edit tx, saved)

@@ -9,6 +9,7 @@ import server/row_ids
 import server/tables
 import ./core/frames { AskedSpan, Frame, Span }
 import ./names { Name }
+import ./refusals { refused }
 import ./sequences { LockedSequence }
 
 pub type RenderState = rendering | finished | canceled
@@ -124,9 +125,7 @@ pub fn RenderRow.frames_to_withdraw(self, asked: AskedSpan?) -> Span {
   }
 
   AskedSpan { first, last } = asked else return @span()
-  if first < @first_frame or last > @last_frame {
-    fail error.new(422, "Those frames aren't all in the render.", code: "outside_render")
-  }
+  if first < @first_frame or last > @last_frame { fail refused(:outside_render) }
 
   Span { first, last }
 }

@@ -1,5 +1,4 @@
 // The routes that add and show shots.
-import error
 import json { Json }
 import server/db { Tx }
 import server/http { Created, SignedIn }
@@ -7,10 +6,10 @@ import server/row_ids { Id }
 import server/verbs { Verbs }
 import ./access { Editor }
 import ./core/frames { Frame, Span }
-import ./core/recut { Refusal }
 import ./core/shots { Asset, Layer, Seconds, Shot, Version }
 import ./core/tracks { Clip }
 import ./names { Name }
+import ./refusals { check_quotas, refused }
 import ./sequences
 import ./shot_store { ShotRow }
 
@@ -164,20 +163,7 @@ fn check_ranges(whole: Span, ranges: [(Name, Span)]) {
   for at, (name, span) in ranges {
     if not whole.has(span.last) { fail refused(:outside_shot) }
     if ranges[..at].any(((other, earlier)) => other == name and earlier.overlap(span) is not none) {
-      fail error.new(422, "A layer or a character is listed twice for a frame.", code: "overlap")
+      fail refused(:overlap)
     }
   }
-}
-
-// This bounds the work of scheduling a shot.
-const max_ranges = 200
-
-pub fn check_quotas(shot: Shot) {
-  if shot.layers.size > max_ranges or shot.cast.size > max_ranges {
-    fail error.new(422, "The shot would have too many layers or characters.", code: "over_quota")
-  }
-}
-
-pub fn refused(refusal: Refusal) -> error.Error {
-  error.new(422, "{refusal.message}", code: "{refusal}")
 }

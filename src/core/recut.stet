@@ -2,20 +2,10 @@
 // What can be reused afterward is for schedule.stet to decide.
 import json { Json }
 import /src/names { Name }
+import /src/refusals { Refusal }
 import ./frames { Frame, Renumbering, Span }
 import ./shots { Asset, Footage, Layer, Placement, Shot, Version, is_in_bounds }
 import ./tracks { Clip, has, is_on }
-
-pub table Refusal   | message: Literal {
-  outside_shot      | "Those frames aren't all in the shot."
-  empty_half        | "A split has to leave a frame on each side."
-  too_long          | "The joined shot would have too many frames."
-  not_in_cast       | "A character that was given a version isn't in the shot."
-  camera_conflict   | "The shots have different cameras, so choose one."
-  version_conflict  | "A character would be in the shot in two versions, so choose one."
-  unknown_character | "A character that a layer would show isn't in the shot."
-  layer_not_needed  | "None of those frames needs that layer."
-}
 
 // The versions that an editor chooses for a shot. Whatever isn't named stays as it is.
 pub data Choices { camera: Asset? = none, characters: Map<Name, Version> = Map() }

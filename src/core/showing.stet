@@ -1,8 +1,8 @@
 // Changes which characters a layer shows. All footage stays where it is, and counts wherever it
 // fits.
 import /src/names { Name }
+import /src/refusals { Refusal }
 import ./frames { Span }
-import ./recut { Refusal }
 import ./shots { Layer, Shot }
 import ./tracks { Clip, is_on }
 
