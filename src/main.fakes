@@ -3,6 +3,7 @@
 import keys { FakeKeys }
 import server/scenarios
 import server/test_db
+import ./database
 
 pub const admin_token: Str = "the admin's token for tests"
 

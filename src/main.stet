@@ -2,7 +2,6 @@
 // share the database. NOTES.md lists the rules that must always hold.
 
 import cores
-import error
 import keys
 import settings
 import server/config
@@ -10,62 +9,11 @@ import server/db { Db }
 import server/http
 import ./access { Role }
 import ./accounts
-import ./database
-import ./notes
-import ./postgres_version
-import ./progress
-import ./recut_routes
-import ./render_routes
+import ./connections
+import ./post_queries { NoQueryInPost }
 import ./restores
-import ./sequences
-import ./shot_routes
-import ./work_routes
+import ./routes
 
-// How long a request may compute between two statements.
-const cpu_limit = 10s
-
-fn add_routes(edit router: http.Router<Text>) {
-  sequences.add_routes(edit router)
-  accounts.add_routes(edit router)
-  progress.add_routes(edit router)
-  work_routes.add_routes(edit router)
-  notes.add_routes(edit router)
-  render_routes.add_routes(edit router)
-  router.health("/healthz", () => true)
-
-  // These schedule a shot, which may have a render for every frame of every layer.
-  router.with(http.Options { cpu: cpu_limit, memory: 1 << 30 }, group => {
-    shot_routes.add_routes(edit group)
-    recut_routes.add_routes(edit group)
-    render_routes.add_supervisor_routes(edit group)
-
-    // A time limit of their own makes these the long calls, which main limits.
-    group.with(http.Options { time_limit: 30s }, farm => render_routes.add_farm_routes(edit farm))
-  })
-}
-
-// The library's usual order of refusals, with one more. No POST reads its query, and ignoring a
-// range or a limit that's put there would do more than the caller asked.
-data NoQueryInPost {}
-
-NoQueryInPost is http.Order<Text> {
-  fn answer(self, edit arrived: http.Arrived<Text>, steps: http.OrderSteps<Text>) -> http.Response {
-    arrived.require_path()
-    route = arrived.require_route()
-    if is_post_with_query(arrived.request()) {
-      arrived.require_caller()
-      fail error.bad_request("A POST takes no query parameters. Put them in its body.")
-    }
-
-    arrived.run(steps, route)
-  }
-}
-
-fn is_post_with_query(request: http.Request) -> Bool {
-  request.method == "POST" and request.target().cut('?').1 is some(query) and not query.is_empty()
-}
-
-// DATABASE_URL names the database.
 fn main() {
   match Env.args() {
     [] => serve()
@@ -74,19 +22,8 @@ fn main() {
   }
 }
 
-fn open_database() -> db.Database {
-  var opened = db.open_from_settings(db.all_read_committed())
-
-  // Scheduling a large shot looks idle to Postgres. But so does a server that has crashed, whose
-  // locks last this long, so the limit is little more than it has to be.
-  opened.idle_transaction_timeout = cpu_limit + 5s
-  postgres_version.check(opened)
-  opened.migrate<database.Migrations>()
-  opened
-}
-
 fn after_restore() {
-  with Db = open_database() {
+  with Db = connections.open() {
     next_id = db.transaction(tx => restores.skip_lost_ids(edit tx))
     Console.print("The next render will be {next_id}. You can start the server.")
   }
@@ -101,19 +38,16 @@ fn serve() {
     fail config.invalid("ADMIN_TOKEN", "it's under 16 bytes, so it could be guessed")
   }
 
-  // A transaction holds its connection while it waits for a sequence, and a whole farm may be
-  // waiting. So the farm may use half of them, after the two that the pool keeps for itself.
-  connections = (settings.int("SQL_POOL", 1) else 16) - 2
   http_config = http.Config {
     max_body: 256 * 1024,
     staff_role: Int(Role.supervisor),
-    max_long_running: max(connections / 2, 1),
+    max_long_running: connections.farm_share(),
   }
 
   // Check the settings first, since a migration can't be undone.
   http_config.validate(host)
 
-  opened = open_database()
+  opened = connections.open()
   cores.each(config.core_count(port), _ => {
     with Db = opened {
       http.serve(
@@ -122,7 +56,7 @@ fn serve() {
         http_config,
         request => accounts.sign_in(request, admin_token),
         http.json_errors,
-        add_routes,
+        routes.add_all,
         order: NoQueryInPost {},
       )
     }

@@ -30,7 +30,7 @@ NoMigrations is db.Schema { steps = [] }
 // be created. Only `migrate` tells them apart. With no steps it just waits, or fails if that's no
 // use. It would create a schema that the address names, so it's given Postgres's own.
 fn open_when_ready() -> db.Database {
-  var url = settings.postgres("DATABASE_URL") else panic("main has opened it already")
+  var url = settings.postgres("DATABASE_URL") else panic("connections.open has read it already")
   if url.options.any(option => option.0 == "schema") { url = url.with_schema("public") }
 
   var opened = db.open(url, db.all_serializable())
