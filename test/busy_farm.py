@@ -3,44 +3,32 @@
 shot and changes its lists, and a supervisor withdraws some of their frames. Every frame has to be
 drawn once, and again for each withdrawal, and end up in its own place."""
 import random
-import time
 from concurrent.futures import ThreadPoolExecutor
 
 from support.service import running
+from support.shots import numbers, plain_shot
+from support.studio import render_until_done, split_and_join
 
 FRAMES = 240
 LAYERS = ["beauty", "shadow"]
 BAD_FILES = set()
 
 
-def numbers(span):
-    return range(span["first"], span["last"] + 1)
-
-
-def render_until_done(service):
+def draw(service, render):
     """Returns how many frames were drawn and not withdrawn."""
-    drawn = 0
-    for _ in range(2 * FRAMES * len(LAYERS)):
-        status, render = service.send("/renders", {"max_frames": 3})
-        if status != 201:
-            assert render.get("code") == "no_job", render
-            return drawn
-        service.call(f"/renders/{render['id']}/finish", {"output": f"r{render['id']}"})
-        drawn += len(numbers(render["frames"]))
-        if render["id"] % 4 == 0:
-            bad = random.choice(numbers(render["frames"]))
-            service.call(f"/renders/{render['id']}/withdraw", {"frames": {"first": bad, "last": bad}})
-            BAD_FILES.add((render["id"], bad))
-            drawn -= 1
-    raise AssertionError("the queue never emptied")
+    frames = numbers(render["frames"])
+    service.call(f"/renders/{render['id']}/finish", {"output": f"r{render['id']}"})
+    if render["id"] % 4 != 0:
+        return len(frames)
+
+    bad = random.choice(frames)
+    service.call(f"/renders/{render['id']}/withdraw", {"frames": {"first": bad, "last": bad}})
+    BAD_FILES.add((render["id"], bad))
+    return len(frames) - 1
 
 
-def split_and_join(service, shot):
-    cut = {"revision": shot["revision"], "at": random.randint(2, FRAMES), "name": "015"}
-    halves = service.call("/shots/1/split", cut)
-    time.sleep(0.01)
-    following = {key: halves["tail"][key] for key in ("id", "revision")}
-    return service.call("/shots/1/join", {"revision": halves["head"]["revision"], "next": following})
+def run_machine(service):
+    return render_until_done(service, lambda: 3, draw, most_renders=2 * FRAMES * len(LAYERS))
 
 
 def change_a_list(service, shot):
@@ -54,21 +42,17 @@ with running() as one, running(copy=1) as other:
     one.call("/sequences", {"name": "forest"})
 
     # A different extra is on screen every four frames, which shows where each render belongs.
-    shot = one.call("/sequences/1/shots", {
-        "name": "010",
-        "frame_count": FRAMES,
-        "camera": {"name": "wide", "version": 1},
-        "characters": [
-            {"name": f"extra {at // 4}", "version": 1, "frames": {"first": at + 1, "last": at + 4}}
-            for at in range(0, FRAMES, 4)
-        ],
-        "layers": [{"name": name, "seconds_per_frame": 60} for name in LAYERS],
-    })
+    extras = [
+        {"name": f"extra {at // 4}", "version": 1, "frames": {"first": at + 1, "last": at + 4}}
+        for at in range(0, FRAMES, 4)
+    ]
+    layers = [{"name": name, "seconds_per_frame": 60} for name in LAYERS]
+    shot = one.call("/sequences/1/shots", plain_shot(FRAMES, characters=extras, layers=layers))
 
     with ThreadPoolExecutor(8) as pool:
-        machines = [pool.submit(render_until_done, service) for service in [one, other] * 4]
+        machines = [pool.submit(run_machine, service) for service in [one, other] * 4]
         while not all(machine.done() for machine in machines):
-            shot = change_a_list(other, split_and_join(one, shot))
+            shot = change_a_list(other, split_and_join(one, shot, pause=0.01))
     assert sum(machine.result() for machine in machines) == FRAMES * len(LAYERS)
 
     finished = []

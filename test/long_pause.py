@@ -2,37 +2,28 @@
 """The server sends Postgres nothing while it computes, which a request may do for 10 s. Every kind
 of write has to outlast such a pause. It's made by stopping the server as each one gets its lock."""
 import os
-import shutil
 import signal
 import subprocess
-import sys
 import time
 from concurrent.futures import ThreadPoolExecutor
-from pathlib import Path
 
 from support.service import running
+from support.shots import plain_shot
+from support.tools import skip_without
 
-if not shutil.which("psql"):
-    Path(os.environ["SKIP_FILE"]).write_text("psql isn't installed")
-    sys.exit()
+skip_without("psql")
 
 PSQL = ["psql", os.environ["DATABASE_URL"], "-qAt"]
-SHOT = {
-    "name": "010",
-    "frame_count": 10,
-    "camera": {"name": "wide", "version": 1},
-    "layers": [{"name": "beauty", "seconds_per_frame": 60}],
-}
 
 # Each is in a sequence of its own.
 WRITES = [
-    ("/sequences/1/shots", {**SHOT, "name": "020"}),
+    ("/sequences/1/shots", plain_shot(10, name="020")),
     ("/shots/2/split", {"revision": 1, "at": 5, "name": "015"}),
     ("/shots/3/notes", {"revision": 1, "frames": {"first": 1, "last": 1}, "text": "Too dark."}),
     ("/renders", {"shot_id": 4}),
     ("/renders/1/finish", {"output": "r1"}),
     ("/renders/2/withdraw", {}),
-    ("/shots/7/shows", {"revision": 1, "layer": "beauty", "shows": []}),
+    ("/shots/7/shows", {"revision": 1, "layer": "bg", "shows": []}),
 ]
 
 
@@ -48,7 +39,7 @@ def wait_until_all_are_blocked():
 with running() as service, ThreadPoolExecutor(len(WRITES)) as pool:
     for number in range(1, len(WRITES) + 1):
         service.call("/sequences", {"name": str(number)})
-        service.call(f"/sequences/{number}/shots", SHOT)
+        service.call(f"/sequences/{number}/shots", plain_shot(10))
     service.call("/renders", {"shot_id": 5})
     service.call("/renders", {"shot_id": 6})
     service.call("/renders/2/finish", {"output": "r2"})

@@ -7,13 +7,8 @@ from concurrent.futures import ThreadPoolExecutor
 
 from support import backups
 from support.service import running
-
-SHOT = {
-    "name": "010",
-    "frame_count": 1000,
-    "camera": {"name": "wide", "version": 1},
-    "layers": [{"name": "bg", "seconds_per_frame": 360}],
-}
+from support.shots import plain_shot
+from support.tools import skip_without
 
 dice = random.Random(1)
 given = {}  # Every render that was ever started, by its id.
@@ -31,11 +26,11 @@ def start_some(service):
     return {render["id"] for render in renders}
 
 
-backups.skip_without_tools()
+skip_without(*backups.TOOLS)
 
 with running() as service:
     service.call("/sequences", {"name": "forest"})
-    service.call("/sequences/1/shots", SHOT)
+    service.call("/sequences/1/shots", plain_shot(1000))
     taken = [(backups.take(), set())]  # Each is with the ids of its renders.
 
 for _ in range(12):

@@ -7,35 +7,23 @@ import time
 from concurrent.futures import ThreadPoolExecutor
 
 from support.service import running
+from support.shots import numbers, plain_shot
+from support.studio import render_until_done, split_and_join
 
 FRAMES = 200
 
 
-def numbers(span):
-    return range(span["first"], span["last"] + 1)
-
-
-def render_until_done(service):
+def draw(service, render):
     """Returns how many frames were drawn."""
-    drawn = 0
-    for _ in range(FRAMES + 1):
-        status, render = service.send("/renders", {"max_frames": random.randint(1, 4)})
-        if status != 201:
-            assert render.get("code") == "no_job", render
-            return drawn
-        if render["id"] % 2 == 0:
-            service.call(f"/renders/{render['id']}/cancel", {})
-        time.sleep(random.uniform(0, 0.1))
-        service.call(f"/renders/{render['id']}/finish", {"output": f"r{render['id']}"})
-        drawn += len(numbers(render["frames"]))
-    raise AssertionError("the queue never emptied")
+    if render["id"] % 2 == 0:
+        service.call(f"/renders/{render['id']}/cancel", {})
+    time.sleep(random.uniform(0, 0.1))
+    service.call(f"/renders/{render['id']}/finish", {"output": f"r{render['id']}"})
+    return len(numbers(render["frames"]))
 
 
-def split_and_join(service, shot):
-    cut = {"revision": shot["revision"], "at": random.randint(2, FRAMES), "name": "015"}
-    halves = service.call("/shots/1/split", cut)
-    following = {key: halves["tail"][key] for key in ("id", "revision")}
-    return service.call("/shots/1/join", {"revision": halves["head"]["revision"], "next": following})
+def run_machine(service):
+    return render_until_done(service, lambda: random.randint(1, 4), draw, most_renders=FRAMES + 1)
 
 
 def finished_files(service, earlier):
@@ -51,17 +39,11 @@ def finished_files(service, earlier):
 
 with running() as one, running(copy=1) as other:
     one.call("/sequences", {"name": "forest"})
-    shot = one.call("/sequences/1/shots", {
-        "name": "010",
-        "frame_count": FRAMES,
-        "camera": {"name": "wide", "version": 1},
-        "characters": [],
-        "layers": [{"name": "bg", "seconds_per_frame": 60}],
-    })
+    shot = one.call("/sequences/1/shots", plain_shot(FRAMES))
 
     files = {}
     with ThreadPoolExecutor(8) as pool:
-        machines = [pool.submit(render_until_done, service) for service in [one, other] * 4]
+        machines = [pool.submit(run_machine, service) for service in [one, other] * 4]
         while not all(machine.done() for machine in machines):
             shot = split_and_join(one, shot)
             files = finished_files(other, files)

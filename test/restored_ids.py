@@ -2,24 +2,20 @@
 """A render that a restore has lost can't be finished, and one that's in the backup still can."""
 from support import backups
 from support.service import running
-
-SHOT = {
-    "frame_count": 100,
-    "camera": {"name": "wide", "version": 1},
-    "layers": [{"name": "bg", "seconds_per_frame": 360}],
-}
+from support.shots import plain_shot
+from support.tools import skip_without
 
 
 def sources(service, shot_id):
     return [(work["state"], work.get("render_id")) for work in service.items(f"/shots/{shot_id}/frames")]
 
 
-backups.skip_without_tools()
+skip_without(*backups.TOOLS)
 
 with running() as service:
     service.call("/sequences", {"name": "forest"})
     for name in ["010", "020"]:
-        service.call("/sequences/1/shots", {**SHOT, "name": name})
+        service.call("/sequences/1/shots", plain_shot(100, name=name))
     first_backup = backups.take()
     assert service.call("/renders", {"max_frames": 10})["id"] == 1
 

@@ -1,18 +1,9 @@
 """Backs up a script's database, and restores it as README.md says."""
 import os
-import shutil
 import subprocess
-import sys
-from pathlib import Path
 
 URL = os.environ["DATABASE_URL"]
-
-
-def skip_without_tools():
-    for tool in ["psql", "pg_dump", "pg_restore"]:
-        if not shutil.which(tool):
-            Path(os.environ["SKIP_FILE"]).write_text(f"{tool} isn't installed")
-            sys.exit()
+TOOLS = ["psql", "pg_dump", "pg_restore"]
 
 
 def take():
