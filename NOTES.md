@@ -54,7 +54,6 @@ None.
   `output`.
 - No render is given up on by the clock. A canceled one can be finished however late it is, even if
   all of its pictures are trimmed away, and a running one can be finished even if it's used nowhere.
-- A render that an older build canceled for good can still be withdrawn.
 - A withdrawal from a render that's still running gets 409, even if its range is outside it too.
 - To withdraw a whole render takes a body of `{}`, or `frames` of null. An empty body gets 400.
 
@@ -62,8 +61,8 @@ None.
 - A POST with a query gets 401 if it has no good token, and otherwise may get its 400 before a 403.
   A `?` with nothing after it isn't a query.
 - Two accounts may have the same name, so only `author_id` tells their notes apart.
-- The program exits with 2, and changes nothing, for any argument but `after-restore`, and on a
-  Postgres older than 15. So does the server if `ADMIN_TOKEN` is missing or under 16 bytes.
+- The program exits with 2, and changes nothing, if it's given any argument but `after-restore`. It
+  does the same if it refuses Postgres's version or the `ADMIN_TOKEN`.
 - A shot has up to 20,000 frames, 200 ranges of layers and 200 of characters, even after a join or
   a new character list. A frame's estimate is from 1 second to 30 days. A sequence has up to 10,000
   notes, whoever wrote them.
