@@ -5,5 +5,5 @@ limits src/main.stet
   may listen on ($HOST or 127.0.0.1):($PORT or 8080)
   may connect to $DATABASE_URL
 
-  only src/accounts, src/notes, src/recipes, src/render_store, src/schedule_store, src/sequences, src/shot_store, src/withdrawal_store may use server/tables
+  only src/accounts, src/notes, src/recipes, src/renders, src/schedule_store, src/sequences, src/shot_store, src/withdrawal_store may use server/tables
   nobody may use db.unchecked

@@ -12,7 +12,7 @@ import ./core/shots { Ingredients }
 import ./names { Name }
 import ./places { Place, PlaceView }
 import ./recipes
-import ./render_store { NewRender, RenderRow, RenderState }
+import ./renders { NewRender, RenderRow, RenderState }
 import ./schedule_store
 import ./sequences
 import ./shot_store
@@ -43,7 +43,7 @@ fn start(_: Farm, edit tx: Tx, wanted: Wanted) -> Created<RenderView> {
   (span, ingredients) = outline.next_render(job.layer, job.place.span(), wanted.max_frames)
   recipe_id = recipes.find_or_add(edit tx, ingredients)
 
-  render = render_store.add(edit tx, locked.sequence, NewRender {
+  render = renders.add(edit tx, locked.sequence, NewRender {
     shot_id: locked.row.id,
     revision: locked.row.revision,
     shot_name: locked.row.name,
@@ -92,8 +92,8 @@ fn finish(_: Farm, edit tx: Tx, id: Int, finished: Finished) -> RenderView {
 fn cancel(_: Farm, edit tx: Tx, id: Int) -> RenderView { end(edit tx, id, :canceled, none) }
 
 fn end(edit tx: Tx, id: Int, state: RenderState, output: Str?) -> RenderView {
-  locked = render_store.lock(edit tx, id)
-  ended = render_store.end(edit tx, locked, state, output)
+  locked = renders.lock(edit tx, id)
+  ended = renders.end(edit tx, locked, state, output)
 
   // Recuts may have spread its pictures over several shots.
   for stored in shot_store.find_with(edit tx, locked.sequence, schedule_store.placements_of(id)) {
@@ -109,7 +109,7 @@ fn end(edit tx: Tx, id: Int, state: RenderState, output: Str?) -> RenderView {
 data Withdrawal is Json { frames: AskedSpan? }
 
 fn withdraw(_: Staff<Text>, edit tx: Tx, id: Int, asked: Withdrawal) -> RenderView {
-  locked = render_store.lock(edit tx, id)
+  locked = renders.lock(edit tx, id)
   bad = locked.row.frames_to_withdraw(asked.frames)
   withdrawal_store.add(edit tx, locked, bad)
   view(edit tx, locked.row)
@@ -138,7 +138,7 @@ data RenderView is Json {
 RenderView is row_ids.Searchable { skip ingredients }
 
 fn show(_: SignedIn<Text>, edit tx: Tx, id: Int) -> RenderView {
-  render = render_store.find(edit tx, id)
+  render = renders.find(edit tx, id)
   view(edit tx, render)
 }
 

@@ -13,7 +13,7 @@ import ./core/withdrawal
 import ./names { Name }
 import ./places { Place }
 import ./recipes
-import ./render_store { RenderRow, RenderState }
+import ./renders { RenderRow, RenderState }
 import ./sequences { LockedSequence }
 
 // ## Tables
@@ -54,7 +54,7 @@ pub fn placements_with(render_id: Int, span: Span) -> sql.Rows<PlacementRow> {
 // ## Reading
 
 pub fn load_placements(edit tx: Tx, shot_id: Int) -> List<Placement> {
-  load_among(edit tx, shot_id, render_store.rows())
+  load_among(edit tx, shot_id, renders.rows())
 }
 
 data PlacedRender is Row {
@@ -140,7 +140,7 @@ pub fn place(
 // This runs twice for every render, so it reads one layer, and writes only the rows that differ. It
 // leaves out canceled renders, which no schedule uses.
 pub fn reschedule(edit tx: Tx, _: LockedSequence, shot_id: Int, take outline: Shot, layer: Name) {
-  among = render_store.rows().where("layer = {layer} and state <> 'canceled'")
+  among = renders.rows().where("layer = {layer} and state <> 'canceled'")
   shot = Shot { ..outline, placements: load_among(edit tx, shot_id, among) }
   save_schedule(edit tx, shot_id, shot, layer)
 }
@@ -156,8 +156,8 @@ pub fn take_out(
 ) {
   // This render is loaded even if it's canceled, since its placements are saved again from what's
   // loaded. Otherwise its good frames would be lost too, and a late finish couldn't use them.
-  among = render_store.rows()
-    .where("layer = {render.layer} and (state <> 'canceled' or id = {render.id})")
+  among =
+    renders.rows().where("layer = {render.layer} and (state <> 'canceled' or id = {render.id})")
   before = Shot { ..outline, placements: load_among(edit tx, shot_id, among) }
 
   shot = withdrawal.withdraw(before, render.id, bad)

@@ -3,7 +3,7 @@ import sql { Row }
 import server/db { Tx }
 import server/tables
 import ./core/frames { Frame, Span }
-import ./render_store { LockedRender }
+import ./renders { LockedRender }
 import ./schedule_store
 import ./shot_store
 

@@ -7,7 +7,7 @@ import server/verbs { Verbs }
 import ./core/frames { Span }
 import ./paging { Paging }
 import ./progress { Hours }
-import ./render_store
+import ./renders
 import ./schedule_store { WorkRow, WorkState }
 import ./sequences
 import ./shot_store
@@ -43,7 +43,7 @@ data ShotWork is Row {
 fn all_work() -> sql.Rows<ShotWork> {
   """
     select shot.sequence_id, shot.position, shot.name as shot_name, work.*,
-      (select render.output from {render_store.rows()} where render.id = work.render_id) as output
+      (select render.output from {renders.rows()} where render.id = work.render_id) as output
     from {shot_store.shot_rows()} join {schedule_store.work_rows()} on work.shot_id = shot.id
     """
 }

@@ -7,7 +7,7 @@ import ./support/older_builds {
   earlier_work,
 }
 import ./support/replies {
-  author_of, drawing, layers_of, lines_at, refusal, used_in, withdrawn, work,
+  author_of, drawing, id_and_frames, layers_of, lines_at, refusal, used_in, withdrawn, work,
 }
 import ./support/setups { chase }
 import ./support/statements { expect_refused }
@@ -122,5 +122,31 @@ test "a render that was canceled before the upgrade can be withdrawn, and still 
     expect withdrawn(admin().withdraw(2, (4, 5))) == ["4-5"]
     expect refusal(admin().finish(2)) == "409 already_canceled"
     expect work("/shots/1/frames") == ["010 beauty 1-10 rendering #1 1-10"]
+  })
+}
+
+// This is the encrypted reply that an earlier build kept when the admin started render 1, with the
+// idempotency key "start". It names the render's table by its type and that type's module.
+const kept_reply: Sql = """
+  insert into acted_once (who, key, sum, status, rank, response) values (
+    '1', chr(10) || chr(10) || 'c11a4b79f3f94c437b6a7c35a162cd2686ad3bf256e9dd1626c02b0f4695ea58',
+    decode('D/Sp7tLvqU5m3jejZlMpH/92rBkRFo2XpeU17z6o/V8=', 'base64'), 201, 3,
+    decode('
+      a2VwdDGpYIzP9FDsqfMJI03WbTEIOAgcXPzplpm5ykF1JqYJ+I5R2sPYsEmGTFFwHZ6eNyEPYoEg
+      6x51no9jwA9yLLzxIJ5S2iPhtCzdqGWTyJ/mxdjPUollm5O3Mwb1m7v21GJL/dLDQbL66OyfvKkF
+      2ntvmGyp0h/yZ8wrbACIgaT11t4/+2nwinrsdTgX92Nk3GR9z34qA+3Q5zO8DV6EWzMeTAbjktKZ
+      t8/RNPlrD8GGjYcdtVSBEUxk7UUlURH3VTG5WfaanygidF+tFX4oQeegMAEPLceBlHlGxFW95z0R
+      kfxTKD0h8oCvo/IoZjE5ocg8rORLnVzKUOAl8GUHUAEXH+uEnLiXO6+8okTJvLhgRfm/RfnMFEMu
+      MTm9vf4SLXtKy88uUm9cD0DCIuE17A6i9WCzWCBvyJk9wVOtLjC0anuch3wAPp0K+i6CjNzCtDuT
+      od7uu4dcqJ44dt6ajLyIfY9jl1JNUhEqO2gK7h5nWyuPR6DlrzetX2VwfbIJ9gu0pEnDrw56qPBx
+      cF475Dtrd4v2zLuoBxxAsQyLM6CB684lfSmKvWzs6VHD5V7DsMeGtOMWBAOVFUc=
+    ', 'base64'))
+  """
+
+test "a machine that repeats a start from before an upgrade is told of the render that it started" {
+  with_server(before_late_finishes, inserts: [earlier_work, kept_reply], () => {
+    render = admin().with_key("start").start()
+    expect render.status() == 201
+    expect id_and_frames(render) == "#1 1-10"
   })
 }

@@ -16,6 +16,9 @@ pub type RenderState = rendering | finished | canceled
 pub RenderState is Json
 pub RenderState is Row
 
+// Don't rename this type or its module. The replies that are kept for idempotency keys name their
+// rows by both, so a machine that repeated a start across the upgrade would never learn its render.
+//
 // `shot_id` and `revision` are none if the render was saved before they were recorded.
 //
 // `end_turn` orders a sequence's renders by when they were last finished or canceled. It's none
