@@ -151,8 +151,9 @@ list gets 422 for a name that isn't among the characters (`unknown_character`), 
 shot (`outside_shot`), a layer that none of them needs (`layer_not_needed`), or a result with over 200
 ranges of layers (`over_quota`).
 
-Send an `Idempotency-Key` header to make a retry safe, above all with `POST /renders`. A repeat gets
-the first reply again, and the same key with another body gets 409 `key_reused`. A POST that has a
+Send an `Idempotency-Key` header to make a retry safe, above all with `POST /renders`. For a day, a
+repeat gets the first reply again, or 409 `already_done` if that's too large to keep or is a shot
+that has been joined away. The same key with another body gets 409 `key_reused`. A POST that has a
 query parameter gets 400 and changes nothing.
 
 ### Reading
